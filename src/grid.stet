@@ -1,0 +1,59 @@
+// Draws the grid of positions against periods.
+import extra/tui { Frame, Style }
+import ./app { Cursor }
+import ./sheet { Column, Sheet }
+
+const gap = 2
+const heading_rows = 1
+
+pub fn height(sheet: Sheet) -> Size { heading_rows + sheet.setup.positions.size }
+
+fn heading(sheet: Sheet, column: Column) -> Text {
+  times = "{column.from}-{column.to}"
+  if not sheet.setup.starts_period(column.from) { return times }
+  "P{sheet.setup.period_of(column.from)} {times}"
+}
+
+fn widest(texts: [Text]) -> Size { texts.map(text => tui.display_width(text)).max() else 0 }
+
+// What doesn't fit is scrolled to keep the cursor in sight, and arrows show where there's more.
+pub fn draw(edit frame: Frame, sheet: Sheet, cursor: Cursor) {
+  columns = sheet.columns()
+  positions = sheet.setup.positions
+  left = widest(positions) + gap
+  headings = columns.map(column => heading(sheet, column))
+  width = max(widest(headings), widest(sheet.squad.map(player => player.name))) + gap
+
+  selected = columns.count(column => column.to <= cursor.minute)
+  (first, end) = window(columns.size, selected, (frame.columns - left) / width)
+  (top, bottom) = window(positions.size, cursor.place, frame.rows - heading_rows)
+
+  for place in top..bottom {
+    frame.put(0, heading_rows + place - top, positions[place], Style { bold: true })
+  }
+
+  for index in first..end {
+    x = left + (index - first) * width
+    frame.put(x, 0, headings[index], Style { bold: true })
+    for place in top..bottom {
+      holder = sheet.lineups[columns[index].from].places[place]
+      name: Str = if holder is some(child) { sheet.squad[child].name } else { "·" }
+      style = Style { reverse: index == selected and place == cursor.place }
+      frame.put(x, heading_rows + place - top, name, style)
+      frame.append(" ".repeat(width - gap - tui.display_width(name)), style)
+    }
+  }
+
+  arrow = Style { color: :cyan, bold: true }
+  if first > 0 { frame.put(left - 1, 0, "‹", arrow) }
+  if end < columns.size { frame.put(left + (end - first) * width - 1, 0, "›", arrow) }
+  if top > 0 { frame.put(left - 1, heading_rows, "↑", arrow) }
+  if bottom < positions.size { frame.put(left - 1, frame.rows - 1, "↓", arrow) }
+}
+
+// Returns the range of items to show when there's only room for some. It always has `selected`.
+fn window(count: Size, selected: Size, room: Int) -> (Size, Size) {
+  shown = min(count, max(room, 1))
+  first = max(selected + 1 - shown, 0)
+  (first, first + shown)
+}

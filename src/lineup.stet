@@ -1,0 +1,79 @@
+// Who is where during one minute of a match.
+import ./setup { Place }
+
+// An index into the squad.
+pub type Child = Size
+
+// `places` has the holder of each position, and `is_here` has an entry for each child.
+pub type Lineup { pub readonly places: List<Child?>, pub readonly is_here: List<Bool> }
+  // **One position.** No child holds two positions at once.
+  claim every a in 0..@places.size {
+    every b in 0..@places.size { a == b or @places[a] is none or @places[a] != @places[b] }
+  }
+
+  // **Only those here.** A child who isn't there is never on the field.
+  claim every holder in @places {
+    if holder is some(child) { child < @is_here.size and @is_here[child] }
+  }
+
+// Every place is open.
+pub fn Lineup.new(place_count: Size, take is_here: List<Bool>) -> Lineup {
+  claim result.places.size == place_count and result.is_here == old is_here
+  claim every holder in result.places { holder is none }
+
+  Lineup { places: List.filled<Child?>(place_count, none), is_here }
+}
+
+pub fn Lineup.place_of(self, child: Child) -> Place? { @places.find(some(child)) }
+
+pub fn Lineup.is_playing(self, child: Child) -> Bool { @places.has(some(child)) }
+
+pub fn Lineup.is_on_bench(self, child: Child) -> Bool {
+  require child < @is_here.size
+
+  @is_here[child] and not @is_playing(child)
+}
+
+// A child who is already on the field trades places with whoever holds this one.
+pub fn Lineup.put(edit self, place: Place, child: Child) {
+  require place < @places.size, child < @is_here.size, @is_here[child]
+
+  claim @is_here == old @is_here and @places.size == old @places.size
+  claim every other in 0..@places.size {
+    @places[other]
+      == if other == place {
+        some(child)
+      } else if (old @places)[other] == some(child) {
+        (old @places)[place]
+      } else {
+        (old @places)[other]
+      }
+  }
+
+  if @place_of(child) is some(held) { @places.swap(held, place) } else { @places[place] = child }
+}
+
+pub fn Lineup.open(edit self, place: Place) {
+  require place < @places.size
+
+  @places[place] = none
+}
+
+test "a child who is put in a second position trades places" {
+  var lineup = Lineup(3, [true, true, true])
+  lineup.put(0, 0)
+  lineup.put(1, 1)
+  lineup.put(1, 0)
+  expect lineup.places == [1, 0, none]
+  lineup.put(2, 0)
+  expect lineup.places == [1, none, 0]
+}
+
+test "a child from the bench sends the holder there" {
+  var lineup = Lineup(1, [true, true, false])
+  lineup.put(0, 0)
+  lineup.put(0, 1)
+  expect lineup.is_playing(1) and lineup.is_on_bench(0) and not lineup.is_on_bench(2)
+  lineup.open(0)
+  expect lineup.is_on_bench(1)
+}

@@ -1,0 +1,20 @@
+// The card tells children and positions apart by name alone, so both follow these rules.
+import unicode
+import ./refusal { Refusal }
+
+// Returns the name without the spaces around it, if it can't be mistaken for one of `others`.
+pub fn checked(typed: Str, others: [Text]) -> Text {
+  name = unicode.trim(typed)
+  if name.is_empty() or name.char_list().any(char => char.is_unsafe_to_print()) {
+    fail Refusal.bad_name
+  }
+
+  key = unicode.name_key(name)
+  if others.any(other => unicode.name_key(other) == key) { fail Refusal.name_taken(name) }
+  name
+}
+
+expect checked(" Ann Lee ", ["Ann"]) == "Ann Lee"
+expect checked("ZOË", ["Zoë"]) fails :name_taken("ZOË")
+expect checked("  ", []) fails :bad_name
+expect checked("Ann\nBo", []) fails :bad_name

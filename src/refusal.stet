@@ -1,0 +1,14 @@
+// Why the sheet wouldn't do what the coach asked, in the words that she sees.
+
+pub type Refusal = bad_length | no_positions | bad_name | name_taken(Text)
+
+pub Refusal is Shown {
+  fn text(self) -> Text {
+    match self {
+      :bad_length => "A match needs a period of a minute or more, and has to fit in a day."
+      :no_positions => "A match needs at least one position."
+      :bad_name => "A name can't be blank or hold control characters."
+      :name_taken(name) => "The name {name} is already taken."
+    }
+  }
+}

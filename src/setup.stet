@@ -1,0 +1,57 @@
+// The shape of a match: its periods and its positions.
+import ./names
+import ./refusal { Refusal }
+
+// The sheet keeps a lineup for each minute, so a match's length needs some bound.
+pub const max_minutes = 24 * 60
+
+// A time in a match, as the number of minutes that have been played by then.
+pub type Minute = Int where 0 <= it <= max_minutes
+pub type Count = Int where 1 <= it <= max_minutes
+
+// An index into a Setup's positions.
+pub type Place = Size
+
+pub type Setup {
+  pub readonly periods: Count,
+  pub readonly period_minutes: Count,
+  pub readonly positions: List<Text>,
+}
+  claim @periods * @period_minutes <= max_minutes
+  claim @positions.size > 0
+
+pub fn Setup.new(periods: Int, period_minutes: Int, positions: [Text]) -> Setup {
+  count = Count.of(periods) else fail Refusal.bad_length
+  each_lasts = Count.of(period_minutes) else fail Refusal.bad_length
+  if count * each_lasts > max_minutes { fail Refusal.bad_length }
+
+  var checked = List<Text>()
+  for position in positions { checked.push(names.checked(position, checked)) }
+  if checked.is_empty() { fail Refusal.no_positions }
+  Setup { periods: count, period_minutes: each_lasts, positions: checked }
+}
+
+pub fn Setup.seven_a_side() -> Setup {
+  Setup { periods: 4, period_minutes: 10, positions: ["GK", "LB", "RB", "LM", "CM", "RM", "ST"] }
+}
+
+pub fn Setup.length(self) -> Count { @periods * @period_minutes }
+
+// Periods are numbered from 1.
+pub fn Setup.period_of(self, minute: Minute) -> Int { minute / @period_minutes + 1 }
+
+pub fn Setup.starts_period(self, minute: Minute) -> Bool { minute % @period_minutes == 0 }
+
+// The youngest teams play without a goalkeeper.
+pub fn Setup.goal(self) -> Place? {
+  claim if result is some(place) { place < @positions.size }
+
+  @positions.find_where(position => position.equals_no_case_ascii("GK"))
+}
+
+expect Setup(2, 25, ["D", "gk"]).goal() == 1 and Setup(2, 25, ["D", "F"]).goal() is none
+expect Setup(24, 60, ["D"]).length() == max_minutes
+expect Setup(each(0, -1, 145, Int.max_value()), 10, ["D"]) fails :bad_length
+expect Setup(4, 0, ["D"]) fails :bad_length
+expect Setup(4, 10, []) fails :no_positions
+expect Setup(4, 10, ["D", "d"]) fails :name_taken("d")

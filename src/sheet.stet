@@ -1,0 +1,51 @@
+// One match's plan. It's kept as a lineup for each minute, so that a period can be cut anywhere.
+// The grid's columns are worked out from that.
+import ./lineup { Lineup }
+import ./setup { Minute, Setup }
+
+pub data Player { name: Text }
+
+pub type Sheet {
+  pub readonly setup: Setup,
+  pub readonly squad: List<Player>,
+  pub readonly lineups: List<Lineup>,
+}
+  claim @lineups.size == @setup.length()
+  claim every lineup in @lineups {
+    lineup.places.size == @setup.positions.size and lineup.is_here.size == @squad.size
+  }
+
+// The minutes from `from` up to `to`, which all have the same lineup.
+pub data Column { from: Minute, to: Minute }
+
+pub fn Sheet.new(take setup: Setup) -> Sheet {
+  lineups = List.filled(setup.length(), Lineup(setup.positions.size, []))
+  Sheet { setup, squad: [], lineups }
+}
+
+// A column is a period, or the part of one between two changes.
+fn Sheet.starts_column(self, minute: Minute) -> Bool {
+  require minute < @lineups.size
+
+  @setup.starts_period(minute) or @lineups[minute] != @lineups[minute - 1]
+}
+
+pub fn Sheet.column_at(self, minute: Minute) -> Column {
+  require minute < @lineups.size
+
+  claim result.from <= minute < result.to <= @lineups.size
+
+  var from = minute, to = minute + 1
+  while not @starts_column(from) { from -= 1 }
+  while to < @lineups.size and not @starts_column(to) { to += 1 }
+  Column { from, to }
+}
+
+pub fn Sheet.columns(self) -> List<Column> {
+  var columns = List<Column>()
+  for minute in 0..@lineups.size {
+    if @starts_column(minute) { columns.push(@column_at(minute)) }
+  }
+
+  columns
+}
