@@ -1,14 +1,103 @@
 // The state of the interface, and what the coach can do to it. This module knows nothing about the
 // screen or the disk.
+import ./lineup { Child }
+import ./refusal { Refusal }
 import ./setup { Minute, Place }
-import ./sheet { Column, Sheet }
+import ./sheet { Column, Player, Sheet }
 
 // The cursor is in the column that has this minute, however the columns are later cut or joined.
 pub data Cursor { minute: Minute = 0, place: Place = 0 }
 
-pub data App { sheet: Sheet, cursor: Cursor = Cursor {} }
+pub type Page = grid | squad
 
-pub fn App.new(take sheet: Sheet) -> App { App { sheet } }
+// A question that's answered by typing a line.
+pub type Question = new_name | name(Child) | carried(Child)
+
+pub type Dialog = question(Question)
+
+pub data App {
+  sheet: Sheet,
+  page: Page = :grid,
+  cursor: Cursor = Cursor {},
+  // The selected row of the squad page.
+  child: Child = 0,
+  dialog: Dialog? = none,
+  // The text in a dialog's input.
+  typed: Text = "",
+  // Why the last key did nothing.
+  complaint: Text = "",
+  // The sheet before each change, for undo.
+  earlier: List<Frozen<Sheet>> = [],
+}
+
+// A new team begins with its names.
+pub fn App.new(take sheet: Sheet) -> App {
+  if not sheet.squad.is_empty() { return App { sheet } }
+  App { sheet, page: :squad, dialog: :question(:new_name) }
+}
+
+// Every change to the sheet comes through here, so that it can be undone, and so that one that's
+// refused changes nothing. Returns false if it was refused.
+pub fn App.change(edit self, action: fn(edit Sheet) fails Refusal) -> Bool {
+  var changed = @sheet
+  action(edit changed) catch refusal {
+    @complaint = refusal.text()
+    return false
+  }
+
+  if changed != @sheet { @earlier.push(Frozen.of(replace(edit @sheet, changed))) }
+  @keep_selection_inside()
+  true
+}
+
+pub fn App.undo(edit self) {
+  before = @earlier.pop() else return @complaint.add("There's nothing to undo.")
+  @sheet = before
+  @keep_selection_inside()
+}
+
+fn App.keep_selection_inside(edit self) {
+  if @child >= @sheet.squad.size { @child = max(@sheet.squad.size - 1, 0) }
+}
+
+pub fn App.ask(edit self, question: Question) {
+  @dialog = :question(question)
+  @typed = if question is :name(child) { @sheet.squad[child].name } else { "" }
+}
+
+// A question stays open if its answer is refused, and after a new name, to take the next one.
+pub fn App.answer(edit self, question: Question) {
+  typed = copy @typed
+  if typed.is_blank() { return @close_dialog() }
+  is_accepted = @change(sheet => match question {
+    :new_name => sheet.add_player(Player { name: typed })
+    :name(child) => sheet.rename(child, typed)
+    :carried(child) => sheet.set_carried(child, number(typed))
+  })
+
+  if not is_accepted { return }
+
+  if question is :new_name {
+    @child = @sheet.squad.size - 1
+    @typed.clear()
+  } else {
+    @close_dialog()
+  }
+}
+
+fn number(typed: Str) -> Int { typed.trim().to_int() else fail Refusal.not_a_number }
+
+pub fn App.close_dialog(edit self) { @dialog = none }
+
+pub fn App.toggle_keeps_goal(edit self) {
+  child = @child
+  _ = @change(sheet => sheet.set_keeps_goal(child, not sheet.squad[child].keeps_goal))
+}
+
+pub fn App.remove_player(edit self) {
+  child = @child
+  _ = @change(sheet => sheet.remove_player(child))
+}
 
 pub fn App.column(self) -> Column { @sheet.column_at(@cursor.minute) }
 

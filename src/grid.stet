@@ -1,6 +1,7 @@
 // Draws the grid of positions against periods.
 import extra/tui { Frame, Style }
 import ./app { Cursor }
+import ./paint { widest }
 import ./sheet { Column, Sheet }
 
 const gap = 2
@@ -14,15 +15,13 @@ fn heading(sheet: Sheet, column: Column) -> Text {
   "P{sheet.setup.period_of(column.from)} {times}"
 }
 
-fn widest(texts: [Text]) -> Size { texts.map(text => tui.display_width(text)).max() else 0 }
-
 // What doesn't fit is scrolled to keep the cursor in sight, and arrows show where there's more.
 pub fn draw(edit frame: Frame, sheet: Sheet, cursor: Cursor) {
   columns = sheet.columns()
   positions = sheet.setup.positions
   left = widest(positions) + gap
   headings = columns.map(column => heading(sheet, column))
-  width = max(widest(headings), widest(sheet.squad.map(player => player.name))) + gap
+  width = max(widest(headings), widest(sheet.names())) + gap
 
   selected = columns.count(column => column.to <= cursor.minute)
   (first, end) = window(columns.size, selected, (frame.columns - left) / width)
@@ -44,7 +43,7 @@ pub fn draw(edit frame: Frame, sheet: Sheet, cursor: Cursor) {
     }
   }
 
-  arrow = Style { color: :cyan, bold: true }
+  arrow = paint.accent
   if first > 0 { frame.put(left - 1, 0, "‹", arrow) }
   if end < columns.size { frame.put(left + (end - first) * width - 1, 0, "›", arrow) }
   if top > 0 { frame.put(left - 1, heading_rows, "↑", arrow) }

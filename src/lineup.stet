@@ -59,6 +59,27 @@ pub fn Lineup.open(edit self, place: Place) {
   @places[place] = none
 }
 
+pub fn Lineup.add_child(edit self, is_here: Bool) {
+  claim @places == old @places and @is_here == old @is_here + [is_here]
+
+  @is_here.push(is_here)
+}
+
+// The child's place opens, and the children after that one are renumbered.
+pub fn Lineup.remove_child(edit self, child: Child) {
+  require child < @is_here.size
+
+  claim @places.size == old @places.size and @is_here.size == old @is_here.size - 1
+
+  @places = @places.map(holder => renumbered(holder, child))
+  @is_here.remove(child)
+}
+
+fn renumbered(holder: Child?, removed: Child) -> Child? {
+  child = try holder
+  if child == removed { none } else if child > removed { child - 1 } else { child }
+}
+
 test "a child who is put in a second position trades places" {
   var lineup = Lineup(3, [true, true, true])
   lineup.put(0, 0)
@@ -76,4 +97,11 @@ test "a child from the bench sends the holder there" {
   expect lineup.is_playing(1) and lineup.is_on_bench(0) and not lineup.is_on_bench(2)
   lineup.open(0)
   expect lineup.is_on_bench(1)
+}
+
+test "removing a child leaves the others where they were" {
+  var lineup = Lineup(3, [true, true, false, true])
+  for place, child in [3, 1, 0] { lineup.put(place, child) }
+  lineup.remove_child(1)
+  expect lineup.places == [2, none, 0] and lineup.is_here == [true, false, true]
 }

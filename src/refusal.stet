@@ -1,6 +1,12 @@
 // Why the sheet wouldn't do what the coach asked, in the words that she sees.
 
-pub type Refusal = bad_length | no_positions | bad_name | name_taken(Text)
+pub type Refusal =
+  | bad_length
+  | no_positions
+  | bad_name
+  | name_taken(Text)
+  | not_a_number
+  | too_large
 
 pub Refusal is Shown {
   fn text(self) -> Text {
@@ -9,6 +15,8 @@ pub Refusal is Shown {
       :no_positions => "A match needs at least one position."
       :bad_name => "A name can't be blank or hold control characters."
       :name_taken(name) => "The name {name} is already taken."
+      :not_a_number => "That has to be a whole number."
+      :too_large => "That number is too large to keep."
     }
   }
 }

@@ -1,9 +1,17 @@
 // One match's plan. It's kept as a lineup for each minute, so that a period can be cut anywhere.
 // The grid's columns are worked out from that.
-import ./lineup { Lineup }
+import ./lineup { Child, Lineup }
+import ./names
+import ./refusal { Refusal }
 import ./setup { Minute, Setup }
 
-pub data Player { name: Text }
+pub data Player {
+  name: Text,
+  keeps_goal: Bool = true,
+  // The seconds by which this child was short over all earlier weeks. It's negative for a child who
+  // has had extra.
+  carried: i32 = 0,
+}
 
 pub type Sheet {
   pub readonly setup: Setup,
@@ -48,4 +56,40 @@ pub fn Sheet.columns(self) -> List<Column> {
   }
 
   columns
+}
+
+pub fn Sheet.names(self) -> List<Text> { @squad.map(player => player.name) }
+
+pub fn Sheet.add_player(edit self, take player: Player) {
+  name = names.checked(player.name, @names())
+  @squad.push(Player { ..player, name })
+  for edit lineup in @lineups { lineup.add_child(true) }
+}
+
+pub fn Sheet.remove_player(edit self, child: Child) {
+  require child < @squad.size
+
+  @squad.remove(child)
+  for edit lineup in @lineups { lineup.remove_child(child) }
+}
+
+pub fn Sheet.rename(edit self, child: Child, name: Str) {
+  require child < @squad.size
+
+  var others = @names()
+  others.remove(child)
+  @squad[child].name = names.checked(name, others)
+}
+
+pub fn Sheet.set_keeps_goal(edit self, child: Child, keeps_goal: Bool) {
+  require child < @squad.size
+
+  @squad[child].keeps_goal = keeps_goal
+}
+
+pub fn Sheet.set_carried(edit self, child: Child, minutes: Int) {
+  require child < @squad.size
+
+  seconds = minutes.checked_mul(60) else fail Refusal.too_large
+  @squad[child].carried = i32.of(seconds) else fail Refusal.too_large
 }

@@ -1,23 +1,36 @@
-// What the screen shows, and what each key does.
+// The frame around the pages, and the keys that work on all of them.
 import extra/term_ui as ui
-import extra/tui { Style }
 import ./app { App }
-import ./grid
+import ./dialogs
+import ./grid_page
+import ./paint
 import ./sheet { Sheet }
+import ./squad_page
 
 // This runs again after every key, so the state is only changed inside a handler.
 pub fn show(edit app: App) {
-  ui.column(padding: (1, 0), () => {
-    ui.label(title(app.sheet), style: Style { color: :green, bold: true })
-    ui.canvas((edit frame) => grid.draw(edit frame, app.sheet, app.cursor))
-    ui.key_help()
+  // A complaint lasts until the next key.
+  ui.intercept_keys(_ => {
+    app.complaint.clear()
+    false
   })
 
-  if ui.is_pressed(:up) { app.move_up() }
-  if ui.is_pressed(:down) { app.move_down() }
-  if ui.is_pressed(:left) { app.move_left() }
-  if ui.is_pressed(:right) { app.move_right() }
-  if ui.is_pressed(:char('q'), help: "quit") { ui.quit() }
+  ui.column(padding: (1, 0), () => {
+    ui.label(title(app.sheet), style: paint.title)
+    match app.page {
+      :grid => grid_page.show(edit app)
+      :squad => squad_page.show(edit app)
+    }
+
+    if ui.is_pressed(:char('u'), help: "undo") { app.undo() }
+    if ui.is_pressed(:char('q'), help: "quit") { ui.quit() }
+    if app.dialog is none {
+      if not app.complaint.is_empty() { ui.text(app.complaint, style: paint.problem) }
+      ui.key_help()
+    }
+  })
+
+  if app.dialog is some(dialog) { dialogs.show(edit app, dialog) }
 }
 
 fn title(sheet: Sheet) -> Text {

@@ -1,10 +1,12 @@
 // A Session runs the view with no terminal.
-import ./setup { Setup }
+import extra/tui
+import ./samples { team }
 
 const up = "\x1b[A"
 const down = "\x1b[B"
 const right = "\x1b[C"
 const left = "\x1b[D"
+const escape = "\x1b"
 
 type Screen { app: App, session: ui.Session }
 
@@ -24,15 +26,39 @@ fn Screen.press(edit self, keys: Str) -> Text {
 }
 
 test "the grid has a column for each period and a row for each position" {
-  var screen = Screen(Sheet(Setup.seven_a_side()))
+  var screen = Screen(team(10))
   text = screen.press("")
   expect text.contains("P1 0-10 P2 10-20 P3 20-30 P4 30-40\nGK · · · ·\nLB · · · ·")
 }
 
 test "the cursor stops at the edges, and a small screen scrolls to it" {
-  var screen = Screen(Sheet(Setup.seven_a_side()), (30, 7))
+  var screen = Screen(team(10), (30, 7))
   expect screen.press(up + left).contains("P1 0-10 P2 10-20 ›\nGK")
   text = screen.press(down.repeat(9) + right.repeat(9))
   expect text.contains("‹P3 20-30 P4 30-40") and text.contains("ST · ·")
   expect screen.app.cursor == app.Cursor { minute: 30, place: 6 }
+}
+
+test "a new team starts by taking names, until a blank one" {
+  var screen = Screen(team(0))
+  expect screen.press("Ann\rquinn\rANN\r").contains("The name ANN is already taken.")
+  expect not screen.press("a\r").contains("taken")
+  expect screen.press("\r").contains("Ann yes even\nquinn yes even\nANNa yes even")
+  expect screen.press(escape).contains("GK · · · ·")
+}
+
+test "the squad page changes a child's details" {
+  var screen = Screen(team(3))
+  expect screen.press("s{down}rb\rgo12\r").contains("Bob no owed 12 min")
+  expect screen.press("o-3\r").contains("Bob no 3 min ahead")
+  expect screen.press("r\r").contains("Bob no") and screen.app.dialog is none
+  expect screen.press("ox\r").contains("whole number")
+  expect screen.press("\x7f99999999999\r").contains("too large")
+}
+
+test "undo takes back one change at a time" {
+  var screen = Screen(team(2))
+  expect not screen.press("s{down}ddd").contains("Ann")
+  expect screen.press("u").contains("Ann") and screen.app.sheet.squad.size == 1
+  expect screen.press("uu").contains("nothing to undo") and screen.app.sheet == team(2)
 }

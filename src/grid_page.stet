@@ -1,0 +1,14 @@
+// The main page, where the coach fills the grid.
+import extra/term_ui as ui
+import ./app { App }
+import ./grid
+
+pub fn show(edit app: App) {
+  ui.canvas((edit frame) => grid.draw(edit frame, app.sheet, app.cursor))
+
+  if ui.is_pressed(:up) { app.move_up() }
+  if ui.is_pressed(:down) { app.move_down() }
+  if ui.is_pressed(:left) { app.move_left() }
+  if ui.is_pressed(:right) { app.move_right() }
+  if ui.is_pressed(:char('s'), help: "squad") { app.page = :squad }
+}

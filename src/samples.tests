@@ -1,0 +1,12 @@
+// Sheets that several modules' tests start from.
+import ./setup { Setup }
+import ./sheet { Player, Sheet }
+
+const children: List<Text> = ["Ann", "Bo", "Cy", "Dev", "Eli", "Fay", "Gus", "Hal", "Ivy", "Jo"]
+
+// An empty grid of four periods of ten minutes.
+pub fn team(size: Size, positions: Str = "GK LB RB LM CM RM ST") -> Sheet {
+  var sheet = Sheet(Setup(4, 10, positions.words().map(word => copy word)))
+  for name in children[..size] { sheet.add_player(Player { name }) }
+  sheet
+}
