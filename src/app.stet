@@ -13,7 +13,7 @@ pub type Page = grid | squad
 // A question that's answered by typing a line.
 pub type Question = new_name | name(Child) | carried(Child)
 
-pub type Dialog = question(Question)
+pub type Dialog = question(Question) | pick
 
 pub data App {
   sheet: Sheet,
@@ -22,7 +22,8 @@ pub data App {
   // The selected row of the squad page.
   child: Child = 0,
   dialog: Dialog? = none,
-  // The text in a dialog's input.
+  // The selected row of a dialog's list, and the text in its input.
+  choice: Size = 0,
   typed: Text = "",
   // Why the last key did nothing.
   complaint: Text = "",
@@ -88,6 +89,38 @@ pub fn App.answer(edit self, question: Question) {
 fn number(typed: Str) -> Int { typed.trim().to_int() else fail Refusal.not_a_number }
 
 pub fn App.close_dialog(edit self) { @dialog = none }
+
+// The children who could be given the place under the cursor, with the bench first.
+pub fn App.candidates(self) -> List<Child> {
+  lineup = @sheet.lineups[@cursor.minute]
+  var here = List<Child>()
+  for child, is_here in lineup.is_here {
+    if is_here { here.push(child) }
+  }
+
+  here.sorted_by(child => lineup.is_playing(child))
+}
+
+pub fn App.start_pick(edit self) {
+  if @candidates().is_empty() { return @complaint.add("There's nobody to pick.") }
+  @dialog = :pick
+  @choice = 0
+}
+
+// Picking moves on to the next position, so that a column can be filled from the top.
+pub fn App.pick(edit self) {
+  @close_dialog()
+  if @assign(@candidates()[@choice]) { @move_down() }
+}
+
+pub fn App.open_place(edit self) { _ = @assign(none) }
+
+fn App.assign(edit self, holder: Child?) -> Bool {
+  cursor = @cursor
+  @change(sheet => sheet.assign(cursor.minute, cursor.place, holder))
+}
+
+pub fn App.clear_grid(edit self) { _ = @change(sheet => sheet.open_places_from(0)) }
 
 pub fn App.toggle_keeps_goal(edit self) {
   child = @child

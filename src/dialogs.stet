@@ -1,12 +1,14 @@
 // The boxes that open over a page.
 import extra/term_ui as ui
 import ./app { App, Dialog, Question }
+import ./lineup { Child }
 import ./paint
 import ./sheet { Sheet }
 
 pub fn show(edit app: App, dialog: Dialog) {
   match dialog {
     :question(question) => ask(edit app, question)
+    :pick => pick(edit app)
   }
 }
 
@@ -36,4 +38,35 @@ fn ask(edit app: App, question: Question) {
     ui.text(prompt)
     if ui.text_input("answer", edit state.typed) { state.answer(question) }
   })
+}
+
+fn pick(edit app: App) {
+  column = app.column()
+  title = "{app.sheet.setup.positions[app.cursor.place]}, minutes {column.from}-{column.to}"
+  candidates = app.candidates()
+  columns = [ui.TableColumn { title: "Child" }, ui.TableColumn { title: "Now" }]
+  framed(edit app, title, "pick", (edit state) => {
+    height = ui.Length.at_most(candidates.size + 1)
+    state.choice = ui.table_list(
+      "candidates",
+      columns,
+      candidates.size,
+      state.choice,
+      height: height,
+      (row, field) => {
+        child = candidates[row]
+        ui.label(if field == 0 { state.sheet.squad[child].name } else { whereabouts(state, child) })
+      },
+    )
+    if ui.is_pressed(:enter) { state.pick() }
+  })
+}
+
+// The coach may put anyone in goal, but she's told who would rather not.
+fn whereabouts(app: App, child: Child) -> Text {
+  setup = app.sheet.setup
+  held = app.sheet.lineups[app.cursor.minute].place_of(child)
+  now = if held is some(place) { "at {setup.positions[place]}" } else { "bench" }
+  is_unwilling = setup.goal() == some(app.cursor.place) and not app.sheet.squad[child].keeps_goal
+  if is_unwilling { "{now}, not a keeper" } else { now }
 }

@@ -59,6 +59,8 @@ pub fn Lineup.open(edit self, place: Place) {
   @places[place] = none
 }
 
+pub fn Lineup.open_all(edit self) { @places = List.filled<Child?>(@places.size, none) }
+
 pub fn Lineup.add_child(edit self, is_here: Bool) {
   claim @places == old @places and @is_here == old @is_here + [is_here]
 

@@ -3,7 +3,7 @@
 import ./lineup { Child, Lineup }
 import ./names
 import ./refusal { Refusal }
-import ./setup { Minute, Setup }
+import ./setup { Minute, Place, Setup }
 
 pub data Player {
   name: Text,
@@ -42,6 +42,7 @@ pub fn Sheet.column_at(self, minute: Minute) -> Column {
   require minute < @lineups.size
 
   claim result.from <= minute < result.to <= @lineups.size
+  claim every other in result.from..result.to { @lineups[other] == @lineups[minute] }
 
   var from = minute, to = minute + 1
   while not @starts_column(from) { from -= 1 }
@@ -56,6 +57,30 @@ pub fn Sheet.columns(self) -> List<Column> {
   }
 
   columns
+}
+
+pub fn Sheet.set_lineup(edit self, column: Column, lineup: Lineup) {
+  require column.from <= column.to <= @lineups.size
+  require lineup.places.size == @setup.positions.size, lineup.is_here.size == @squad.size
+
+  claim self == Sheet { ..old self, lineups: @lineups }
+  claim every minute in 0..@lineups.size {
+    @lineups[minute]
+      == if column.from <= minute < column.to { lineup } else { (old @lineups)[minute] }
+  }
+
+  for minute in column.from..column.to { @lineups[minute] = lineup }
+}
+
+// Gives a child a place for the whole column that has this minute, or with none, opens the place.
+pub fn Sheet.assign(edit self, minute: Minute, place: Place, holder: Child?) {
+  var lineup = copy @lineups[minute]
+  if holder is some(child) { lineup.put(place, child) } else { lineup.open(place) }
+  @set_lineup(@column_at(minute), lineup)
+}
+
+pub fn Sheet.open_places_from(edit self, from: Minute) {
+  for minute in from..@lineups.size { @lineups[minute].open_all() }
 }
 
 pub fn Sheet.names(self) -> List<Text> { @squad.map(player => player.name) }

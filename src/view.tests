@@ -62,3 +62,29 @@ test "undo takes back one change at a time" {
   expect screen.press("u").contains("Ann") and screen.app.sheet.squad.size == 1
   expect screen.press("uu").contains("nothing to undo") and screen.app.sheet == team(2)
 }
+
+test "Enter picks a child for a place, and moves down" {
+  var screen = Screen(team(3))
+  expect screen.press("sg{escape}{right}\r").contains("Ann bench, not a keeper")
+  expect screen.press("{down}\r\r\r").contains("GK · Bo · ·")
+  expect screen.press("").contains("LB · Ann · ·")
+}
+
+test "picking a child who is on the field swaps the two" {
+  var screen = Screen(team(2))
+  expect screen.press("\r\r\r\r{up}\r").contains("Ann at GK")
+  _ = screen.press("\r")
+  expect screen.app.sheet.lineups[9].places[..2] == [1, 0]
+}
+
+test "x empties a place, and X the whole grid" {
+  var screen = Screen(team(2))
+  expect screen.press("\r\r\r\r{up}x").contains("LB · · · ·")
+  expect screen.press("").contains("GK Ann")
+  expect screen.press("X").contains("GK · · · ·") and screen.app.sheet == team(2)
+}
+
+test "with no squad, there's nobody to pick" {
+  var screen = Screen(team(0))
+  expect screen.press("\r{escape}\r").contains("nobody to pick")
+}
