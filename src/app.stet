@@ -4,6 +4,7 @@ import ./lineup { Child }
 import ./refusal { Refusal }
 import ./setup { Minute, Place }
 import ./sheet { Column, Player, Sheet }
+import ./tally
 
 // The cursor is in the column that has this minute, however the columns are later cut or joined.
 pub data Cursor { minute: Minute = 0, place: Place = 0 }
@@ -90,15 +91,13 @@ fn number(typed: Str) -> Int { typed.trim().to_int() else fail Refusal.not_a_num
 
 pub fn App.close_dialog(edit self) { @dialog = none }
 
-// The children who could be given the place under the cursor, with the bench first.
+// The children who could be given the place under the cursor, with the bench first, and then those
+// furthest below their share.
 pub fn App.candidates(self) -> List<Child> {
   lineup = @sheet.lineups[@cursor.minute]
-  var here = List<Child>()
-  for child, is_here in lineup.is_here {
-    if is_here { here.push(child) }
-  }
-
-  here.sorted_by(child => lineup.is_playing(child))
+  below = @sheet.children().map(child => tally.seconds_below_share(@sheet, child))
+  here = @sheet.children().filter(child => lineup.is_here[child])
+  here.sorted_by(child => (lineup.is_playing(child), -below[child]))
 }
 
 pub fn App.start_pick(edit self) {

@@ -1,9 +1,11 @@
 // The boxes that open over a page.
 import extra/term_ui as ui
 import ./app { App, Dialog, Question }
+import ./board
 import ./lineup { Child }
 import ./paint
 import ./sheet { Sheet }
+import ./tally
 
 pub fn show(edit app: App, dialog: Dialog) {
   match dialog {
@@ -44,29 +46,39 @@ fn pick(edit app: App) {
   column = app.column()
   title = "{app.sheet.setup.positions[app.cursor.place]}, minutes {column.from}-{column.to}"
   candidates = app.candidates()
-  columns = [ui.TableColumn { title: "Child" }, ui.TableColumn { title: "Now" }]
   framed(edit app, title, "pick", (edit state) => {
-    height = ui.Length.at_most(candidates.size + 1)
     state.choice = ui.table_list(
       "candidates",
-      columns,
+      pick_columns,
       candidates.size,
       state.choice,
-      height: height,
-      (row, field) => {
-        child = candidates[row]
-        ui.label(if field == 0 { state.sheet.squad[child].name } else { whereabouts(state, child) })
-      },
+      height: :at_most(candidates.size + 1),
+      (row, field) => ui.label(
+        pick_cell(state, candidates[row], field),
+        align: pick_columns[field].align,
+      ),
     )
     if ui.is_pressed(:enter) { state.pick() }
   })
 }
 
-// The coach may put anyone in goal, but she's told who would rather not.
-fn whereabouts(app: App, child: Child) -> Text {
-  setup = app.sheet.setup
-  held = app.sheet.lineups[app.cursor.minute].place_of(child)
-  now = if held is some(place) { "at {setup.positions[place]}" } else { "bench" }
-  is_unwilling = setup.goal() == some(app.cursor.place) and not app.sheet.squad[child].keeps_goal
-  if is_unwilling { "{now}, not a keeper" } else { now }
+const pick_columns = [
+  ui.TableColumn { title: "Child" },
+  ui.TableColumn { title: "Now", width: :fixed(20) },
+  ui.TableColumn { title: "Goal", width: :fixed(5), align: :right },
+  ui.TableColumn { title: "Short", width: :fixed(6), align: :right },
+]
+
+fn pick_cell(app: App, child: Child, field: Size) -> Text {
+  sheet = app.sheet
+  now = board.whereabouts(sheet, sheet.lineups[app.cursor.minute], child)
+
+  // The coach may put anyone in goal, but she's told who would rather not.
+  is_unwilling = sheet.setup.goal() == some(app.cursor.place) and not sheet.squad[child].keeps_goal
+  match field {
+    0 => sheet.squad[child].name
+    1 => if is_unwilling { "{now}, not a keeper" } else { now }
+    2 => "{tally.goal_minutes(sheet, child)}"
+    else => "{paint.whole_minutes(tally.seconds_below_share(sheet, child))}"
+  }
 }

@@ -9,6 +9,16 @@ const heading_rows = 1
 
 pub fn height(sheet: Sheet) -> Size { heading_rows + sheet.setup.positions.size }
 
+pub fn width(sheet: Sheet) -> Size {
+  label_width(sheet) + sheet.columns().size * column_width(sheet)
+}
+
+fn label_width(sheet: Sheet) -> Size { widest(sheet.setup.positions) + gap }
+
+fn column_width(sheet: Sheet) -> Size {
+  widest(sheet.columns().map(column => heading(sheet, column)) + sheet.names()) + gap
+}
+
 fn heading(sheet: Sheet, column: Column) -> Text {
   times = "{column.from}-{column.to}"
   if not sheet.setup.starts_period(column.from) { return times }
@@ -19,33 +29,31 @@ fn heading(sheet: Sheet, column: Column) -> Text {
 pub fn draw(edit frame: Frame, sheet: Sheet, cursor: Cursor) {
   columns = sheet.columns()
   positions = sheet.setup.positions
-  left = widest(positions) + gap
-  headings = columns.map(column => heading(sheet, column))
-  width = max(widest(headings), widest(sheet.names())) + gap
+  left = label_width(sheet)
+  step = column_width(sheet)
 
   selected = columns.count(column => column.to <= cursor.minute)
-  (first, end) = window(columns.size, selected, (frame.columns - left) / width)
+  (first, end) = window(columns.size, selected, (frame.columns - left) / step)
   (top, bottom) = window(positions.size, cursor.place, frame.rows - heading_rows)
 
   for place in top..bottom {
-    frame.put(0, heading_rows + place - top, positions[place], Style { bold: true })
+    frame.put(0, heading_rows + place - top, positions[place], paint.heading)
   }
 
   for index in first..end {
-    x = left + (index - first) * width
-    frame.put(x, 0, headings[index], Style { bold: true })
+    x = left + (index - first) * step
+    frame.put(x, 0, heading(sheet, columns[index]), paint.heading)
     for place in top..bottom {
       holder = sheet.lineups[columns[index].from].places[place]
       name: Str = if holder is some(child) { sheet.squad[child].name } else { "·" }
       style = Style { reverse: index == selected and place == cursor.place }
-      frame.put(x, heading_rows + place - top, name, style)
-      frame.append(" ".repeat(width - gap - tui.display_width(name)), style)
+      frame.put(x, heading_rows + place - top, paint.padded(name, step - gap), style)
     }
   }
 
   arrow = paint.accent
   if first > 0 { frame.put(left - 1, 0, "‹", arrow) }
-  if end < columns.size { frame.put(left + (end - first) * width - 1, 0, "›", arrow) }
+  if end < columns.size { frame.put(left + (end - first) * step - 1, 0, "›", arrow) }
   if top > 0 { frame.put(left - 1, heading_rows, "↑", arrow) }
   if bottom < positions.size { frame.put(left - 1, frame.rows - 1, "↓", arrow) }
 }

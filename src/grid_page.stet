@@ -1,10 +1,10 @@
 // The main page, where the coach fills the grid.
 import extra/term_ui as ui
 import ./app { App }
-import ./grid
+import ./board
 
 pub fn show(edit app: App) {
-  ui.canvas((edit frame) => grid.draw(edit frame, app.sheet, app.cursor))
+  board.show(app.sheet, app.cursor)
 
   if ui.is_pressed(:up) { app.move_up() }
   if ui.is_pressed(:down) { app.move_down() }

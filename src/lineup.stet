@@ -28,6 +28,10 @@ pub fn Lineup.place_of(self, child: Child) -> Place? { @places.find(some(child))
 
 pub fn Lineup.is_playing(self, child: Child) -> Bool { @places.has(some(child)) }
 
+pub fn Lineup.playing_count(self) -> Size { @places.count(holder => holder is not none) }
+
+pub fn Lineup.here_count(self) -> Size { @is_here.count(is_here => is_here) }
+
 pub fn Lineup.is_on_bench(self, child: Child) -> Bool {
   require child < @is_here.size
 

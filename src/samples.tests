@@ -10,3 +10,15 @@ pub fn team(size: Size, positions: Str = "GK LB RB LM CM RM ST") -> Sheet {
   for name in children[..size] { sheet.add_player(Player { name }) }
   sheet
 }
+
+// Fills a period from each line of names, in which "-" leaves a place open.
+pub fn filled(take sheet: Sheet, periods: [Str]) -> Sheet {
+  for period, line in periods {
+    for place, name in line.words().list() {
+      holder = sheet.squad.find_where(player => player.name == name)
+      sheet.assign(period * sheet.setup.period_minutes, place, holder)
+    }
+  }
+
+  sheet
+}

@@ -83,6 +83,8 @@ pub fn Sheet.open_places_from(edit self, from: Minute) {
   for minute in from..@lineups.size { @lineups[minute].open_all() }
 }
 
+pub fn Sheet.children(self) -> List<Child> { List.filled_by(@squad.size, child => child) }
+
 pub fn Sheet.names(self) -> List<Text> { @squad.map(player => player.name) }
 
 pub fn Sheet.add_player(edit self, take player: Player) {

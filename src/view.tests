@@ -1,6 +1,6 @@
 // A Session runs the view with no terminal.
 import extra/tui
-import ./samples { team }
+import ./samples { filled, team }
 
 const up = "\x1b[A"
 const down = "\x1b[B"
@@ -32,7 +32,7 @@ test "the grid has a column for each period and a row for each position" {
 }
 
 test "the cursor stops at the edges, and a small screen scrolls to it" {
-  var screen = Screen(team(10), (30, 7))
+  var screen = Screen(team(10), (30, 12))
   expect screen.press(up + left).contains("P1 0-10 P2 10-20 ›\nGK")
   text = screen.press(down.repeat(9) + right.repeat(9))
   expect text.contains("‹P3 20-30 P4 30-40") and text.contains("ST · ·")
@@ -72,7 +72,7 @@ test "Enter picks a child for a place, and moves down" {
 
 test "picking a child who is on the field swaps the two" {
   var screen = Screen(team(2))
-  expect screen.press("\r\r\r\r{up}\r").contains("Ann at GK")
+  expect screen.press("\r\r\r\r{up}\r").contains("Ann GK")
   _ = screen.press("\r")
   expect screen.app.sheet.lineups[9].places[..2] == [1, 0]
 }
@@ -87,4 +87,28 @@ test "x empties a place, and X the whole grid" {
 test "with no squad, there's nobody to pick" {
   var screen = Screen(team(0))
   expect screen.press("\r{escape}\r").contains("nobody to pick")
+}
+
+test "each child's figures are below the grid, or beside it on a wide screen" {
+  var sheet = filled(team(3, "GK D"), ["Ann Bo", "Bo Ann", "Ann Bo", "Ann Cy"])
+  sheet.set_carried(2, 5)
+  var screen = Screen(sheet)
+  text = screen.press("")
+  expect text.contains("\nChild Now Min Goal Bench Share Owed Short\nAnn GK 40 30 0 27 0 -13\n")
+  expect text.contains("Cy bench 10 0 3 27 5 22")
+  expect text.contains("Less than half of today's share: Cy")
+  screen.session.resize((120, 24))
+  expect screen.press("").contains("GK Ann Bo Ann Ann Ann GK 40 30 0 27 0 -13")
+}
+
+test "Page Down reaches the last child on a short screen" {
+  var screen = Screen(team(10), (80, 18))
+  expect not screen.press("").contains("Jo")
+  expect screen.press("\x1b[6~\x1b[6~").contains("Jo bench")
+}
+
+test "the picker begins with the child who is furthest below their share" {
+  var screen = Screen(filled(team(3, "D"), ["Ann", "Bo"]))
+  expect screen.press("").contains("2 open places")
+  expect screen.press("{right}{right}\r\r").contains("D Ann Bo Cy ·")
 }

@@ -1,0 +1,108 @@
+// The grid with each child's figures, and a line about what needs attention.
+import extra/term_ui as ui
+import extra/tui { Run, Style }
+import ./app { Cursor }
+import ./grid
+import ./lineup { Child, Lineup }
+import ./paint { whole_minutes }
+import ./sheet { Sheet }
+import ./tally
+
+const figure_titles = ["Min", "Goal", "Bench", "Share", "Owed", "Short"]
+const figure_width = 6
+const gap = 2
+
+// The figures go beside the grid if there's room, and otherwise below it.
+pub fn show(sheet: Sheet, cursor: Cursor) {
+  ui.with_size((columns, rows) => {
+    if grid.width(sheet) + gap + figures_width(sheet) <= columns {
+      ui.row(height: :fill, gap: gap, () => {
+        ui.canvas(
+          width: :fixed(grid.width(sheet)),
+          (edit frame) => grid.draw(edit frame, sheet, cursor),
+        )
+        figures(sheet, cursor)
+      })
+    } else {
+      ui.column(height: :fill, gap: 1, () => {
+        height = min(grid.height(sheet), rows * 2 / 3)
+        ui.canvas(height: :fixed(height), (edit frame) => grid.draw(edit frame, sheet, cursor))
+        figures(sheet, cursor)
+      })
+    }
+  })
+
+  if warning(sheet) is some(text) { ui.label(text, style: paint.warning) }
+}
+
+fn name_width(sheet: Sheet) -> Size { max(paint.widest(sheet.names()), "Child".size) + gap }
+
+fn now_width(sheet: Sheet) -> Size { max(paint.widest(sheet.setup.positions), "bench".size) }
+
+// The last column is for the scroll bar.
+fn figures_width(sheet: Sheet) -> Size {
+  name_width(sheet) + now_width(sheet) + figure_titles.size * figure_width + 1
+}
+
+fn figures(sheet: Sheet, cursor: Cursor) {
+  ui.column(width: :fill, height: :fill, () => {
+    titles = figure_titles.map(title => title.pad_start(figure_width)).join("")
+    ui.label(
+      "Child".pad_end(name_width(sheet)) + "Now".pad_end(now_width(sheet)) + titles,
+      style: paint.heading,
+    )
+    ui.scroll_list("figures", sheet.squad.size, takes_focus: false, child => {
+      ui.styled_text(figures_row(sheet, cursor, child), wraps: false)
+    })
+  })
+}
+
+fn figures_row(sheet: Sheet, cursor: Cursor, child: Child) -> List<Run> {
+  lineup = sheet.lineups[cursor.minute]
+  is_selected = lineup.places[cursor.place] == some(child)
+  bench_run = tally.bench_run(sheet, child)
+  short = whole_minutes(tally.seconds_below_share(sheet, child))
+  [
+    Run {
+      text: paint.padded(sheet.squad[child].name, name_width(sheet)),
+      style: if is_selected { paint.accent } else { Style {} },
+    },
+    Run {
+      text: paint.padded(whereabouts(sheet, lineup, child), now_width(sheet)),
+      style: Style { dim: not lineup.is_playing(child) },
+    },
+    figure("{tally.minutes(sheet, child)}"),
+    figure("{tally.goal_minutes(sheet, child)}"),
+    figure("{bench_run}", stands_out: bench_run > 1),
+    figure("{whole_minutes(tally.share_seconds(sheet, child))}"),
+    figure("{whole_minutes(tally.shortfall_seconds(sheet, child))}"),
+    figure("{short}", stands_out: short >= sheet.setup.period_minutes),
+  ]
+}
+
+fn figure(text: Str, stands_out: Bool = false) -> Run {
+  Run {
+    text: " " + text.pad_start(figure_width - 1),
+    style: if stands_out { paint.warning } else { Style {} },
+  }
+}
+
+pub fn whereabouts(sheet: Sheet, lineup: Lineup, child: Child) -> Text {
+  if lineup.place_of(child) is some(place) { return sheet.setup.positions[place] }
+  if lineup.is_here[child] { "bench" } else { "away" }
+}
+
+// Nobody is called squeezed out while there are still places that they could be given.
+fn warning(sheet: Sheet) -> Text? {
+  lineups = sheet.columns().map(column => sheet.lineups[column.from])
+  open = lineups.sum(lineup => lineup.places.size - lineup.playing_count())
+  is_finished =
+    lineups.all(lineup => lineup.playing_count() == min(lineup.places.size, lineup.here_count()))
+  squeezed = sheet.children().filter(child => tally.is_squeezed_out(sheet, child))
+  if is_finished and not squeezed.is_empty() {
+    return "Less than half of today's share: "
+      + squeezed.map(child => sheet.squad[child].name).join(", ")
+  }
+
+  if open > 0 { open.with_noun("open place", "open places") } else { none }
+}
