@@ -1,6 +1,7 @@
 // The state of the interface, and what the coach can do to it. This module knows nothing about the
 // screen or the disk.
 import ./lineup { Child }
+import ./planner
 import ./refusal { Refusal }
 import ./setup { Minute, Place }
 import ./sheet { Column, Player, Sheet }
@@ -117,6 +118,13 @@ pub fn App.open_place(edit self) { _ = @assign(none) }
 fn App.assign(edit self, holder: Child?) -> Bool {
   cursor = @cursor
   @change(sheet => sheet.assign(cursor.minute, cursor.place, holder))
+}
+
+pub fn App.fill_grid(edit self) {
+  before = copy @sheet
+  if @change(sheet => planner.fill(edit sheet, 0, before.lineups)) and @sheet == before {
+    @complaint = "There's no open place that anyone can take. X empties the grid."
+  }
 }
 
 pub fn App.clear_grid(edit self) { _ = @change(sheet => sheet.open_places_from(0)) }

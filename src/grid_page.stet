@@ -11,6 +11,7 @@ pub fn show(edit app: App) {
   if ui.is_pressed(:left) { app.move_left() }
   if ui.is_pressed(:right) { app.move_right() }
   if ui.is_pressed(:enter, help: "pick") { app.start_pick() }
+  if ui.is_pressed(:char('f'), help: "fill") { app.fill_grid() }
   if ui.is_pressed(:char('x'), help: "empty") or ui.is_pressed(:delete) { app.open_place() }
   if ui.is_pressed(:char('X'), help: "empty all") { app.clear_grid() }
   if ui.is_pressed(:char('s'), help: "squad") { app.page = :squad }

@@ -21,7 +21,7 @@ pub spec fn fits(choice: Choice, lineup: Lineup) -> Bool {
     and if choice.goal is some(goal) { goal < lineup.places.size }
 }
 
-spec fn sits_out(lineup: Lineup, child: Child) -> Bool {
+pub spec fn sits_out(lineup: Lineup, child: Child) -> Bool {
   lineup.is_here[child] and every holder in lineup.places { holder != some(child) }
 }
 

@@ -22,3 +22,13 @@ pub fn filled(take sheet: Sheet, periods: [Str]) -> Sheet {
 
   sheet
 }
+
+pub fn names_at(sheet: Sheet, minute: Size) -> Text {
+  places = sheet.lineups[minute].places
+  places.map(holder => if holder is some(child) { sheet.squad[child].name } else { "-" }).join(" ")
+}
+
+// A line for each column, in the form that `filled` takes.
+pub fn periods(sheet: Sheet) -> List<Text> {
+  sheet.columns().map(column => names_at(sheet, column.from))
+}

@@ -59,11 +59,15 @@ pub fn Sheet.columns(self) -> List<Column> {
   columns
 }
 
+pub spec fn Sheet.differs_only_in_lineups(self, other: Sheet) -> Bool {
+  @setup == other.setup and @squad == other.squad and @lineups.size == other.lineups.size
+}
+
 pub fn Sheet.set_lineup(edit self, column: Column, lineup: Lineup) {
   require column.from <= column.to <= @lineups.size
   require lineup.places.size == @setup.positions.size, lineup.is_here.size == @squad.size
 
-  claim self == Sheet { ..old self, lineups: @lineups }
+  claim @differs_only_in_lineups(old self)
   claim every minute in 0..@lineups.size {
     @lineups[minute]
       == if column.from <= minute < column.to { lineup } else { (old @lineups)[minute] }

@@ -112,3 +112,9 @@ test "the picker begins with the child who is furthest below their share" {
   expect screen.press("").contains("2 open places")
   expect screen.press("{right}{right}\r\r").contains("D Ann Bo Cy ·")
 }
+
+test "f fills the open places" {
+  var screen = Screen(team(4, "D"))
+  expect screen.press("f").contains("D Ann Bo Cy Dev")
+  expect screen.press("f").contains("There's no open place")
+}

@@ -1,0 +1,48 @@
+import ./samples { filled, periods, team }
+import ./setup { Setup }
+import ./sheet { Player }
+
+fn planned(take sheet: Sheet) -> Sheet {
+  fill(edit sheet, 0, copy sheet.lineups)
+  sheet
+}
+
+test "the bench and the goal are passed around, and those who stay on keep their places" {
+  expect periods(planned(team(4, "GK L R")))
+    == ["Ann Bo Cy", "Dev Bo Ann", "Cy Dev Ann", "Bo Dev Cy"]
+}
+
+test "the coach's own picks stay, and count against their share from the start" {
+  sheet = planned(filled(team(4, "D"), ["-", "-", "-", "Ann"]))
+  expect periods(sheet) == ["Bo", "Cy", "Dev", "Ann"]
+}
+
+test "a shortfall from earlier weeks is made up first" {
+  var sheet = team(3, "D")
+  sheet.set_carried(2, 12)
+  expect periods(planned(sheet)) == ["Cy", "Cy", "Ann", "Bo"]
+}
+
+test "with too few children, the goal is filled and the last places stay open" {
+  expect periods(planned(team(2, "L R GK")))[..2] == ["Bo - Ann", "Ann - Bo"]
+}
+
+type Few = Int where 1 <= it <= 12
+
+test "from an even start, no two children are more than a period apart" (
+  period_count: Few,
+  places: Few,
+  substitutes: Few,
+) {
+  positions = List.filled_by(places, place => if place == 0 { "GK" } else { "P{place}" })
+  var empty = Sheet(Setup(period_count, 2, positions))
+  for child in 0..places + substitutes { empty.add_player(Player { name: "C{child}" }) }
+
+  sheet = planned(empty)
+  minutes = sheet.children().map(child => tally.minutes(sheet, child))
+  expect minutes.sum() == places * period_count * 2
+  expect minutes.all(most => minutes.all(least => most - least <= 2))
+
+  // Nobody sits out twice running unless more than half of the squad is on the bench.
+  expect substitutes > places or sheet.children().all(child => tally.bench_run(sheet, child) <= 1)
+}
