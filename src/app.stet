@@ -13,7 +13,7 @@ pub data Cursor { minute: Minute = 0, place: Place = 0 }
 pub type Page = grid | squad
 
 // A question that's answered by typing a line.
-pub type Question = new_name | name(Child) | carried(Child)
+pub type Question = new_name | name(Child) | carried(Child) | clock
 
 pub type Dialog = question(Question) | pick
 
@@ -76,6 +76,7 @@ pub fn App.answer(edit self, question: Question) {
     :new_name => sheet.add_player(Player { name: typed })
     :name(child) => sheet.rename(child, typed)
     :carried(child) => sheet.set_carried(child, number(typed))
+    :clock => sheet.set_played(number(typed))
   })
 
   if not is_accepted { return }
@@ -102,6 +103,10 @@ pub fn App.candidates(self) -> List<Child> {
 }
 
 pub fn App.start_pick(edit self) {
+  if @cursor.minute < @sheet.played {
+    return @complaint.add(Refusal.already_played(@sheet.played).text())
+  }
+
   if @candidates().is_empty() { return @complaint.add("There's nobody to pick.") }
   @dialog = :pick
   @choice = 0
@@ -122,12 +127,12 @@ fn App.assign(edit self, holder: Child?) -> Bool {
 
 pub fn App.fill_grid(edit self) {
   before = copy @sheet
-  if @change(sheet => planner.fill(edit sheet, 0, before.lineups)) and @sheet == before {
+  if @change(sheet => planner.fill(edit sheet, before.lineups)) and @sheet == before {
     @complaint = "There's no open place that anyone can take. X empties the grid."
   }
 }
 
-pub fn App.clear_grid(edit self) { _ = @change(sheet => sheet.open_places_from(0)) }
+pub fn App.clear_grid(edit self) { _ = @change(sheet => sheet.open_places_from(sheet.played)) }
 
 pub fn App.toggle_keeps_goal(edit self) {
   child = @child

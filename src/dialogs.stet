@@ -31,6 +31,8 @@ fn wording(sheet: Sheet, question: Question) -> (Text, Text) {
     :name(child) => ("Rename {sheet.squad[child].name}", "Name")
     :carried(child) =>
       ("Earlier weeks", "Minutes that {sheet.squad[child].name} is owed, or with a minus, is ahead")
+    :clock =>
+      ("Match clock", "Minutes played so far (now {sheet.played}). The grid is locked up to there.")
   }
 }
 

@@ -46,7 +46,11 @@ pub fn draw(edit frame: Frame, sheet: Sheet, cursor: Cursor) {
     for place in top..bottom {
       holder = sheet.lineups[columns[index].from].places[place]
       name: Str = if holder is some(child) { sheet.squad[child].name } else { "·" }
-      style = Style { reverse: index == selected and place == cursor.place }
+      style = Style {
+        dim: columns[index].from < sheet.played,
+        reverse: index == selected and place == cursor.place,
+      }
+
       frame.put(x, heading_rows + place - top, paint.padded(name, step - gap), style)
     }
   }

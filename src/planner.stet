@@ -25,23 +25,22 @@ pub spec fn only_adds(before: Lineup, after: Lineup) -> Bool {
     }
 }
 
-// Fills the open places from that minute on. `planned` is an earlier plan for the same match, which
-// is followed wherever fairness leaves a choice.
-pub fn fill(edit sheet: Sheet, from: Minute, planned: [Lineup]) {
-  require from <= sheet.lineups.size
-
+// Fills the open places in the minutes that haven't been played. `planned` is an earlier plan for
+// the same match, which is followed wherever fairness leaves a choice.
+pub fn fill(edit sheet: Sheet, planned: [Lineup]) {
   claim sheet.differs_only_in_lineups(old sheet)
-  claim every minute in 0..from { sheet.lineups[minute] == (old sheet).lineups[minute] }
-  claim every minute in from..sheet.lineups.size {
+  claim every minute in 0..sheet.played { sheet.lineups[minute] == (old sheet).lineups[minute] }
+  claim every minute in sheet.played..sheet.lineups.size {
     only_adds((old sheet).lineups[minute], sheet.lineups[minute])
       and wastes_no_place(sheet, sheet.lineups[minute])
   }
 
-  var next = from
+  var next = sheet.played
   while next < sheet.lineups.size {
-    invariant from <= next <= sheet.lineups.size and sheet.differs_only_in_lineups(old sheet)
+    invariant sheet.played <= next <= sheet.lineups.size
+      and sheet.differs_only_in_lineups(old sheet)
     invariant every minute in 0..sheet.lineups.size {
-      if from <= minute < next {
+      if sheet.played <= minute < next {
         only_adds((old sheet).lineups[minute], sheet.lineups[minute])
           and wastes_no_place(sheet, sheet.lineups[minute])
       } else {
@@ -56,7 +55,7 @@ pub fn fill(edit sheet: Sheet, from: Minute, planned: [Lineup]) {
 }
 
 fn fill_column(edit sheet: Sheet, column: Column, planned: Lineup) {
-  proved require column.from < column.to <= sheet.lineups.size
+  proved require sheet.played <= column.from < column.to <= sheet.lineups.size
 
   claim sheet.differs_only_in_lineups(old sheet)
   claim every minute in 0..sheet.lineups.size {

@@ -3,7 +3,7 @@ import ./setup { Setup }
 import ./sheet { Player }
 
 fn planned(take sheet: Sheet) -> Sheet {
-  fill(edit sheet, 0, copy sheet.lineups)
+  fill(edit sheet, copy sheet.lineups)
   sheet
 }
 

@@ -7,6 +7,9 @@ pub type Refusal =
   | name_taken(Text)
   | not_a_number
   | too_large
+  | minute_outside(last: Int)
+  | already_played(until: Int)
+  | has_played(Text)
 
 pub Refusal is Shown {
   fn text(self) -> Text {
@@ -17,6 +20,9 @@ pub Refusal is Shown {
       :name_taken(name) => "The name {name} is already taken."
       :not_a_number => "That has to be a whole number."
       :too_large => "That number is too large to keep."
+      :minute_outside(last) => "The minute has to be from 0 to {last}."
+      :already_played(until) => "The match has been played up to minute {until}. To correct that part, set the clock back with t."
+      :has_played(name) => "{name} has already played in this match."
     }
   }
 }

@@ -17,7 +17,10 @@ pub type Sheet {
   pub readonly setup: Setup,
   pub readonly squad: List<Player>,
   pub readonly lineups: List<Lineup>,
+  // The minutes before this one have been played, so their lineups are a record and not a plan.
+  pub readonly played: Minute = 0,
 }
+  claim @played <= @lineups.size
   claim @lineups.size == @setup.length()
   claim every lineup in @lineups {
     lineup.places.size == @setup.positions.size and lineup.is_here.size == @squad.size
@@ -31,17 +34,19 @@ pub fn Sheet.new(take setup: Setup) -> Sheet {
   Sheet { setup, squad: [], lineups }
 }
 
-// A column is a period, or the part of one between two changes.
+// A column is a period, or the part of one between two changes. What has been played is never in
+// the same column as what hasn't.
 fn Sheet.starts_column(self, minute: Minute) -> Bool {
   require minute < @lineups.size
 
-  @setup.starts_period(minute) or @lineups[minute] != @lineups[minute - 1]
+  @setup.starts_period(minute) or minute == @played or @lineups[minute] != @lineups[minute - 1]
 }
 
 pub fn Sheet.column_at(self, minute: Minute) -> Column {
   require minute < @lineups.size
 
   claim result.from <= minute < result.to <= @lineups.size
+  claim minute < @played or @played <= result.from
   claim every other in result.from..result.to { @lineups[other] == @lineups[minute] }
 
   var from = minute, to = minute + 1
@@ -60,10 +65,27 @@ pub fn Sheet.columns(self) -> List<Column> {
 }
 
 pub spec fn Sheet.differs_only_in_lineups(self, other: Sheet) -> Bool {
-  @setup == other.setup and @squad == other.squad and @lineups.size == other.lineups.size
+  @setup == other.setup
+    and @squad == other.squad
+    and @played == other.played
+    and @lineups.size == other.lineups.size
+}
+
+// The same children held the same positions in every minute before `until`.
+pub spec fn Sheet.keeps_places_before(self, until: Int, other: Sheet) -> Bool {
+  until <= @lineups.size
+    and until <= other.lineups.size
+    and every minute in 0..until { @lineups[minute].places == other.lineups[minute].places }
+}
+
+// The clock can also be set back, which is how the record of what was played is corrected.
+pub fn Sheet.set_played(edit self, minute: Int) {
+  if not 0 <= minute <= @lineups.size { fail Refusal.minute_outside(@lineups.size) }
+  @played = minute
 }
 
 pub fn Sheet.set_lineup(edit self, column: Column, lineup: Lineup) {
+  proved require @played <= column.from
   require column.from <= column.to <= @lineups.size
   require lineup.places.size == @setup.positions.size, lineup.is_here.size == @squad.size
 
@@ -78,12 +100,22 @@ pub fn Sheet.set_lineup(edit self, column: Column, lineup: Lineup) {
 
 // Gives a child a place for the whole column that has this minute, or with none, opens the place.
 pub fn Sheet.assign(edit self, minute: Minute, place: Place, holder: Child?) {
+  claim @keeps_places_before(@played, old self)
+
+  if minute < @played { fail Refusal.already_played(@played) }
   var lineup = copy @lineups[minute]
   if holder is some(child) { lineup.put(place, child) } else { lineup.open(place) }
   @set_lineup(@column_at(minute), lineup)
 }
 
 pub fn Sheet.open_places_from(edit self, from: Minute) {
+  proved require @played <= from <= @lineups.size
+
+  claim @differs_only_in_lineups(old self) and @keeps_places_before(from, old self)
+  claim every minute in 0..@lineups.size {
+    @lineups[minute].is_here == (old @lineups)[minute].is_here
+  }
+
   for minute in from..@lineups.size { @lineups[minute].open_all() }
 }
 
@@ -91,15 +123,21 @@ pub fn Sheet.children(self) -> List<Child> { List.filled_by(@squad.size, child =
 
 pub fn Sheet.names(self) -> List<Text> { @squad.map(player => player.name) }
 
+pub fn Sheet.plays_before(self, child: Child, minute: Minute) -> Bool {
+  @lineups[..minute].any(lineup => lineup.is_playing(child))
+}
+
+// A child who is added during a match is there from the present minute.
 pub fn Sheet.add_player(edit self, take player: Player) {
   name = names.checked(player.name, @names())
   @squad.push(Player { ..player, name })
-  for edit lineup in @lineups { lineup.add_child(true) }
+  for minute, edit lineup in @lineups { lineup.add_child(minute >= @played) }
 }
 
 pub fn Sheet.remove_player(edit self, child: Child) {
   require child < @squad.size
 
+  if @plays_before(child, @played) { fail Refusal.has_played(@squad[child].name) }
   @squad.remove(child)
   for edit lineup in @lineups { lineup.remove_child(child) }
 }

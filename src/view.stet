@@ -34,5 +34,6 @@ pub fn show(edit app: App) {
 }
 
 fn title(sheet: Sheet) -> Text {
-  "Fair playing time · {sheet.setup.periods} × {sheet.setup.period_minutes} min"
+  clock = if sheet.played > 0 { " · played to minute {sheet.played}" } else { "" }
+  "Fair playing time · {sheet.setup.periods} × {sheet.setup.period_minutes} min{clock}"
 }

@@ -118,3 +118,23 @@ test "f fills the open places" {
   expect screen.press("f").contains("D Ann Bo Cy Dev")
   expect screen.press("f").contains("There's no open place")
 }
+
+test "the clock cuts a period in two, and locks what's before it" {
+  var screen = Screen(filled(team(3, "D"), ["Ann", "Bo", "Cy"]))
+  expect screen.press("t15\r")
+    .contains("P1 0-10 P2 10-15 15-20 P3 20-30 P4 30-40\nD Ann Bo Bo Cy ·")
+  expect screen.press(each("x", "\r")).contains("has been played up to minute 15")
+  expect screen.press("X").contains("D Ann Bo · · ·")
+  expect screen.press("sd").contains("Ann has already played")
+  expect screen.press("{escape}t0\rx").contains("D · Bo · · ·")
+}
+
+test "the clock stays inside the match" {
+  var screen = Screen(team(3))
+  expect screen.press("t{each(-1, 41)}\r").contains("from 0 to 40")
+}
+
+test "a child who is added during the match has no share of what was played" {
+  var screen = Screen(team(1, "D"))
+  expect screen.press("ft20\rsaZed\r\r{escape}").contains("Zed away 0 0 2 10 0 10")
+}
