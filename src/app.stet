@@ -10,7 +10,7 @@ import ./tally
 // The cursor is in the column that has this minute, however the columns are later cut or joined.
 pub data Cursor { minute: Minute = 0, place: Place = 0 }
 
-pub type Page = grid | squad
+pub type Page = grid | squad | card
 
 // A question that's answered by typing a line.
 pub type Question = new_name | name(Child) | carried(Child) | clock

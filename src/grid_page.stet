@@ -15,5 +15,6 @@ pub fn show(edit app: App) {
   if ui.is_pressed(:char('x'), help: "empty") or ui.is_pressed(:delete) { app.open_place() }
   if ui.is_pressed(:char('X'), help: "empty all") { app.clear_grid() }
   if ui.is_pressed(:char('t'), help: "clock") { app.ask(:clock) }
+  if ui.is_pressed(:char('c'), help: "card") { app.page = :card }
   if ui.is_pressed(:char('s'), help: "squad") { app.page = :squad }
 }

@@ -65,6 +65,18 @@ pub fn Lineup.open(edit self, place: Place) {
 
 pub fn Lineup.open_all(edit self) { @places = List.filled<Child?>(@places.size, none) }
 
+// The place of a child who leaves is opened.
+pub fn Lineup.set_here(edit self, child: Child, is_here: Bool) {
+  require child < @is_here.size
+
+  claim @is_here.size == old @is_here.size and @places.size == old @places.size
+  claim @is_here[child] == is_here
+  claim if not (old self).is_playing(child) { @places == old @places }
+
+  if not is_here and @place_of(child) is some(place) { @places[place] = none }
+  @is_here[child] = is_here
+}
+
 pub fn Lineup.add_child(edit self, is_here: Bool) {
   claim @places == old @places and @is_here == old @is_here + [is_here]
 

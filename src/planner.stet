@@ -92,7 +92,13 @@ fn choice_at(sheet: Sheet, minute: Minute, planned: Lineup) -> Choice {
       below_share: tally.seconds_below_share(sheet, child),
       keeps_goal: player.keeps_goal,
       goal_minutes: tally.goal_minutes(sheet, child),
-      tie_break: (planned.is_playing(child), minutes_waiting(sheet, child, minute), player.carried),
+      // Fewer minutes come before the earlier plan, which a late child was never in.
+      tie_break: (
+        -tally.minutes(sheet, child),
+        planned.is_playing(child),
+        minutes_waiting(sheet, child, minute),
+        player.carried,
+      ),
     })
   }
 

@@ -10,6 +10,9 @@ pub type Refusal =
   | minute_outside(last: Int)
   | already_played(until: Int)
   | has_played(Text)
+  | already_away(Text)
+  | already_here(Text)
+  | plays_before_arriving(Text)
 
 pub Refusal is Shown {
   fn text(self) -> Text {
@@ -23,6 +26,9 @@ pub Refusal is Shown {
       :minute_outside(last) => "The minute has to be from 0 to {last}."
       :already_played(until) => "The match has been played up to minute {until}. To correct that part, set the clock back with t."
       :has_played(name) => "{name} has already played in this match."
+      :already_away(name) => "{name} is already away."
+      :already_here(name) => "{name} is already here."
+      :plays_before_arriving(name) => "The grid has {name} playing before then. First have {name} leave at minute 0, to record who stood in."
     }
   }
 }

@@ -42,6 +42,15 @@ pub fn Setup.period_of(self, minute: Minute) -> Int { minute / @period_minutes +
 
 pub fn Setup.starts_period(self, minute: Minute) -> Bool { minute % @period_minutes == 0 }
 
+// The first break or end of the match, at or after a minute of the match. The kick-off counts.
+pub fn Setup.next_break(self, minute: Minute) -> Minute {
+  require minute <= @length()
+
+  claim minute <= result <= @length()
+
+  minute.round_up(@period_minutes)
+}
+
 // The youngest teams play without a goalkeeper.
 pub fn Setup.goal(self) -> Place? {
   claim if result is some(place) { place < @positions.size }

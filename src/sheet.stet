@@ -78,6 +78,12 @@ pub spec fn Sheet.keeps_places_before(self, until: Int, other: Sheet) -> Bool {
     and every minute in 0..until { @lineups[minute].places == other.lineups[minute].places }
 }
 
+pub spec fn Sheet.keeps_attendance(self, other: Sheet) -> Bool {
+  @lineups.size == other.lineups.size and every minute in 0..@lineups.size {
+    @lineups[minute].is_here == other.lineups[minute].is_here
+  }
+}
+
 // The clock can also be set back, which is how the record of what was played is corrected.
 pub fn Sheet.set_played(edit self, minute: Int) {
   if not 0 <= minute <= @lineups.size { fail Refusal.minute_outside(@lineups.size) }
@@ -100,7 +106,8 @@ pub fn Sheet.set_lineup(edit self, column: Column, lineup: Lineup) {
 
 // Gives a child a place for the whole column that has this minute, or with none, opens the place.
 pub fn Sheet.assign(edit self, minute: Minute, place: Place, holder: Child?) {
-  claim @keeps_places_before(@played, old self)
+  claim @differs_only_in_lineups(old self) and @keeps_places_before(@played, old self)
+  claim @keeps_attendance(old self)
 
   if minute < @played { fail Refusal.already_played(@played) }
   var lineup = copy @lineups[minute]
@@ -112,11 +119,29 @@ pub fn Sheet.open_places_from(edit self, from: Minute) {
   proved require @played <= from <= @lineups.size
 
   claim @differs_only_in_lineups(old self) and @keeps_places_before(from, old self)
-  claim every minute in 0..@lineups.size {
-    @lineups[minute].is_here == (old @lineups)[minute].is_here
-  }
+  claim @keeps_attendance(old self)
 
   for minute in from..@lineups.size { @lineups[minute].open_all() }
+}
+
+// Marks a child as here, or as away, for the rest of the match.
+pub fn Sheet.set_here(edit self, child: Child, is_here: Bool) {
+  require child < @squad.size
+
+  claim @differs_only_in_lineups(old self) and @keeps_places_before(@played, old self)
+  claim every minute in @played..@lineups.size { @lineups[minute].is_here[child] == is_here }
+
+  for minute in @played..@lineups.size { @lineups[minute].set_here(child, is_here) }
+}
+
+// Marks a child as away for all that has been played.
+pub fn Sheet.mark_late(edit self, child: Child) {
+  require child < @squad.size
+  proved require not @plays_before(child, @played)
+
+  claim @differs_only_in_lineups(old self) and @keeps_places_before(@played, old self)
+
+  for minute in 0..@played { @lineups[minute].set_here(child, false) }
 }
 
 pub fn Sheet.children(self) -> List<Child> { List.filled_by(@squad.size, child => child) }

@@ -1,6 +1,7 @@
 // The frame around the pages, and the keys that work on all of them.
 import extra/term_ui as ui
 import ./app { App }
+import ./card_page
 import ./dialogs
 import ./grid_page
 import ./paint
@@ -20,6 +21,7 @@ pub fn show(edit app: App) {
     match app.page {
       :grid => grid_page.show(edit app)
       :squad => squad_page.show(edit app)
+      :card => card_page.show(edit app)
     }
 
     if ui.is_pressed(:char('u'), help: "undo") { app.undo() }

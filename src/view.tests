@@ -138,3 +138,10 @@ test "a child who is added during the match has no share of what was played" {
   var screen = Screen(team(1, "D"))
   expect screen.press("ft20\rsaZed\r\r{escape}").contains("Zed away 0 0 2 10 0 10")
 }
+
+test "c shows the card" {
+  var screen = Screen(team(2, "D"))
+  expect screen.press("fc")
+    .contains("Kick-off\nD Ann\n\nMinute 10, start of period 2\nD Bo on for Ann")
+  expect screen.press(escape).contains("D Ann Bo Ann Bo")
+}

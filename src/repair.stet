@@ -1,0 +1,122 @@
+// Revises the rest of a match when a child leaves or arrives.
+import ./lineup { Child }
+import ./planner
+import ./refusal { Refusal }
+import ./setup { Minute }
+import ./sheet { Sheet }
+import ./tally
+
+pub type Event = leaves | arrives
+
+// How much of the remaining plan is revised.
+pub table Scope | description: Str {
+  gaps          | "keep the plan, and only fill its gaps"
+  from_break    | "fill the gaps, and plan afresh from the next break"
+  from_now      | "plan afresh from this minute"
+  by_hand       | "leave the gaps for you to fill"
+}
+
+pub data Repair { child: Child, event: Event, minute: Minute, scope: Scope }
+
+pub fn Repair.new(sheet: Sheet, child: Child, event: Event, minute: Int) -> Repair {
+  if not 0 <= minute < sheet.lineups.size { fail Refusal.minute_outside(sheet.lineups.size - 1) }
+  Repair { child, event, minute, scope: usual_scope(sheet, event, minute) }
+}
+
+// A child who leaves only makes gaps. One who arrives makes none, and so needs a new plan to get a
+// game. If nothing has been planned yet, the coach is just taking attendance.
+fn usual_scope(sheet: Sheet, event: Event, minute: Minute) -> Scope {
+  if sheet.lineups.all(lineup => lineup.playing_count() == 0) { return :by_hand }
+  if event is :leaves { return :gaps }
+  if sheet.setup.next_break(minute) < sheet.lineups.size { :from_break } else { :from_now }
+}
+
+// Returns the revised sheet, with its clock at the repair's minute.
+pub fn repaired(sheet: Sheet, repair: Repair) -> Sheet {
+  require repair.child < sheet.squad.size, repair.minute < sheet.lineups.size
+
+  claim succeeds == (refusal(sheet, repair) is none)
+
+  // **The past stands.** That includes what was played before an earlier repair.
+  claim if succeeds {
+    sheet.played <= repair.minute
+      and result.played == repair.minute
+      and result.keeps_places_before(repair.minute, sheet)
+      and result.squad == sheet.squad
+      and result.setup == sheet.setup
+  }
+
+  // A child who has left is never sent back on.
+  claim if succeeds and repair.event is :leaves {
+    every minute in repair.minute..result.lineups.size {
+      not result.lineups[minute].is_playing(repair.child)
+    }
+  }
+
+  claim if succeeds and repair.scope is not :by_hand {
+    every minute in repair.minute..result.lineups.size {
+      planner.wastes_no_place(result, result.lineups[minute])
+    }
+  }
+
+  if refusal(sheet, repair) is some(reason) { fail reason }
+
+  var revised = sheet
+  revised.set_played(repair.minute)
+  if repair.event is :arrives and sheet.lineups[repair.minute].is_here[repair.child] {
+    revised.mark_late(repair.child)
+  }
+
+  revised.set_here(repair.child, repair.event is :arrives)
+  match repair.scope {
+    :by_hand => return revised
+    :gaps => {}
+    :from_break => revised.open_places_from(sheet.setup.next_break(repair.minute))
+    :from_now => revised.open_places_from(repair.minute)
+  }
+
+  cover_goal(edit revised)
+  planner.fill(edit revised, sheet.lineups)
+  revised
+}
+
+// A child can arrive without having been marked away first, unless the grid has them playing by
+// then. Somebody else must have played those minutes, and only the coach knows who.
+fn refusal(sheet: Sheet, repair: Repair) -> Refusal? {
+  if repair.minute < sheet.played { return :already_played(sheet.played) }
+
+  name = sheet.squad[repair.child].name
+  match repair.event {
+    :leaves => if not sheet.lineups[repair.minute..].any(lineup => lineup.is_here[repair.child]) {
+      return :already_away(name)
+    }
+    :arrives => if sheet.lineups[repair.minute].is_here[repair.child] {
+      if repair.minute == 0 { return :already_here(name) }
+      if sheet.plays_before(repair.child, repair.minute) { return :plays_before_arriving(name) }
+    }
+  }
+
+  none
+}
+
+// If the goal is open and no keeper is on the bench, one moves there from the outfield. That opens
+// a place which anyone can take.
+fn cover_goal(edit sheet: Sheet) {
+  claim sheet.differs_only_in_lineups(old sheet) and sheet.keeps_attendance(old sheet)
+  claim sheet.keeps_places_before(sheet.played, old sheet)
+
+  goal = sheet.setup.goal() else return
+  keepers = sheet.children().filter(child => sheet.squad[child].keeps_goal)
+  for column in sheet.columns() {
+    invariant sheet.differs_only_in_lineups(old sheet) and sheet.keeps_attendance(old sheet)
+    invariant sheet.keeps_places_before(sheet.played, old sheet)
+
+    lineup = sheet.lineups[column.from]
+    if column.from < sheet.played or lineup.places[goal] is not none { continue }
+    if keepers.any(child => lineup.is_on_bench(child)) { continue }
+
+    playing = keepers.filter(child => lineup.is_playing(child))
+    keeper = playing.min_by(child => tally.goal_minutes(sheet, child)) else continue
+    sheet.assign(column.from, goal, keeper) catch _ { panic("the column hasn't been played") }
+  }
+}

@@ -1,0 +1,72 @@
+import ./samples { filled, periods, team }
+
+fn plan() -> Sheet {
+  filled(team(4, "GK L R"), ["Ann Bo Cy", "Dev Bo Ann", "Cy Dev Ann", "Bo Dev Cy"])
+}
+
+fn after(sheet: Sheet, name: Str, event: Event, minute: Int, scope: Scope? = none) -> Sheet {
+  child = sheet.squad.find_where(player => player.name == name) else panic("no {name}")
+  usual = Repair(sheet, child, event, minute)
+  repaired(sheet, Repair { ..usual, scope: scope else usual.scope })
+}
+
+test "a child who is hurt is replaced at that minute, and the rest of the plan stays" {
+  sheet = after(plan(), "Ann", :leaves, 17)
+  expect periods(sheet) == ["Ann Bo Cy", "Dev Bo Ann", "Dev Bo Cy", "Cy Dev Bo", "Bo Dev Cy"]
+  expect tally.minutes(sheet, 0) == 17 and sheet.played == 17
+
+  // Her share is three quarters of the 17 minutes that she was there for.
+  expect tally.share_seconds(sheet, 0) == 765
+}
+
+test "the gap goes to the child who is furthest below their share over the whole match" {
+  sheet = after(filled(team(4, "D"), ["Ann", "Bo", "Bo", "Cy"]), "Ann", :leaves, 4)
+  expect periods(sheet) == ["Ann", "Dev", "Bo", "Bo", "Cy"]
+}
+
+test "a late child joins at the next break, or at once in the last period" {
+  without = after(filled(team(2, "D"), ["Ann", "Ann", "Ann", "Ann"]), "Bo", :leaves, 0)
+  expect periods(after(without, "Bo", :arrives, 13)) == ["Ann", "Ann", "Ann", "Bo", "Ann"]
+  expect periods(after(without, "Bo", :arrives, 13, :from_now))[2..] == ["Bo", "Ann", "Bo"]
+  expect periods(after(without, "Bo", :arrives, 33)).last() == "Bo"
+}
+
+test "a child who was only on the bench can arrive without being marked away first" {
+  sheet = after(plan(), "Dev", :arrives, 8)
+  expect not sheet.lineups[7].is_here[3] and sheet.lineups[8].is_here[3]
+}
+
+test "a child can go off and come back" {
+  sheet = after(after(plan(), "Ann", :leaves, 5), "Ann", :arrives, 20)
+  expect sheet.plays_before(0, 5) and not sheet.lineups[19].is_here[0]
+  expect tally.minutes(sheet, 0) == 25
+}
+
+test "a keeper moves in from the outfield if there's none on the bench" {
+  var sheet = filled(team(3, "GK D"), ["Ann Bo", "Ann Bo", "Ann Bo", "Ann Bo"])
+  sheet.set_keeps_goal(2, false)
+  expect periods(after(sheet, "Ann", :leaves, 35)).last() == "Bo Cy"
+  sheet.set_keeps_goal(1, false)
+  expect periods(after(sheet, "Ann", :leaves, 35)).last() == "- Bo"
+}
+
+test "attendance can be taken on an empty grid, which stays empty" {
+  expect periods(after(team(3, "D"), "Bo", :leaves, 0)) == ["-", "-", "-", "-"]
+}
+
+test "a child who has to leave early still gets a share of the first half" {
+  var sheet = after(team(10), "Jo", :leaves, 20)
+  sheet.set_played(0)
+  planner.fill(edit sheet, copy sheet.lineups)
+  expect tally.minutes(sheet, 9) >= 10
+}
+
+test "a repair that makes no sense is refused" {
+  hurt = after(plan(), "Ann", :leaves, 17)
+  expect after(hurt, "Bo", :leaves, 16) fails :already_played(17)
+  expect after(hurt, "Bo", :leaves, each(-1, 40)) fails :minute_outside(39)
+  expect after(hurt, "Ann", :leaves, 20) fails :already_away("Ann")
+  expect after(plan(), "Bo", :arrives, 0) fails :already_here("Bo")
+  expect after(plan(), "Bo", :arrives, 5) fails :plays_before_arriving("Bo")
+  expect after(hurt, "Bo", :leaves, each(17, 39)).played >= 17
+}
