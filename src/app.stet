@@ -3,6 +3,7 @@
 import ./lineup { Child }
 import ./planner
 import ./refusal { Refusal }
+import ./repair { Event, Repair, Scope }
 import ./setup { Minute, Place }
 import ./sheet { Column, Player, Sheet }
 import ./tally
@@ -10,12 +11,15 @@ import ./tally
 // The cursor is in the column that has this minute, however the columns are later cut or joined.
 pub data Cursor { minute: Minute = 0, place: Place = 0 }
 
-pub type Page = grid | squad | card
+// A repair that hasn't been accepted, and the sheet that it would give.
+pub data Preview { repair: Repair, revised: Sheet }
+
+pub type Page = grid | squad | card | preview(Preview)
 
 // A question that's answered by typing a line.
 pub type Question = new_name | name(Child) | carried(Child) | clock
 
-pub type Dialog = question(Question) | pick
+pub type Dialog = question(Question) | pick | repair(Event)
 
 pub data App {
   sheet: Sheet,
@@ -134,6 +138,45 @@ pub fn App.fill_grid(edit self) {
 
 pub fn App.clear_grid(edit self) { _ = @change(sheet => sheet.open_places_from(sheet.played)) }
 
+// Suggests the child under the cursor as the one who leaves, and one who is away as the arrival.
+pub fn App.start_repair(edit self, event: Event) {
+  if @sheet.squad.is_empty() { return @complaint.add("There's nobody in the squad.") }
+  likely = match event {
+    :leaves => @sheet.lineups[@cursor.minute].places[@cursor.place]
+    :arrives => @sheet.lineups[@sheet.lineups.size - 1].is_here.find(false)
+  }
+
+  @dialog = :repair(event)
+  @choice = likely else 0
+  @typed.clear()
+}
+
+pub fn App.preview_repair(edit self, event: Event) {
+  {
+    @show_preview(Repair(@sheet, @choice, event, number(@typed)))
+  } catch refusal {
+    @complaint = refusal.text()
+  }
+}
+
+pub fn App.try_next_scope(edit self, current: Repair) {
+  scope = Scope.all[(Int(current.scope) + 1) % Scope.all.size]
+  @show_preview(Repair { ..current, scope }) catch refusal { @complaint = refusal.text() }
+}
+
+fn App.show_preview(edit self, proposed: Repair) {
+  claim @sheet == old @sheet
+
+  @page = :preview(Preview { repair: proposed, revised: repair.repaired(@sheet, proposed) })
+  @cursor.minute = proposed.minute
+  @close_dialog()
+}
+
+pub fn App.accept(edit self, preview: Preview) {
+  @page = :grid
+  _ = @change(sheet => sheet = preview.revised)
+}
+
 pub fn App.toggle_keeps_goal(edit self) {
   child = @child
   _ = @change(sheet => sheet.set_keeps_goal(child, not sheet.squad[child].keeps_goal))
@@ -144,7 +187,11 @@ pub fn App.remove_player(edit self) {
   _ = @change(sheet => sheet.remove_player(child))
 }
 
-pub fn App.column(self) -> Column { @sheet.column_at(@cursor.minute) }
+// The column under the cursor, in whichever grid is on the screen.
+pub fn App.column(self) -> Column {
+  if @page is :preview(preview) { return preview.revised.column_at(@cursor.minute) }
+  @sheet.column_at(@cursor.minute)
+}
 
 pub fn App.move_up(edit self) {
   if @cursor.place > 0 { @cursor.place -= 1 }

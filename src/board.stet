@@ -8,26 +8,26 @@ import ./paint { whole_minutes }
 import ./sheet { Sheet }
 import ./tally
 
-const figure_titles = ["Min", "Goal", "Bench", "Share", "Owed", "Short"]
 const figure_width = 6
 const gap = 2
 
-// The figures go beside the grid if there's room, and otherwise below it.
-pub fn show(sheet: Sheet, cursor: Cursor) {
+// The figures go beside the grid if there's room, and otherwise below it. A preview passes the
+// plan that it would replace as `was`.
+pub fn show(sheet: Sheet, cursor: Cursor, was: [Lineup] = []) {
   ui.with_size((columns, rows) => {
-    if grid.width(sheet) + gap + figures_width(sheet) <= columns {
+    if grid.width(sheet) + gap + figures_width(sheet, was) <= columns {
       ui.row(height: :fill, gap: gap, () => {
         ui.canvas(
           width: :fixed(grid.width(sheet)),
-          (edit frame) => grid.draw(edit frame, sheet, cursor),
+          (edit frame) => grid.draw(edit frame, sheet, cursor, was),
         )
-        figures(sheet, cursor)
+        figures(sheet, cursor, was)
       })
     } else {
       ui.column(height: :fill, gap: 1, () => {
         height = min(grid.height(sheet), rows * 2 / 3)
-        ui.canvas(height: :fixed(height), (edit frame) => grid.draw(edit frame, sheet, cursor))
-        figures(sheet, cursor)
+        ui.canvas(height: :fixed(height), (edit frame) => grid.draw(edit frame, sheet, cursor, was))
+        figures(sheet, cursor, was)
       })
     }
   })
@@ -35,33 +35,42 @@ pub fn show(sheet: Sheet, cursor: Cursor) {
   if warning(sheet) is some(text) { ui.label(text, style: paint.warning) }
 }
 
+fn titles(was: [Lineup]) -> List<Text> {
+  var all: List<Text> = ["Min", "Goal", "Bench", "Share", "Owed", "Short"]
+  if not was.is_empty() { all.insert(0, "Was") }
+  all
+}
+
 fn name_width(sheet: Sheet) -> Size { max(paint.widest(sheet.names()), "Child".size) + gap }
 
 fn now_width(sheet: Sheet) -> Size { max(paint.widest(sheet.setup.positions), "bench".size) }
 
 // The last column is for the scroll bar.
-fn figures_width(sheet: Sheet) -> Size {
-  name_width(sheet) + now_width(sheet) + figure_titles.size * figure_width + 1
+fn figures_width(sheet: Sheet, was: [Lineup]) -> Size {
+  name_width(sheet) + now_width(sheet) + titles(was).size * figure_width + 1
 }
 
-fn figures(sheet: Sheet, cursor: Cursor) {
+fn figures(sheet: Sheet, cursor: Cursor, was: [Lineup]) {
   ui.column(width: :fill, height: :fill, () => {
-    titles = figure_titles.map(title => title.pad_start(figure_width)).join("")
+    numbers = titles(was).map(title => title.pad_start(figure_width)).join("")
     ui.label(
-      "Child".pad_end(name_width(sheet)) + "Now".pad_end(now_width(sheet)) + titles,
+      "Child".pad_end(name_width(sheet)) + "Now".pad_end(now_width(sheet)) + numbers,
       style: paint.heading,
     )
     ui.scroll_list("figures", sheet.squad.size, takes_focus: false, child => {
-      ui.styled_text(figures_row(sheet, cursor, child), wraps: false)
+      var row = name_and_place(sheet, cursor, child)
+      if not was.is_empty() {
+        row.push(figure("{was.count(lineup => lineup.is_playing(child))}"))
+      }
+
+      ui.styled_text(row + totals(sheet, child), wraps: false)
     })
   })
 }
 
-fn figures_row(sheet: Sheet, cursor: Cursor, child: Child) -> List<Run> {
+fn name_and_place(sheet: Sheet, cursor: Cursor, child: Child) -> List<Run> {
   lineup = sheet.lineups[cursor.minute]
   is_selected = lineup.places[cursor.place] == some(child)
-  bench_run = tally.bench_run(sheet, child)
-  short = whole_minutes(tally.seconds_below_share(sheet, child))
   [
     Run {
       text: paint.padded(sheet.squad[child].name, name_width(sheet)),
@@ -71,6 +80,13 @@ fn figures_row(sheet: Sheet, cursor: Cursor, child: Child) -> List<Run> {
       text: paint.padded(whereabouts(sheet, lineup, child), now_width(sheet)),
       style: Style { dim: not lineup.is_playing(child) },
     },
+  ]
+}
+
+fn totals(sheet: Sheet, child: Child) -> List<Run> {
+  bench_run = tally.bench_run(sheet, child)
+  short = whole_minutes(tally.seconds_below_share(sheet, child))
+  [
     figure("{tally.minutes(sheet, child)}"),
     figure("{tally.goal_minutes(sheet, child)}"),
     figure("{bench_run}", stands_out: bench_run > 1),

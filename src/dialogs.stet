@@ -4,6 +4,7 @@ import ./app { App, Dialog, Question }
 import ./board
 import ./lineup { Child }
 import ./paint
+import ./repair { Event }
 import ./sheet { Sheet }
 import ./tally
 
@@ -11,6 +12,7 @@ pub fn show(edit app: App, dialog: Dialog) {
   match dialog {
     :question(question) => ask(edit app, question)
     :pick => pick(edit app)
+    :repair(event) => ask_who_and_when(edit app, event)
   }
 }
 
@@ -83,4 +85,26 @@ fn pick_cell(app: App, child: Child, field: Size) -> Text {
     2 => "{tally.goal_minutes(sheet, child)}"
     else => "{paint.whole_minutes(tally.seconds_below_share(sheet, child))}"
   }
+}
+
+// The arrows choose the child while the minute is typed.
+fn ask_who_and_when(edit app: App, event: Event) {
+  framed(edit app, "Who {event.name}, and when?", "preview", (edit state) => {
+    sheet = state.sheet
+    at_the_end = sheet.lineups[sheet.lineups.size - 1]
+    count = sheet.squad.size
+    state.choice = ui.list(
+      "who",
+      count,
+      state.choice,
+      takes_focus: false,
+      height: :at_most(12),
+      child => {
+        ui.label(sheet.squad[child].name + if at_the_end.is_here[child] { "" } else { " (away)" })
+      },
+    )
+    ui.separator()
+    ui.text("After how many minutes of the match? 0 is before kick-off.")
+    if ui.text_input("minute", edit state.typed) { state.preview_repair(event) }
+  })
 }

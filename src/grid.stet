@@ -1,6 +1,7 @@
 // Draws the grid of positions against periods.
 import extra/tui { Frame, Style }
 import ./app { Cursor }
+import ./lineup { Lineup }
 import ./paint { widest }
 import ./sheet { Column, Sheet }
 
@@ -26,7 +27,8 @@ fn heading(sheet: Sheet, column: Column) -> Text {
 }
 
 // What doesn't fit is scrolled to keep the cursor in sight, and arrows show where there's more.
-pub fn draw(edit frame: Frame, sheet: Sheet, cursor: Cursor) {
+// A cell stands out if it differs from `was`, which is empty except in a preview.
+pub fn draw(edit frame: Frame, sheet: Sheet, cursor: Cursor, was: [Lineup]) {
   columns = sheet.columns()
   positions = sheet.setup.positions
   left = label_width(sheet)
@@ -46,7 +48,12 @@ pub fn draw(edit frame: Frame, sheet: Sheet, cursor: Cursor) {
     for place in top..bottom {
       holder = sheet.lineups[columns[index].from].places[place]
       name: Str = if holder is some(child) { sheet.squad[child].name } else { "·" }
+      is_changed = not was.is_empty()
+        and was[columns[index].from..columns[index].to].any(
+          lineup => lineup.places[place] != holder
+        )
       style = Style {
+        ..if is_changed { paint.changed } else { Style {} },
         dim: columns[index].from < sheet.played,
         reverse: index == selected and place == cursor.place,
       }

@@ -6,15 +6,21 @@ import ./board
 pub fn show(edit app: App) {
   board.show(app.sheet, app.cursor)
 
-  if ui.is_pressed(:up) { app.move_up() }
-  if ui.is_pressed(:down) { app.move_down() }
-  if ui.is_pressed(:left) { app.move_left() }
-  if ui.is_pressed(:right) { app.move_right() }
+  move_cursor(edit app)
   if ui.is_pressed(:enter, help: "pick") { app.start_pick() }
   if ui.is_pressed(:char('f'), help: "fill") { app.fill_grid() }
   if ui.is_pressed(:char('x'), help: "empty") or ui.is_pressed(:delete) { app.open_place() }
   if ui.is_pressed(:char('X'), help: "empty all") { app.clear_grid() }
+  if ui.is_pressed(:char('l'), help: "leaves") { app.start_repair(:leaves) }
+  if ui.is_pressed(:char('a'), help: "arrives") { app.start_repair(:arrives) }
   if ui.is_pressed(:char('t'), help: "clock") { app.ask(:clock) }
   if ui.is_pressed(:char('c'), help: "card") { app.page = :card }
   if ui.is_pressed(:char('s'), help: "squad") { app.page = :squad }
+}
+
+pub fn move_cursor(edit app: App) {
+  if ui.is_pressed(:up) { app.move_up() }
+  if ui.is_pressed(:down) { app.move_down() }
+  if ui.is_pressed(:left) { app.move_left() }
+  if ui.is_pressed(:right) { app.move_right() }
 }

@@ -5,6 +5,7 @@ pub const title = Style { color: :green, bold: true }
 pub const accent = Style { color: :cyan, bold: true }
 pub const heading = Style { bold: true }
 pub const warning = Style { color: :yellow, bold: true }
+pub const changed = Style { color: :magenta, bold: true, underline: true }
 pub const muted = Style { dim: true }
 pub const problem = Style { color: :red, bold: true }
 

@@ -5,6 +5,7 @@ import ./card_page
 import ./dialogs
 import ./grid_page
 import ./paint
+import ./preview_page
 import ./sheet { Sheet }
 import ./squad_page
 
@@ -22,9 +23,10 @@ pub fn show(edit app: App) {
       :grid => grid_page.show(edit app)
       :squad => squad_page.show(edit app)
       :card => card_page.show(edit app)
+      :preview(preview) => preview_page.show(edit app, preview)
     }
 
-    if ui.is_pressed(:char('u'), help: "undo") { app.undo() }
+    if app.page is not :preview(_) and ui.is_pressed(:char('u'), help: "undo") { app.undo() }
     if ui.is_pressed(:char('q'), help: "quit") { ui.quit() }
     if app.dialog is none {
       if not app.complaint.is_empty() { ui.text(app.complaint, style: paint.problem) }

@@ -145,3 +145,42 @@ test "c shows the card" {
     .contains("Kick-off\nD Ann\n\nMinute 10, start of period 2\nD Bo on for Ann")
   expect screen.press(escape).contains("D Ann Bo Ann Bo")
 }
+
+fn match_day() -> Sheet {
+  filled(team(3, "GK D"), ["Ann Bo", "Cy Ann", "Bo Cy", "Ann Bo"])
+}
+
+test "a repair is previewed, and changes nothing until it's accepted" {
+  var screen = Screen(match_day())
+  text = screen.press("l17\r")
+  expect text.contains("Preview: Ann leaves at minute 17; keep the plan")
+  expect text.contains("GK Ann Cy Cy Bo Cy\nD Bo Ann Bo Cy Bo")
+  expect text.contains("Child Now Was Min") and text.contains("Ann away 30 17 10")
+  expect text.contains("Right now: D Bo on for Ann")
+  expect screen.press("ufxX").contains("Preview") and screen.app.sheet == match_day()
+
+  expect screen.press(escape).contains("D Bo Ann Cy Bo") and screen.app.sheet == match_day()
+  expect screen.press("{left}l17\r\r").contains("played to minute 17")
+  expect screen.press("c").contains("Minute 17, during period 2\nD Bo on for Ann")
+  expect not screen.press("u").contains("Minute 17") and screen.app.sheet == match_day()
+}
+
+test "r goes round the ways to revise, and the one on the screen is accepted" {
+  var screen = Screen(match_day())
+  expect screen.press("l17\rrrrr").contains("only fill its gaps")
+  expect screen.press("rrr").contains("leave the gaps")
+  expect screen.press("\r").contains("GK Ann Cy Cy Bo ·\nD Bo Ann · Cy Bo")
+}
+
+test "the child who is away is suggested as the one who arrives" {
+  var screen = Screen(match_day())
+  expect screen.press("l{down}{down}0\r\ra").contains("Cy (away)")
+  expect screen.press("12\r").contains("Cy arrives at minute 12")
+}
+
+test "a minute that's refused can be corrected" {
+  var screen = Screen(match_day())
+  expect screen.press("l\r").contains("whole number")
+  expect screen.press("170\r").contains("from 0 to 39")
+  expect screen.press("\x7f\r").contains("Preview")
+}
