@@ -4,9 +4,10 @@ import ./lineup { Child }
 import ./planner
 import ./refusal { Refusal }
 import ./repair { Event, Repair, Scope }
-import ./setup { Minute, Place }
+import ./setup { Minute, Place, Setup }
 import ./sheet { Column, Player, Sheet }
 import ./tally
+import ./week
 
 // The cursor is in the column that has this minute, however the columns are later cut or joined.
 pub data Cursor { minute: Minute = 0, place: Place = 0 }
@@ -19,7 +20,9 @@ pub type Page = grid | squad | card | preview(Preview)
 // A question that's answered by typing a line.
 pub type Question = new_name | name(Child) | carried(Child) | clock
 
-pub type Dialog = question(Question) | pick | repair(Event)
+pub data SetupForm { periods: Text, period_minutes: Text, positions: Text }
+
+pub type Dialog = question(Question) | pick | repair(Event) | setup(SetupForm) | next_week
 
 pub data App {
   sheet: Sheet,
@@ -65,6 +68,9 @@ pub fn App.undo(edit self) {
 
 fn App.keep_selection_inside(edit self) {
   if @child >= @sheet.squad.size { @child = max(@sheet.squad.size - 1, 0) }
+  if @cursor.minute >= @sheet.lineups.size or @cursor.place >= @sheet.setup.positions.size {
+    @cursor = Cursor {}
+  }
 }
 
 pub fn App.ask(edit self, question: Question) {
@@ -175,6 +181,31 @@ fn App.show_preview(edit self, proposed: Repair) {
 pub fn App.accept(edit self, preview: Preview) {
   @page = :grid
   _ = @change(sheet => sheet = preview.revised)
+}
+
+pub fn App.start_setup(edit self) {
+  current = @sheet.setup
+  @dialog = :setup(SetupForm {
+    periods: "{current.periods}",
+    period_minutes: "{current.period_minutes}",
+    positions: current.positions.join(" "),
+  })
+}
+
+pub fn App.apply_setup(edit self, form: SetupForm) {
+  positions = form.positions.replace(",", " ").words().map(word => copy word)
+  is_accepted = @change(sheet => {
+    sheet.set_setup(Setup(number(form.periods), number(form.period_minutes), positions))
+  })
+
+  if is_accepted { @close_dialog() }
+}
+
+pub fn App.start_next_week(edit self) {
+  if @change(sheet => sheet = week.next(sheet)) {
+    @close_dialog()
+    @cursor = Cursor {}
+  }
 }
 
 pub fn App.toggle_keeps_goal(edit self) {

@@ -1,6 +1,6 @@
 // The boxes that open over a page.
 import extra/term_ui as ui
-import ./app { App, Dialog, Question }
+import ./app { App, Dialog, Question, SetupForm }
 import ./board
 import ./lineup { Child }
 import ./paint
@@ -13,6 +13,8 @@ pub fn show(edit app: App, dialog: Dialog) {
     :question(question) => ask(edit app, question)
     :pick => pick(edit app)
     :repair(event) => ask_who_and_when(edit app, event)
+    :setup(form) => ask_setup(edit app, form)
+    :next_week => confirm_next_week(edit app)
   }
 }
 
@@ -106,5 +108,40 @@ fn ask_who_and_when(edit app: App, event: Event) {
     ui.separator()
     ui.text("After how many minutes of the match? 0 is before kick-off.")
     if ui.text_input("minute", edit state.typed) { state.preview_repair(event) }
+  })
+}
+
+fn ask_setup(edit app: App, take form: SetupForm) {
+  framed(edit app, "Match setup", "accept  Tab next field", (edit state) => {
+    submitted = [
+      field("Periods", edit form.periods),
+      field("Minutes each", edit form.period_minutes),
+      field("Positions", edit form.positions),
+    ]
+    ui.text(
+      "Put spaces between positions, and call the goal GK. Anything but renaming them empties the grid."
+    )
+    state.dialog = :setup(form)
+    if submitted.has(true) { state.apply_setup(form) }
+  })
+}
+
+// Returns true at Enter.
+fn field(title: Str, edit value: Text) -> Bool {
+  var is_submitted = false
+  ui.row(() => {
+    ui.label(title, style: paint.heading, width: :fixed(14))
+    is_submitted = ui.text_input(title, edit value)
+  })
+
+  is_submitted
+}
+
+fn confirm_next_week(edit app: App) {
+  framed(edit app, "Start next week?", "start", (edit state) => {
+    ui.text(
+      "The whole grid counts as played. What each child is short is carried over, and the grid is emptied."
+    )
+    if ui.is_pressed(:enter) { state.start_next_week() }
   })
 }

@@ -16,6 +16,8 @@ pub fn show(edit app: App) {
   if ui.is_pressed(:char('t'), help: "clock") { app.ask(:clock) }
   if ui.is_pressed(:char('c'), help: "card") { app.page = :card }
   if ui.is_pressed(:char('s'), help: "squad") { app.page = :squad }
+  if ui.is_pressed(:char('m'), help: "match setup") { app.start_setup() }
+  if ui.is_pressed(:char('n'), help: "next week") { app.dialog = :next_week }
 }
 
 pub fn move_cursor(edit app: App) {

@@ -34,6 +34,33 @@ pub fn Sheet.new(take setup: Setup) -> Sheet {
   Sheet { setup, squad: [], lineups }
 }
 
+// An empty grid, for the same children with these details.
+pub fn Sheet.restarted(self, take squad: List<Player>) -> Sheet {
+  claim result.squad == old squad
+
+  everyone = Lineup(@setup.positions.size, List.filled(squad.size, true))
+  Sheet { setup: copy @setup, squad, lineups: List.filled(@setup.length(), everyone) }
+}
+
+// Whether the grid still makes sense under another setup, which at most renames positions.
+pub fn Sheet.has_shape_of(self, setup: Setup) -> Bool {
+  setup.periods == @setup.periods
+    and setup.period_minutes == @setup.period_minutes
+    and setup.positions.size == @setup.positions.size
+}
+
+// A new shape empties the grid. Only the children who were away for the whole match are still away.
+pub fn Sheet.set_setup(edit self, take setup: Setup) {
+  if setup == @setup { return }
+  if @played > 0 { fail Refusal.already_played(@played) }
+  if not @has_shape_of(setup) {
+    is_here = List.filled_by(@squad.size, child => @lineups.any(lineup => lineup.is_here[child]))
+    @lineups = List.filled(setup.length(), Lineup(setup.positions.size, is_here))
+  }
+
+  @setup = setup
+}
+
 // A column is a period, or the part of one between two changes. What has been played is never in
 // the same column as what hasn't.
 fn Sheet.starts_column(self, minute: Minute) -> Bool {

@@ -184,3 +184,26 @@ test "a minute that's refused can be corrected" {
   expect screen.press("170\r").contains("from 0 to 39")
   expect screen.press("\x7f\r").contains("Preview")
 }
+
+// Ctrl-U empties an input.
+const erase = "\x15"
+
+test "renaming positions keeps the grid, and a new shape empties it" {
+  var screen = Screen(match_day())
+  expect screen.press("m\t\tEF\r").contains("DEF Bo Ann Cy Bo")
+  text = screen.press("l0\r\r{down}{right}{right}{right}m{erase}2\t{erase}7\t{erase}L,R\r")
+  expect text.contains("P1 0-7 P2 7-14") and text.contains("L · ·") and text.contains("Ann away")
+}
+
+test "a setup is refused if it's impossible, or the match has begun" {
+  var screen = Screen(match_day())
+  expect screen.press("m{erase}0\r").contains("A match needs a period")
+  expect screen.press("{escape}t5\rm0\r").contains("has been played up to")
+  expect screen.app.sheet.setup == match_day().setup
+}
+
+test "next week shows the shortfall from this one" {
+  var screen = Screen(match_day())
+  expect screen.press("n{escape}").contains("GK Ann Cy Bo Ann")
+  expect screen.press("n\r").contains("Cy bench 0 0 0 0 7 7")
+}
