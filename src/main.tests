@@ -1,38 +1,139 @@
-// These tests run the real main on a fake terminal. Time is simulated, so waiting takes no time.
-import sockets { FakeSignals }
-import system { FakeEnv, FakeLog, FakeStdin, FakeStdout }
-import unix { FakeTerminal }
+// These tests run the real main on a simulated machine, with a terminal and a disk.
+import extra/tui
+import server/scenarios {
+  HostProcess, becomes_true, main_host, read_file, run_command, start_command, write_file,
+}
+import ./samples { periods, team }
 
-with Env = FakeEnv.new(),
-  Log = FakeLog.new(),
-  Signals = FakeSignals.new(),
-  Stdin = FakeStdin { input: [], stays_open: true },
-  Stdout, Console = FakeStdout.new(),
-  Terminal = FakeTerminal.new()
-
-test "q quits, and the terminal is put back" {
-  // If the q were lost, the program would rightly keep running.
-  run_as_written()
-  Stdin.after(1s, "Ann\r\r")
-  Stdin.after(2s, "q")
-  expect main() == 0 and Terminal.mode is :normal
-  expect Stdout.out.contains("Fair")
+fn screen(program: HostProcess) -> Text {
+  var pane = tui.Pane.new(80, 24, 0)
+  _ = pane.push(program.terminal_output().bytes)
+  pane.frame(0).text()
 }
 
-test "Ctrl-C isn't a success" {
-  run_as_written()
-  Stdin.after(1s, "\x03")
-  expect main() == 130
+// Types the keys, and waits for the screen to show the text.
+fn press(program: HostProcess, keys: Str, expected: Str) {
+  program.type_text(keys)
+  expect becomes_true(5s, () => screen(program).contains(expected))
 }
 
-test "the terminal is put back after SIGTERM" {
-  run_as_written()  // If the signal were lost, the program would rightly keep running.
-  Signals.after(1s, :term)
-  _ = main()
-  expect Terminal.mode is :normal and Signals.exit_signal == :term
+fn open_team() -> HostProcess { start_command("team", has_terminal: true) }
+
+fn on_disk() -> Sheet {
+  saved.decode(read_file("team/sheet.json") else panic("there's no sheet"))
 }
 
-test "it says so if there's no terminal" {
-  Terminal.attached = false
-  expect main() == 1 and Log.lines.any(line => line.contains("can't use the terminal"))
+fn with_team(scene: fn()) {
+  scenarios.run(main, autostart: false, () => {
+    write_file("team/sheet.json", saved.encode(team(2, "D")))
+    scene()
+  })
+}
+
+test "a new team is saved as it's typed, and is still there after a kill" with scenarios {
+  scenarios.run(main, autostart: false, () => {
+    first = open_team()
+    press(first, "Ann\rBo\r", "2 so far")
+    first.signal(:kill)
+    _ = first.wait_for_exit(1s)
+
+    second = open_team()
+    press(second, "", "Bo")
+    second.type_text("q")
+    expect second.wait_for_exit(1s) == 0 and on_disk().names() == ["Ann", "Bo"]
+  })
+}
+
+test "a change that's on the screen survives a power cut" with scenarios {
+  with_team(() => {
+    press(open_team(), "fl3\r\r", "played to minute 3")
+    scenarios.power_loss()
+    press(open_team(), "", "played to minute 3")
+  })
+}
+
+test "the card on the disk follows the grid, but not a preview" with scenarios {
+  with_team(() => {
+    program = open_team()
+    press(program, "fl3\r", "Preview")
+    expect read_file("team/card.txt") == card.text(on_disk())
+    expect periods(on_disk()) == ["Ann", "Bo", "Ann", "Bo"]
+    press(program, "\r", "played to minute 3")
+    expect read_file("team/card.txt") is some(text) and text.contains("Minute 3, during period 1")
+  })
+}
+
+test "a card that's out of date is written again at the start" with scenarios {
+  with_team(() => {
+    write_file("team/card.txt", "last week's")
+    press(open_team(), "", "Ann")
+    expect read_file("team/card.txt") == card.text(on_disk())
+  })
+}
+
+test "of two copies that open a team at once, one is refused" with scenarios {
+  with_team(() => {
+    copies = [open_team(), open_team()]
+    expect copies.count(program => program.wait_for_exit(1s) == 1) == 1
+    expect run_command("team").stderr.contains("already open")
+  })
+}
+
+test "Ctrl-C isn't a success, but loses nothing" with scenarios {
+  with_team(() => {
+    program = open_team()
+    press(program, "", "Ann")
+    program.type_text("f\x03")
+    expect program.wait_for_exit(1s) == 130 and periods(on_disk()) == ["Ann", "Bo", "Ann", "Bo"]
+  })
+}
+
+test "a save that fails is shown, and tried again" with scenarios {
+  with_team(() => {
+    program = open_team()
+    press(program, "", "Ann")
+    main_host().edit_disk(disk => disk.free_bytes = 0)
+    press(program, "f", "Not saved")
+    main_host().edit_disk(disk => disk.free_bytes = 1_000_000)
+    expect becomes_true(5s, () => not screen(program).contains("Not saved"))
+    expect periods(on_disk()) == ["Ann", "Bo", "Ann", "Bo"]
+  })
+}
+
+test "a sheet that can't be saved is printed at the end" with scenarios {
+  with_team(() => {
+    main_host().edit_disk(disk => disk.free_bytes = 0)
+    program = open_team()
+    press(program, "f", "Not saved")
+    program.type_text("q")
+    expect program.wait_for_exit(1s) == 1 and program.terminal_output().contains(`"until": 40`)
+  })
+}
+
+test "a damaged file is left alone" with scenarios {
+  with_team(() => {
+    write_file("team/sheet.json", "shopping list")
+    result = run_command("team")
+    expect result.exit_code == 1 and result.stderr.contains("isn't a valid sheet")
+    expect read_file("team/sheet.json") == "shopping list"
+  })
+}
+
+test "it says so if there's no terminal" with scenarios {
+  with_team(() => {
+    result = run_command("team")
+    expect result.exit_code == 1 and result.stderr.contains("can't use the terminal")
+  })
+}
+
+test "the terminal is put back after SIGTERM" with scenarios {
+  with_team(() => {
+    program = open_team()
+    press(program, "", "Ann")
+    program.signal(:term)
+    expect program.wait_for_exit(1s) == 143
+
+    // This leaves the alternate screen.
+    expect program.terminal_output().contains("\x1b[?1049l")
+  })
 }
