@@ -207,3 +207,53 @@ test "next week shows the shortfall from this one" {
   expect screen.press("n{escape}").contains("GK Ann Cy Bo Ann")
   expect screen.press("n\r").contains("Cy bench 0 0 0 0 7 7")
 }
+
+// Digits and Enter are listed more than once, so that dialogs are often answered.
+const any_key = [
+  up,
+  down,
+  left,
+  right,
+  escape,
+  erase,
+  "\t",
+  "\r",
+  "\r",
+  "\r",
+  "0\r",
+  "2\r",
+  "17\r",
+  "1",
+  "a",
+  "c",
+  "d",
+  "f",
+  "g",
+  "l",
+  "m",
+  "n",
+  "o",
+  "r",
+  "s",
+  "t",
+  "u",
+  "x",
+  "X",
+]
+
+test "no keys break the interface, on a screen of any size" (
+  keys: List<u8>,
+  columns: u8,
+  rows: u8,
+) {
+  set_time_limit(120s)
+  var screen = Screen(match_day(), (Int(columns), Int(rows) / 4))
+  for key in keys {
+    _ = screen.press(any_key[key % any_key.size])
+    expect screen.app.cursor.minute < screen.app.sheet.lineups.size
+    expect screen.app.cursor.place < screen.app.sheet.setup.positions.size
+  }
+
+  while not screen.app.earlier.is_empty() { screen.app.undo() }
+  expect screen.app.sheet == match_day()
+}
