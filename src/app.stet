@@ -22,7 +22,7 @@ pub type Question = new_name | name(Child) | carried(Child) | clock
 
 pub data SetupForm { periods: Text, period_minutes: Text, positions: Text }
 
-pub type Dialog = question(Question) | pick | repair(Event) | setup(SetupForm) | next_week
+pub type Dialog = question(Question) | pick | repair(Event) | setup(SetupForm) | next_week | help
 
 pub data App {
   sheet: Sheet,

@@ -3,6 +3,7 @@ import extra/term_ui as ui
 import extra/tui { Style }
 import ./app { App }
 import ./card
+import ./paint
 
 pub fn show(edit app: App) {
   text = card.text(app.sheet)
@@ -11,5 +12,9 @@ pub fn show(edit app: App) {
     ui.text(lines[row], style: Style { bold: not lines[row].starts_with(" ") })
   })
 
+  ui.label(
+    "Up and Down scroll. To print this, use card.txt in the team's folder.",
+    style: paint.muted,
+  )
   if ui.is_pressed(:escape, help: "grid") { app.page = :grid }
 }

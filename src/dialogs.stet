@@ -15,6 +15,7 @@ pub fn show(edit app: App, dialog: Dialog) {
     :repair(event) => ask_who_and_when(edit app, event)
     :setup(form) => ask_setup(edit app, form)
     :next_week => confirm_next_week(edit app)
+    :help => help(edit app)
   }
 }
 
@@ -143,5 +144,27 @@ fn confirm_next_week(edit app: App) {
       "The whole grid counts as played. What each child is short is carried over, and the grid is emptied."
     )
     if ui.is_pressed(:enter) { state.start_next_week() }
+  })
+}
+
+const legend = """
+  Now    where the child is in the cursor's column
+  Min    minutes on the grid, played and planned
+  Goal   how many of those are in goal
+  Bench  most periods in a row spent on the bench
+  Share  an equal part of the minutes given out so far,
+         while the child is there
+  Owed   shortfall from earlier weeks
+  Short  Share + Owed - Min. The highest is picked first
+
+  The arrows move around the grid, and Page Up and Page
+  Down scroll the children. If a child is missing at
+  kick-off, press l and enter minute 0.
+  """
+
+fn help(edit app: App) {
+  framed(edit app, "The figures", "or", (edit state) => {
+    ui.text(legend)
+    if ui.is_pressed(:enter) { state.close_dialog() }
   })
 }

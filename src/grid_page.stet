@@ -18,6 +18,7 @@ pub fn show(edit app: App) {
   if ui.is_pressed(:char('s'), help: "squad") { app.page = :squad }
   if ui.is_pressed(:char('m'), help: "match setup") { app.start_setup() }
   if ui.is_pressed(:char('n'), help: "next week") { app.dialog = :next_week }
+  if ui.is_pressed(:char('?'), help: "help") { app.dialog = :help }
 }
 
 pub fn move_cursor(edit app: App) {

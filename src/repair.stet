@@ -10,8 +10,8 @@ pub type Event = leaves | arrives
 
 // How much of the remaining plan is revised.
 pub table Scope | description: Str {
-  gaps          | "keep the plan, and only fill its gaps"
-  from_break    | "fill the gaps, and plan afresh from the next break"
+  gaps          | "keep the plan and fill its gaps"
+  from_break    | "plan afresh from the next break"
   from_now      | "plan afresh from this minute"
   by_hand       | "leave the gaps for you to fill"
 }

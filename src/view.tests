@@ -32,7 +32,7 @@ test "the grid has a column for each period and a row for each position" {
 }
 
 test "the cursor stops at the edges, and a small screen scrolls to it" {
-  var screen = Screen(team(10), (30, 12))
+  var screen = Screen(team(10), (30, 13))
   expect screen.press(up + left).contains("P1 0-10 P2 10-20 ›\nGK")
   text = screen.press(down.repeat(9) + right.repeat(9))
   expect text.contains("‹P3 20-30 P4 30-40") and text.contains("ST · ·")
@@ -167,7 +167,7 @@ test "a repair is previewed, and changes nothing until it's accepted" {
 
 test "r goes round the ways to revise, and the one on the screen is accepted" {
   var screen = Screen(match_day())
-  expect screen.press("l17\rrrrr").contains("only fill its gaps")
+  expect screen.press("l17\rrrrr").contains("fill its gaps")
   expect screen.press("rrr").contains("leave the gaps")
   expect screen.press("\r").contains("GK Ann Cy Cy Bo ·\nD Bo Ann · Cy Bo")
 }
@@ -239,6 +239,7 @@ const any_key = [
   "u",
   "x",
   "X",
+  "?",
 ]
 
 test "no keys break the interface, on a screen of any size" (
@@ -256,4 +257,10 @@ test "no keys break the interface, on a screen of any size" (
 
   while not screen.app.earlier.is_empty() { screen.app.undo() }
   expect screen.app.sheet == match_day()
+}
+
+test "? explains the figures" {
+  var screen = Screen(match_day())
+  expect screen.press("?").contains("Owed shortfall from earlier weeks")
+  expect not screen.press("\r").contains("earlier weeks")
 }

@@ -1,0 +1,76 @@
+#!/usr/bin/env python3
+"""Fills and repairs the longest match in the built program, $PROGRAM, and follows its card."""
+import fcntl
+import json
+import os
+import pty
+import struct
+import subprocess
+import termios
+import time
+
+MINUTES = 24 * 60
+positions = ["GK"] + [f"P{number}" for number in range(10)]
+names = [f"Child{number}" for number in range(25)]
+
+os.mkdir("team")
+with open("team/sheet.json", "w") as file:
+    json.dump(
+        {
+            "periods": MINUTES,
+            "period_minutes": 1,
+            "positions": positions,
+            "squad": [{"name": name, "keeps_goal": True, "carried_seconds": 0} for name in names],
+            "played": 0,
+            "columns": [{"until": MINUTES, "places": [None] * len(positions), "away": []}],
+        },
+        file,
+    )
+
+
+def press(keys):
+    """Opens the team, types the keys and quits. Returns each minute's places, as they were saved."""
+    started = time.monotonic()
+    keyboard, terminal = pty.openpty()
+    fcntl.ioctl(terminal, termios.TIOCSWINSZ, struct.pack("4H", 24, 80, 0, 0))
+    program = subprocess.Popen([os.environ["PROGRAM"], "team"], stdin=terminal, stdout=terminal)
+    os.close(terminal)
+
+    screen = b""
+    while b"quit" not in screen:
+        screen += os.read(keyboard, 4096)
+    os.write(keyboard, keys + b"q")
+    try:
+        while os.read(keyboard, 4096):
+            pass
+    except OSError:
+        pass  # This is how Linux says that the program has closed the terminal.
+
+    assert program.wait() == 0
+    print(f"{keys} took {time.monotonic() - started:.1f} s")
+    with open("team/sheet.json") as file:
+        return [column["places"] for column in json.load(file)["columns"]]
+
+
+def follow_card():
+    field, grid = {}, []
+    with open("team/card.txt") as file:
+        for line in file:
+            words = line.replace(",", "").split()
+            if line.startswith("Minute"):
+                grid += [[field[position] for position in positions]] * (int(words[1]) - len(grid))
+            elif line.startswith(" "):
+                field[words[0]] = words[1]
+    return grid + [[field[position] for position in positions]] * (MINUTES - len(grid))
+
+
+planned = press(b"f")
+minutes = [sum(name in places for places in planned) for name in names]
+assert sum(minutes) == MINUTES * len(positions) and max(minutes) - min(minutes) <= 1, minutes
+assert follow_card() == planned
+
+# The first keeper leaves after 100 minutes.
+repaired = press(b"l100\r\r")
+assert repaired[:100] == planned[:100]
+assert all(planned[0][0] not in places and len(set(places)) == len(positions) for places in repaired[100:])
+assert follow_card() == repaired
