@@ -20,3 +20,38 @@
 5. Following the substitution card reproduces the grid exactly.
 6. A shortfall is carried into next week, and isn't lost or made up.
 7. The coach's work is never lost silently, and a preview changes nothing until she accepts it.
+
+## Other rules
+- A share counts only the places that are filled, so it grows as the grid does. It's kept to the
+  second, and shown to the nearest minute.
+- Columns are filled from left to right, and the goal first. Time that's already planned for later
+  counts against a child's share.
+- Among children equally far below their share, the one with fewer minutes today goes first. Then
+  comes one who was in the plan being repaired, then the longest off the field, then the most owed,
+  then the order of the squad.
+- The goal is the position called GK, and a match needn't have one. Of the keepers who are picked
+  for a period, it goes to the one who was planned there, or else who has had least of it today.
+  The coach may put anyone in goal by hand.
+- If a repair leaves the goal open with no keeper on the bench, a keeper moves there from the
+  outfield. With no keeper at all, it stays open.
+- A spell on the bench is a period that a child is there for and plays no part of. Two in a row are
+  highlighted, and so is being a whole period short. A finished grid that gives a child less than
+  half of today's share gets a warning.
+- "Minute 17" means that 17 minutes have been played. A child who leaves is away for the rest of the
+  match, until they're entered as arriving.
+- When a child leaves, the preview first offers to fill only the gaps. When one arrives, it offers a
+  new plan from the next break, or from that minute in the last period. On an empty grid it only
+  takes attendance.
+- Accepting a repair sets the clock to its minute. To correct the record, or after entering a
+  departure that's known in advance, the coach sets the clock back with `t`.
+- An arrival is refused if the child wasn't marked away and the grid already has them playing, since
+  only the coach knows who stood in. A child who was only on the bench is marked away until then.
+- Once the clock has started, the setup can't change and a child who has played can't be deleted.
+  Before that, changing the periods or the number of positions empties the grid.
+- Next week counts the whole grid as played, keeps no copy of it, and expects everyone to be there.
+- Undo goes back as far as the start of the session.
+- Two children, or two positions, can't have names that differ only in case.
+- A match has to fit in a day (1,440 minutes), because a lineup is kept for each minute.
+- A team can be open in only one window. A damaged sheet.json is refused and left as it is. If a
+  save fails, the screen says so and it's tried again. If it still fails at the end, the sheet is
+  printed, and the exit code is 1.
