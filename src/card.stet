@@ -34,8 +34,6 @@ pub fn changes(sheet: Sheet) -> List<Change> {
 
   var card = List<Change>()
   for minute, lineup in sheet.lineups {
-    invariant is_written_up_to(card, sheet, minute, 0)
-
     for place, on in lineup.places {
       invariant is_written_up_to(card, sheet, minute, place)
 

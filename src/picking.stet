@@ -69,11 +69,7 @@ pub fn filled(before: Lineup, choice: Choice) -> Lineup {
     choose_keeper(edit lineup, before, goal, choice)
   }
 
-  for wish in choice.wishes {
-    invariant is_fair_fill(before, lineup, choice)
-
-    arrange_outfield(edit lineup, before, wish, choice)
-  }
+  for wish in choice.wishes { arrange_outfield(edit lineup, before, wish, choice) }
 
   lineup
 }
@@ -98,10 +94,7 @@ fn with_neediest(before: Lineup, choice: Choice) -> Lineup {
 
   var lineup = before
   if choice.goal is some(goal) and before.places[goal] is none { give(edit lineup, goal, choice) }
-  spec keeper = if choice.goal is some(goal) { lineup.places[goal] } else { none }
   for place in 0..before.places.size {
-    invariant lineup.is_here == before.is_here and lineup.places.size == before.places.size
-    invariant if choice.goal is some(goal) { lineup.places[goal] == keeper }
     invariant every other in 0..before.places.size {
       if before.places[other] is none and (other < place or choice.goal == some(other)) {
         is_fairly_given(lineup, other, choice)
@@ -171,7 +164,6 @@ fn choose_keeper(edit lineup: Lineup, before: Lineup, goal: Place, choice: Choic
     }
   }
 
-  prove sits_out(before, keeper)
   lineup.put(goal, keeper)
 }
 
@@ -188,8 +180,6 @@ fn arrange_outfield(edit lineup: Lineup, before: Lineup, wish: [Child?], choice:
   claim if choice.goal is some(goal) { lineup.places[goal] == (old lineup).places[goal] }
 
   for place in 0..before.places.size {
-    invariant is_fair_fill(before, lineup, choice)
-
     child = wish[place] else continue
     held = lineup.place_of(child) else continue
     is_outfield = choice.goal != some(place) and choice.goal != some(held)

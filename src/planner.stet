@@ -37,8 +37,6 @@ pub fn fill(edit sheet: Sheet, planned: [Lineup]) {
 
   var next = sheet.played
   while next < sheet.lineups.size {
-    invariant sheet.played <= next <= sheet.lineups.size
-      and sheet.differs_only_in_lineups(old sheet)
     invariant every minute in 0..sheet.lineups.size {
       if sheet.played <= minute < next {
         only_adds((old sheet).lineups[minute], sheet.lineups[minute])

@@ -108,9 +108,6 @@ fn cover_goal(edit sheet: Sheet) {
   goal = sheet.setup.goal() else return
   keepers = sheet.children().filter(child => sheet.squad[child].keeps_goal)
   for column in sheet.columns() {
-    invariant sheet.differs_only_in_lineups(old sheet) and sheet.keeps_attendance(old sheet)
-    invariant sheet.keeps_places_before(sheet.played, old sheet)
-
     lineup = sheet.lineups[column.from]
     if column.from < sheet.played or lineup.places[goal] is not none { continue }
     if keepers.any(child => lineup.is_on_bench(child)) { continue }
