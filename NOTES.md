@@ -51,6 +51,8 @@
 - Next week counts the whole grid as played, keeps no copy of it, and expects everyone to be there.
 - Undo goes back as far as the start of the session.
 - Two children, or two positions, can't have names that differ only in case.
+- On the card, a name is put in quotes if it could be misread: it has the word "nobody", "on" or
+  "for", a parenthesis, a semicolon, a quote, or unusual spacing. Its own quotes are doubled.
 - A match has to fit in a day (1,440 minutes), because a lineup is kept for each minute.
 - A team can be open in only one window. A damaged sheet.json is refused and left as it is. If a
   save fails, the screen says so and it's tried again. If it still fails at the end, the sheet is

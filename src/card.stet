@@ -73,13 +73,14 @@ spec fn is_written_up_to(card: [Change], sheet: Sheet, now: Int, next: Int) -> B
 
 pub fn text(sheet: Sheet) -> Text {
   var card = "SUBSTITUTION CARD, {sheet.setup.periods} x {sheet.setup.period_minutes} min\n"
-  width = paint.widest(sheet.setup.positions)
+  positions = sheet.setup.positions.map(position => spelled(position))
+  width = paint.widest(positions)
   all = changes(sheet)
   if all.is_empty() { card.add("\nNobody has been picked yet.\n") }
   for together in all.chunks_by(change => change.minute) {
     card.add("\n{heading(sheet, together[0].minute)}\n")
     for change in together {
-      position = paint.padded(sheet.setup.positions[change.place], width)
+      position = paint.padded(positions[change.place], width)
       card.add("  {position}  {instruction(sheet, change)}\n")
     }
   }
@@ -106,14 +107,30 @@ pub fn instruction(sheet: Sheet, change: Change) -> Text {
 }
 
 fn coming(sheet: Sheet, minute: Size, child: Child) -> Text {
-  name = sheet.squad[child].name
+  name = spelled(sheet.squad[child].name)
   if minute == 0 { return name }
   from = sheet.lineups[minute - 1].place_of(child) else return "{name} on"
-  "{name} (from {sheet.setup.positions[from]})"
+  "{name} (from {spelled(sheet.setup.positions[from])})"
 }
 
 fn going(sheet: Sheet, minute: Size, child: Child) -> Text {
-  name = sheet.squad[child].name
+  name = spelled(sheet.squad[child].name)
   to = sheet.lineups[minute].place_of(child) else return name
-  "{name} (to {sheet.setup.positions[to]})"
+  "{name} (to {spelled(sheet.setup.positions[to])})"
+}
+
+// A name that could be read as part of an instruction is put in quotes, and its own are doubled.
+pub fn spelled(name: Str) -> Text {
+  if name.split(' ').all(word => is_plain(word)) { return name }
+  `"` + name.replace(`"`, `""`) + `"`
+}
+
+const own_words: List<Text> = ["nobody", "on", "for"]
+
+// An empty word stands for two spaces, which end a line's position. A preview puts semicolons
+// between instructions.
+fn is_plain(word: Str) -> Bool {
+  not word.is_empty()
+    and not own_words.has(word.lower_ascii())
+    and not word.char_list().any(char => char is '"' | '(' | ')' | ';' or char.is_space())
 }

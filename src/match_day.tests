@@ -7,6 +7,7 @@ import ./samples { team }
 import ./saved
 import ./sheet { Player, Sheet }
 import ./tally
+import ./touchline { fields_of, follow }
 import ./week
 
 type When = Int where 0 <= it < 40
@@ -117,29 +118,6 @@ fn check_repair(before: Sheet, after: Sheet, done: Repair) {
   }
 }
 
-// Does what the printed card says, as a helper on the touchline would. Returns each minute's field.
-fn follow(printed: Str, positions: [Text], length: Int) -> List<Text> {
-  var field: List<Text> = List.filled(positions.size, "-"), minutes = List<Text>()
-  var at_whistle = field
-  for line in printed.lines() {
-    words = line.replace(",", "").words().map(word => copy word)
-    if line.starts_with("Minute") {
-      due = words[1].to_int() else panic("no minute in {line}")
-      expect due > minutes.size
-      minutes.grow_to(due, field.join(" "))
-      at_whistle = field
-    } else if line.starts_with(" ") {
-      place = positions.find(words[0]) else panic("no position in {line}")
-      expect at_whistle[place] == if words.find("for") is some(at) { words[at + 1] } else { "-" }
-      if words.has("on") { expect not at_whistle.has(words[1]) }
-      field[place] = if words[1] == "nobody" { "-" } else { words[1] }
-    }
-  }
-
-  minutes.grow_to(length, field.join(" "))
-  minutes
-}
-
 test "the rules hold after each step of any match day" (starts_filled: Bool, steps: List<Step>) {
   set_time_limit(120s)
   var sheet = team(5, "GK L R")
@@ -148,8 +126,7 @@ test "the rules hold after each step of any match day" (starts_filled: Bool, ste
     before = copy sheet
     apply(edit sheet, step) catch _ { expect sheet == before }
 
-    grid = List.filled_by(40, minute => samples.names_at(sheet, minute))
-    expect follow(card.text(sheet), sheet.setup.positions, 40) == grid
+    expect follow(card.text(sheet), sheet.setup.positions, 40) == fields_of(sheet)
     expect saved.decode(saved.encode(sheet)) == sheet
     for child in 0..sheet.squad.size {
       below = F64(tally.seconds_below_share(sheet, child)) / 60.0

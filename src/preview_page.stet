@@ -27,8 +27,9 @@ fn changes_now(preview: Preview) -> Text {
   sheet = preview.revised
   now = card.changes(sheet).filter(change => change.minute == preview.repair.minute)
   if now.is_empty() { return "No change on the field right now." }
-  "Right now: "
-    + now
-      .map(change => "{sheet.setup.positions[change.place]} {card.instruction(sheet, change)}")
-      .join("; ")
+  calls = now.map(change => {
+    "{card.spelled(sheet.setup.positions[change.place])} {card.instruction(sheet, change)}"
+  })
+
+  "Right now: " + calls.join("; ")
 }
