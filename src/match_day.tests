@@ -2,9 +2,11 @@
 // grid and the printed card, and call none of the code that they judge.
 import ./card
 import ./planner
+import ./referee { one_second, rows_of }
 import ./repair { Event, Repair, Scope }
 import ./samples { team }
 import ./saved
+import ./setup { Setup }
 import ./sheet { Player, Sheet }
 import ./tally
 import ./touchline { fields_of, follow }
@@ -18,6 +20,7 @@ type Owed = Int where -30 <= it <= 30
 type Step =
   | assign(When, Where, Who?)
   | fill
+  | empty_the_rest
   | repair(Who, Event, When, Scope)
   | set_clock(When)
   | set_keeps_goal(Who, Bool)
@@ -34,12 +37,19 @@ fn apply(edit sheet: Sheet, step: Step) {
     }
     :fill => {
       planner.fill(edit sheet, before.lineups)
-      check_first_pick(before, sheet)
+      referee.check_fill(rows_of(before), sheet)
     }
+    :empty_the_rest => sheet.open_places_from(sheet.played)
     :repair(child, event, minute, scope) => {
       proposed = Repair { child, event, minute, scope }
-      sheet = repair.repaired(before, proposed)
-      check_repair(before, sheet, proposed)
+      sheet = repair.repaired(before, proposed) catch refusal {
+        expect not referee.allows(before, proposed)
+        fail refusal
+      }
+
+      expect referee.allows(before, proposed)
+      check_harm(before, sheet, proposed)
+      referee.check_repair(before, proposed, sheet)
     }
     :set_clock(minute) => sheet.set_played(minute)
     :set_keeps_goal(child, keeps_goal) => sheet.set_keeps_goal(child, keeps_goal)
@@ -59,46 +69,7 @@ fn apply(edit sheet: Sheet, step: Step) {
 
 fn total_carried(sheet: Sheet) -> Int { sheet.squad.sum(player => Int(player.carried)) }
 
-// In minutes, with no rounding.
-fn exactly_below_share(sheet: Sheet, child: Size) -> F64 {
-  var below = F64(max(sheet.squad[child].carried, 0)) / 60.0
-  for lineup in sheet.lineups {
-    for holder in lineup.places {
-      if holder == some(child) { below -= 1.0 }
-      if holder is not none and lineup.is_here[child] {
-        below += 1.0 / F64(lineup.is_here.count(is_here => is_here))
-      }
-    }
-  }
-
-  below
-}
-
-const one_second = 1.0 / 60.0
-
-// The first minute that a fill changes was decided on the figures from before the fill.
-fn check_first_pick(before: Sheet, after: Sheet) {
-  for minute, lineup in after.lineups {
-    was = before.lineups[minute]
-    if lineup == was { continue }
-    for place, holder in lineup.places {
-      if was.places[place] is not none { continue }
-      picked = holder else continue
-      for child, player in after.squad {
-        if lineup.is_here[child]
-            and not lineup.places.has(some(child))
-            and (place > 0 or player.keeps_goal) {
-          expect exactly_below_share(before, picked)
-            > exactly_below_share(before, child) - 2.0 * one_second
-        }
-      }
-    }
-
-    return
-  }
-}
-
-fn check_repair(before: Sheet, after: Sheet, done: Repair) {
+fn check_harm(before: Sheet, after: Sheet, done: Repair) {
   for minute, lineup in after.lineups {
     was = before.lineups[minute]
     if minute < done.minute {
@@ -121,6 +92,7 @@ fn check_repair(before: Sheet, after: Sheet, done: Repair) {
 test "the rules hold after each step of any match day" (starts_filled: Bool, steps: List<Step>) {
   set_time_limit(120s)
   var sheet = team(5, "GK L R")
+  for child, name in ["nobody", "Ann on", "Al for Cy"] { sheet.rename(child, name) }
   if starts_filled { apply(edit sheet, :fill) }
   for step in steps {
     before = copy sheet
@@ -130,7 +102,36 @@ test "the rules hold after each step of any match day" (starts_filled: Bool, ste
     expect saved.decode(saved.encode(sheet)) == sheet
     for child in 0..sheet.squad.size {
       below = F64(tally.seconds_below_share(sheet, child)) / 60.0
-      expect (below - exactly_below_share(sheet, child)).abs() < one_second
+      expect (below - referee.below_share(sheet, rows_of(sheet), child)).abs() < one_second
     }
   }
+}
+
+// Few random repairs are allowed and meet a full grid, so this tries a whole small world.
+test "every pair of repairs in a short match makes fair picks" {
+  set_time_limit(120s)
+  var sheet = Sheet(Setup(3, 2, ["D", "GK"]))
+  for name in ["Ann", "Bo", "Cy", "Dev"] { sheet.add_player(Player { name }) }
+  for child in each(1..=4)..4 { sheet.set_keeps_goal(child, false) }
+  sheet.set_carried(3, each(0, 3))
+  apply(edit sheet, :fill)
+
+  for once in after_any_repair(sheet, [0, 1, 4]) { _ = after_any_repair(once, [2, 5]) }
+}
+
+fn after_any_repair(sheet: Sheet, minutes: [When]) -> List<Sheet> {
+  var outcomes = List<Sheet>()
+  for child in 0..4 {
+    for event in Event.all {
+      for minute in minutes {
+        for scope in Scope.all {
+          var revised = sheet
+          apply(edit revised, :repair(child, event, minute, scope)) catch _ { continue }
+          outcomes.push(revised)
+        }
+      }
+    }
+  }
+
+  outcomes
 }

@@ -1,0 +1,149 @@
+// Judges a fill or a repair by the words of the spec and NOTES.md. It works on plain lists, with no
+// rounding, and calls none of the code that it judges.
+import ./repair { Repair }
+import ./sheet { Sheet }
+
+pub data Row { places: List<Size?>, is_here: List<Bool> }
+
+fn Row.has_on_bench(self, child: Size) -> Bool { @is_here[child] and not @places.has(some(child)) }
+
+// The grid, with a row for each minute.
+pub fn rows_of(sheet: Sheet) -> List<Row> {
+  sheet.lineups.map(lineup => Row { places: lineup.places, is_here: lineup.is_here })
+}
+
+pub const one_second = 1.0 / 60.0
+
+// Today's share less today's time, in minutes.
+pub fn short_today(rows: [Row], child: Size) -> F64 {
+  var short = 0.0
+  for row in rows {
+    for holder in row.places {
+      if holder == some(child) { short -= 1.0 }
+      if holder is not none and row.is_here[child] {
+        short += 1.0 / F64(row.is_here.count(is_here => is_here))
+      }
+    }
+  }
+
+  short
+}
+
+pub fn below_share(sheet: Sheet, rows: [Row], child: Size) -> F64 {
+  short_today(rows, child) + F64(max(sheet.squad[child].carried, 0)) / 60.0
+}
+
+fn goal_of(sheet: Sheet) -> Size? { sheet.setup.positions.find("GK") }
+
+// Checks that `after` is `start` with its open places given out fairly, from left to right.
+pub fn check_fill(start: [Row], after: Sheet) {
+  filled = rows_of(after)
+  expect filled[..after.played] == start[..after.played]
+  for minute in after.played..start.size {
+    is_break = minute % after.setup.period_minutes == 0
+    if is_break or minute == after.played or start[minute] != start[minute - 1] {
+      check_picks(after, filled[..minute] + start[minute..], minute, filled[minute])
+    } else {
+      expect filled[minute] == filled[minute - 1]
+    }
+  }
+}
+
+// `so_far` is the grid just before this minute's column was filled.
+fn check_picks(sheet: Sheet, so_far: [Row], minute: Size, row: Row) {
+  was = so_far[minute]
+  expect row.is_here == was.is_here
+  for place, holder in row.places {
+    if was.places[place] is not none {
+      expect holder == was.places[place]
+      continue
+    }
+
+    is_goal = goal_of(sheet) == some(place)
+    if holder is some(picked) { expect not is_goal or sheet.squad[picked].keeps_goal }
+    for child, player in sheet.squad {
+      if is_goal and not player.keeps_goal { continue }
+
+      // The goal goes first, so it isn't left open by a keeper who is sent on elsewhere.
+      if is_goal and was.has_on_bench(child) { expect holder is not none }
+      if row.has_on_bench(child) {
+        expect holder is some(picked)
+          and below_share(sheet, so_far, picked)
+            > below_share(sheet, so_far, child) - 2.0 * one_second
+      }
+    }
+  }
+}
+
+pub fn allows(sheet: Sheet, repair: Repair) -> Bool {
+  rows = rows_of(sheet)
+  if repair.minute < sheet.played { return false }
+  if repair.event is :leaves {
+    return rows[repair.minute..].any(row => row.is_here[repair.child])
+  }
+
+  if not rows[repair.minute].is_here[repair.child] { return true }
+  repair.minute > 0 and not rows[..repair.minute].any(row => row.places.has(some(repair.child)))
+}
+
+pub fn check_repair(before: Sheet, repair: Repair, after: Sheet) {
+  expect after.played == repair.minute and after.squad == before.squad
+  var rows = rows_of(before)
+  record_event(edit rows, repair)
+  if repair.scope is :by_hand {
+    expect rows_of(after) == rows
+    return
+  }
+
+  var is_afresh = repair.scope is :from_now
+  for minute in repair.minute..rows.size {
+    if repair.scope is :from_break and minute % before.setup.period_minutes == 0 {
+      is_afresh = true
+    }
+
+    if is_afresh {
+      for edit holder in rows[minute].places { holder = none }
+    }
+  }
+
+  if goal_of(before) is some(goal) { move_keepers(edit rows, goal, after) }
+  check_fill(rows, after)
+}
+
+fn record_event(edit rows: List<Row>, repair: Repair) {
+  was_never_marked_away = repair.event is :arrives and rows[repair.minute].is_here[repair.child]
+  for minute, edit row in rows {
+    if minute < repair.minute {
+      if was_never_marked_away { row.is_here[repair.child] = false }
+    } else {
+      row.is_here[repair.child] = repair.event is :arrives
+      if repair.event is :leaves and row.places.find(some(repair.child)) is some(place) {
+        row.places[place] = none
+      }
+    }
+  }
+}
+
+// With no keeper on the bench, an open goal goes to the one in the outfield who has had least of
+// it.
+fn move_keepers(edit rows: List<Row>, goal: Size, sheet: Sheet) {
+  start = copy rows
+  keepers = List
+    .filled_by(sheet.squad.size, child => Size(child))
+    .filter(child => sheet.squad[child].keeps_goal)
+  for minute in sheet.played..rows.size {
+    row = start[minute]
+    if minute % sheet.setup.period_minutes > 0
+        and minute > sheet.played
+        and row == start[minute - 1] {
+      rows[minute] = rows[minute - 1]
+    } else if row.places[goal] is none and not keepers.any(child => row.has_on_bench(child)) {
+      keeper = keepers
+        .filter(child => row.places.has(some(child)))
+        .min_by(child => rows.count(other => other.places[goal] == some(child)))
+      if keeper is some(child) and row.places.find(some(child)) is some(place) {
+        rows[minute].places.swap(goal, place)
+      }
+    }
+  }
+}
