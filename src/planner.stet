@@ -1,4 +1,6 @@
 // Fills a sheet's open places, one column at a time.
+part proofs/picks
+
 import ./lineup { Child, Lineup }
 import ./picking { Choice, Standing }
 import ./setup { Minute }
@@ -25,6 +27,67 @@ pub spec fn only_adds(before: Lineup, after: Lineup) -> Bool {
     }
 }
 
+spec fn may_take(sheet: Sheet, place: Int, child: Child) -> Bool {
+  child < sheet.squad.size
+    and (sheet.squad[child].keeps_goal or not (sheet.setup.goal() is some(goal) and goal == place))
+}
+
+spec fn below_share(sheet: Sheet, grid: [Lineup], child: Child) -> Int {
+  opaque
+  tally.below_share_in(grid, child, sheet.squad.get(child)?.carried else 0)
+}
+
+// Whoever got an open place may take it, and by the figures of the grid `so_far`, nobody who may
+// take it and was left on the bench is further below their share.
+spec fn picks_fairly(sheet: Sheet, so_far: [Lineup], before: Lineup, after: Lineup) -> Bool {
+  opaque
+  only_adds(before, after)
+    and after.is_here.size == sheet.squad.size
+    and fills_goal_first(sheet, before, after)
+    and every place in 0..before.places.size {
+      if before.places[place] is none and after.places[place] is some(picked) {
+        may_take(sheet, place, picked) and every child in 0..sheet.squad.size {
+          if picking.sits_out(after, child) and may_take(sheet, place, child) {
+            below_share(sheet, so_far, picked) >= below_share(sheet, so_far, child)
+          }
+        }
+      }
+    }
+}
+
+// The goal isn't left open because the keepers on the bench were sent on elsewhere.
+spec fn fills_goal_first(sheet: Sheet, before: Lineup, after: Lineup) -> Bool {
+  before.is_here.size == sheet.squad.size
+    and if sheet.setup.goal() is some(goal) and after.places.get(goal) is some(none) {
+      every child in 0..sheet.squad.size {
+        not (picking.sits_out(before, child) and sheet.squad[child].keeps_goal)
+      }
+    }
+}
+
+// A column is picked when those before it are filled and the rest are as they were, and it's picked
+// for all of its minutes.
+spec fn is_fair_at(before: Sheet, after: [Lineup], minute: Int) -> Bool {
+  opaque
+  0 <= minute < after.size
+    and after.size == before.lineups.size
+    and if before.continues_column(minute) {
+      after[minute] == after[minute - 1]
+    } else {
+      picks_fairly(
+        before,
+        after[..minute] + before.lineups[minute..],
+        before.lineups[minute],
+        after[minute],
+      )
+    }
+}
+
+// **Furthest below first,** in every column that hasn't been played.
+pub spec fn fills_fairly(before: Sheet, after: Sheet) -> Bool {
+  every minute in before.played..before.lineups.size { is_fair_at(before, after.lineups, minute) }
+}
+
 // Fills the open places in the minutes that haven't been played. `planned` is an earlier plan for
 // the same match, which is followed wherever fairness leaves a choice.
 pub fn fill(edit sheet: Sheet, planned: [Lineup]) {
@@ -35,8 +98,14 @@ pub fn fill(edit sheet: Sheet, planned: [Lineup]) {
       and wastes_no_place(sheet, sheet.lineups[minute])
   }
 
+  claim fills_fairly(old sheet, sheet)
+
   var next = sheet.played
   while next < sheet.lineups.size {
+    invariant sheet.played <= next <= sheet.lineups.size
+      and sheet.differs_only_in_lineups(old sheet)
+    invariant not (old sheet).continues_column(next)
+    invariant every minute in sheet.played..next { is_fair_at(old sheet, sheet.lineups, minute) }
     invariant every minute in 0..sheet.lineups.size {
       if sheet.played <= minute < next {
         only_adds((old sheet).lineups[minute], sheet.lineups[minute])
@@ -47,7 +116,9 @@ pub fn fill(edit sheet: Sheet, planned: [Lineup]) {
     }
 
     column = Column { from: next, to: sheet.column_at(next).to }
+    spec so_far = sheet
     fill_column(edit sheet, column, planned[next])
+    proof column_keeps_it_fair(old sheet, so_far, sheet, column)
     next = column.to
   }
 }
@@ -73,6 +144,16 @@ fn fill_column(edit sheet: Sheet, column: Column, planned: Lineup) {
       and wastes_no_place(sheet, sheet.lineups[minute])
   }
 
+  claim picks_fairly(
+    old sheet,
+    (old sheet).lineups,
+    (old sheet).lineups[column.from],
+    sheet.lineups[column.from],
+  )
+  claim every minute in column.from..column.to {
+    sheet.lineups[minute] == sheet.lineups[column.from]
+  }
+
   choice = choice_at(sheet, column.from, planned)
   sheet.set_lineup(column, picking.filled(sheet.lineups[column.from], choice))
 }
@@ -80,7 +161,7 @@ fn fill_column(edit sheet: Sheet, column: Column, planned: Lineup) {
 fn choice_at(sheet: Sheet, minute: Minute, planned: Lineup) -> Choice {
   claim result.goal == sheet.setup.goal() and result.standings.size == sheet.squad.size
   claim every child in 0..sheet.squad.size {
-    result.standings[child].below_share == tally.seconds_below_share(sheet, child)
+    result.standings[child].below_share == below_share(sheet, sheet.lineups, child)
       and result.standings[child].keeps_goal == sheet.squad[child].keeps_goal
   }
 

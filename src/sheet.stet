@@ -63,8 +63,17 @@ pub fn Sheet.set_setup(edit self, take setup: Setup) {
 
 // A column is a period, or the part of one between two changes. What has been played is never in
 // the same column as what hasn't.
+pub spec fn Sheet.continues_column(self, minute: Int) -> Bool {
+  0 < minute < @lineups.size
+    and minute != @played
+    and minute % @setup.period_minutes > 0
+    and @lineups[minute] == @lineups[minute - 1]
+}
+
 fn Sheet.starts_column(self, minute: Minute) -> Bool {
   require minute < @lineups.size
+
+  claim result == not @continues_column(minute)
 
   @setup.starts_period(minute) or minute == @played or @lineups[minute] != @lineups[minute - 1]
 }
@@ -75,6 +84,8 @@ pub fn Sheet.column_at(self, minute: Minute) -> Column {
   claim result.from <= minute < result.to <= @lineups.size
   claim minute < @played or @played <= result.from
   claim every other in result.from..result.to { @lineups[other] == @lineups[minute] }
+  claim every other in result.from + 1..result.to { @continues_column(other) }
+  claim not @continues_column(result.from) and not @continues_column(result.to)
 
   var from = minute, to = minute + 1
   while not @starts_column(from) { from -= 1 }
