@@ -10,11 +10,17 @@
    weeks are never taken off today's share. They only cancel a later shortfall.
 3. **Who is "eligible"?** Here it's a child who is there and isn't already on the field. For the
    goal, the child also has to be willing to keep goal.
+4. **May a late arrival correct who was there?** The spec says that minutes already played never
+   change during a repair. Who played them never does. But if a child arrives who was never marked
+   away, and whom the grid had only on the bench, she's marked away until then, even before the
+   clock. That hands her share of those minutes to the others. The stricter choice is to refuse,
+   and have the coach set the clock back first.
 
 ## Rules that must always hold
 1. No child holds two positions at once.
 2. A child who isn't there is never on the field.
-3. Minutes already played never change during a repair.
+3. Minutes already played never change during a repair. Nor does who was there for them, apart
+   from the late child in question 4. Only undo and next week change the locked minutes' positions.
 4. Open places go first to the eligible children who are furthest below their share, and no place
    is left open while an eligible child sits on the bench.
 5. Following the substitution card reproduces the grid exactly.
@@ -45,7 +51,8 @@
 - Accepting a repair sets the clock to its minute. To correct the record, or after entering a
   departure that's known in advance, the coach sets the clock back with `t`.
 - An arrival is refused if the child wasn't marked away and the grid already has them playing, since
-  only the coach knows who stood in. A child who was only on the bench is marked away until then.
+  only the coach knows who stood in. A child who was only on the bench is marked away until then,
+  unless the minutes before the clock show them coming or going. Then they're "already here".
 - Once the clock has started, the setup can't change and a child who has played can't be deleted.
   Before that, changing the periods or the number of positions empties the grid.
 - Next week counts the whole grid as played, keeps no copy of it, and expects everyone to be there.

@@ -93,10 +93,18 @@ fn refusal(sheet: Sheet, repair: Repair) -> Refusal? {
     :arrives => if sheet.lineups[repair.minute].is_here[repair.child] {
       if repair.minute == 0 { return :already_here(name) }
       if sheet.plays_before(repair.child, repair.minute) { return :plays_before_arriving(name) }
+      if has_come_or_gone(sheet, repair.child) { return :already_here(name) }
     }
   }
 
   none
+}
+
+// Whether the minutes before the clock have the child both there and away. The coach entered that,
+// so a second arrival mustn't wipe it out.
+fn has_come_or_gone(sheet: Sheet, child: Child) -> Bool {
+  played = sheet.lineups[..sheet.played]
+  played.any(lineup => lineup.is_here[child]) and played.any(lineup => not lineup.is_here[child])
 }
 
 // If the goal is open and no keeper is on the bench, one moves there from the outfield. That opens

@@ -1,4 +1,5 @@
 import ./samples { filled, periods, team }
+import ./sheet { Player }
 
 fn plan() -> Sheet {
   filled(team(4, "GK L R"), ["Ann Bo Cy", "Dev Bo Ann", "Cy Dev Ann", "Bo Dev Cy"])
@@ -40,6 +41,31 @@ test "a child can go off and come back" {
   sheet = after(after(plan(), "Ann", :leaves, 5), "Ann", :arrives, 20)
   expect sheet.plays_before(0, 5) and not sheet.lineups[19].is_here[0]
   expect tally.minutes(sheet, 0) == 25
+}
+
+test "arriving twice doesn't erase the time that a child is known to have been there" {
+  back = after(after(plan(), "Dev", :leaves, 3), "Dev", :arrives, 6)
+  expect after(back, "Dev", :arrives, 9) fails :already_here("Dev")
+
+  late = after(after(plan(), "Dev", :arrives, 4), "Cy", :leaves, 8, :by_hand)
+  expect after(late, "Dev", :arrives, 9) fails :already_here("Dev")
+}
+
+test "an arrival can be put later, as long as the clock hasn't passed it" {
+  corrected = after(after(plan(), "Dev", :arrives, 4), "Dev", :arrives, 6)
+  expect corrected.lineups.count(lineup => not lineup.is_here[3]) == 6
+
+  // A child who is added during the match is there from the clock, until she's said to arrive.
+  var joined = after(plan(), "Ann", :leaves, 5)
+  joined.add_player(Player { name: "Eli" })
+  expect after(joined, "Eli", :arrives, 12).lineups.count(lineup => not lineup.is_here[4]) == 12
+}
+
+test "a child who was never marked away hands back the share of the minutes that she missed" {
+  var sheet = plan()
+  sheet.set_played(each(0, 5, 8))
+  late = after(sheet, "Dev", :arrives, 8, :by_hand)
+  expect [0, 1, 2, 3].map(child => tally.share_seconds(late, child)) == [1920, 1920, 1920, 1440]
 }
 
 test "a keeper moves in from the outfield if there's none on the bench" {
