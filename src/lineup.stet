@@ -70,7 +70,16 @@ pub fn Lineup.set_here(edit self, child: Child, is_here: Bool) {
   require child < @is_here.size
 
   claim @is_here.size == old @is_here.size and @places.size == old @places.size
-  claim @is_here[child] == is_here
+  claim @is_here == (old @is_here).with_item_at(child, is_here)
+  claim every place in 0..@places.size {
+    @places[place]
+      == if not is_here and (old @places)[place] == some(child) {
+        none
+      } else {
+        (old @places)[place]
+      }
+  }
+
   claim if not (old self).is_playing(child) { @places == old @places }
 
   if not is_here and @place_of(child) is some(place) { @places[place] = none }

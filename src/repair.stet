@@ -1,5 +1,7 @@
 // Revises the rest of a match when a child leaves or arrives.
-import ./lineup { Child }
+part proofs/earned
+
+import ./lineup { Child, Lineup }
 import ./planner
 import ./refusal { Refusal }
 import ./setup { Minute }
@@ -31,11 +33,41 @@ fn usual_scope(sheet: Sheet, event: Event, minute: Minute) -> Scope {
   if sheet.setup.next_break(minute) < sheet.lineups.size { :from_break } else { :from_now }
 }
 
+// The child arrives, though the sheet has had them there.
+pub spec fn corrects_attendance(sheet: Sheet, repair: Repair) -> Bool {
+  repair.event is :arrives
+    and sheet.lineups.get(repair.minute)?.is_here.get(repair.child) == some(true)
+}
+
+// The child is there or away for the rest of the match, and nobody else comes or goes.
+spec fn records_event(sheet: Sheet, repair: Repair, revised: Sheet) -> Bool {
+  revised.lineups.size == sheet.lineups.size
+    and repair.child < sheet.squad.size
+    and every minute in 0..sheet.lineups.size {
+      was = sheet.lineups[minute].is_here
+      revised.lineups[minute].is_here
+        == if minute >= repair.minute {
+          was.with_item_at(repair.child, repair.event is :arrives)
+        } else if corrects_attendance(sheet, repair) {
+          was.with_item_at(repair.child, false)
+        } else {
+          was
+        }
+    }
+}
+
 // Returns the revised sheet, with its clock at the repair's minute.
 pub fn repaired(sheet: Sheet, repair: Repair) -> Sheet {
   require repair.child < sheet.squad.size, repair.minute < sheet.lineups.size
 
   claim succeeds == (refusal(sheet, repair) is none)
+
+  // From the clock on, a child who is there can always leave, and one who is away can always
+  // arrive.
+  claim if sheet.played <= repair.minute
+      and sheet.lineups[repair.minute].is_here[repair.child] == (repair.event is :leaves) {
+    succeeds
+  }
 
   // **The past stands.** That includes what was played before an earlier repair.
   claim if succeeds {
@@ -44,6 +76,22 @@ pub fn repaired(sheet: Sheet, repair: Repair) -> Sheet {
       and result.keeps_places_before(repair.minute, sheet)
       and result.squad == sheet.squad
       and result.setup == sheet.setup
+  }
+
+  claim if succeeds { records_event(sheet, repair, result) }
+
+  // **Earned shares stand.** Unless it corrects the attendance, it changes nothing at all that came
+  // before it.
+  claim if succeeds and not corrects_attendance(sheet, repair) {
+    result.lineups[..repair.minute] == sheet.lineups[..repair.minute]
+  }
+
+  // A correction is only for a child who hasn't played, and it changes the locked minutes only if
+  // they have that child on the bench throughout.
+  claim if succeeds and corrects_attendance(sheet, repair) {
+    tally.minutes_in(sheet.lineups[..repair.minute], repair.child) == 0
+      and (result.lineups[..sheet.played] == sheet.lineups[..sheet.played]
+        or every minute in 0..sheet.played { sheet.lineups[minute].is_here[repair.child] })
   }
 
   // A child who has left is never sent back on.

@@ -167,7 +167,14 @@ pub fn Sheet.set_here(edit self, child: Child, is_here: Bool) {
   require child < @squad.size
 
   claim @differs_only_in_lineups(old self) and @keeps_places_before(@played, old self)
-  claim every minute in @played..@lineups.size { @lineups[minute].is_here[child] == is_here }
+  claim every minute in 0..@lineups.size {
+    @lineups[minute].is_here
+      == if minute < @played {
+        (old @lineups)[minute].is_here
+      } else {
+        (old @lineups)[minute].is_here.with_item_at(child, is_here)
+      }
+  }
 
   for minute in @played..@lineups.size { @lineups[minute].set_here(child, is_here) }
 }
@@ -178,6 +185,13 @@ pub fn Sheet.mark_late(edit self, child: Child) {
   proved require not @plays_before(child, @played)
 
   claim @differs_only_in_lineups(old self) and @keeps_places_before(@played, old self)
+  claim every minute in 0..@lineups.size {
+    if minute < @played {
+      @lineups[minute].is_here == (old @lineups)[minute].is_here.with_item_at(child, false)
+    } else {
+      @lineups[minute] == (old @lineups)[minute]
+    }
+  }
 
   for minute in 0..@played { @lineups[minute].set_here(child, false) }
 }
