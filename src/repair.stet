@@ -107,6 +107,77 @@ pub fn repaired(sheet: Sheet, repair: Repair) -> Sheet {
     }
   }
 
+  // **Furthest below first.** Every place that the repair opens, or finds open, is given out as in
+  // any other fill.
+  claim if succeeds {
+    if repair.scope is :by_hand {
+      result == opened(sheet, repair)
+    } else {
+      planner.fills_fairly(opened(sheet, repair), result)
+    }
+  }
+
+  var revised = opened(sheet, repair)
+  if repair.scope is not :by_hand { planner.fill(edit revised, sheet.lineups) }
+  revised
+}
+
+// Whether the repair throws away the plan for this minute, which isn't before its own.
+spec fn plans_afresh(sheet: Sheet, repair: Repair, minute: Int) -> Bool {
+  match repair.scope {
+    :gaps | :by_hand => false
+    :from_break => minute - minute % sheet.setup.period_minutes >= repair.minute
+    :from_now => true
+  }
+}
+
+// What's left of a minute's plan, once the event has made its gaps.
+spec fn kept(sheet: Sheet, repair: Repair, minute: Int) -> [Child?] {
+  lineup = sheet.lineups.get(minute) else return []
+  is_afresh = plans_afresh(sheet, repair, minute)
+  lineup.places.map(
+    holder => if is_afresh or (repair.event is :leaves and holder == some(repair.child)) {
+      none
+    } else {
+      holder
+    }
+  )
+}
+
+// Nothing has changed, or else a keeper has moved from the outfield into an open goal.
+spec fn at_most_covers_goal(sheet: Sheet, was: [Child?], now: [Child?]) -> Bool {
+  if now == was { return true }
+  goal = sheet.setup.goal() else return false
+  some(some(keeper)) = now.get(goal) else return false
+  now.size == was.size
+    and was[goal] is none
+    and was.has(some(keeper))
+    and sheet.squad.get(keeper)?.keeps_goal == some(true)
+    and every place in 0..was.size {
+      place == goal or now[place] == if was[place] == some(keeper) { none } else { was[place] }
+    }
+}
+
+// The sheet with the event entered, before anyone is picked for its gaps.
+fn opened(sheet: Sheet, repair: Repair) -> Sheet {
+  require repair.child < sheet.squad.size, repair.minute < sheet.lineups.size
+
+  claim succeeds == (refusal(sheet, repair) is none)
+  claim if succeeds {
+    result.played == repair.minute
+      and result.squad == sheet.squad
+      and result.setup == sheet.setup
+      and result.keeps_places_before(repair.minute, sheet)
+      and records_event(sheet, repair, result)
+  }
+
+  // It sends nobody on, and keeps all of the plan that its scope says.
+  claim if succeeds {
+    every minute in repair.minute..sheet.lineups.size {
+      at_most_covers_goal(sheet, kept(sheet, repair, minute), result.lineups[minute].places)
+    }
+  }
+
   if refusal(sheet, repair) is some(reason) { fail reason }
 
   var revised = sheet
@@ -123,8 +194,11 @@ pub fn repaired(sheet: Sheet, repair: Repair) -> Sheet {
     :from_now => revised.open_places_from(repair.minute)
   }
 
+  prove every minute in repair.minute..sheet.lineups.size {
+    revised.lineups[minute].places == kept(sheet, repair, minute)
+  }
+
   cover_goal(edit revised)
-  planner.fill(edit revised, sheet.lineups)
   revised
 }
 
@@ -160,6 +234,9 @@ fn has_come_or_gone(sheet: Sheet, child: Child) -> Bool {
 fn cover_goal(edit sheet: Sheet) {
   claim sheet.differs_only_in_lineups(old sheet) and sheet.keeps_attendance(old sheet)
   claim sheet.keeps_places_before(sheet.played, old sheet)
+  claim every minute in 0..sheet.lineups.size {
+    at_most_covers_goal(old sheet, (old sheet).lineups[minute].places, sheet.lineups[minute].places)
+  }
 
   goal = sheet.setup.goal() else return
   keepers = sheet.children().filter(child => sheet.squad[child].keeps_goal)

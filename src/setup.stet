@@ -47,6 +47,9 @@ pub fn Setup.next_break(self, minute: Minute) -> Minute {
   require minute <= @length()
 
   claim minute <= result <= @length()
+  claim every later in minute..@length() {
+    (later >= result) == (later - later % @period_minutes >= minute)
+  }
 
   minute.round_up(@period_minutes)
 }

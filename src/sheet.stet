@@ -158,6 +158,9 @@ pub fn Sheet.open_places_from(edit self, from: Minute) {
 
   claim @differs_only_in_lineups(old self) and @keeps_places_before(from, old self)
   claim @keeps_attendance(old self)
+  claim every minute in from..@lineups.size {
+    every holder in @lineups[minute].places { holder is none }
+  }
 
   for minute in from..@lineups.size { @lineups[minute].open_all() }
 }
@@ -174,6 +177,13 @@ pub fn Sheet.set_here(edit self, child: Child, is_here: Bool) {
       } else {
         (old @lineups)[minute].is_here.with_item_at(child, is_here)
       }
+  }
+
+  claim every minute in @played..@lineups.size {
+    every place, holder in (old @lineups)[minute].places {
+      @lineups[minute].places[place]
+        == if not is_here and holder == some(child) { none } else { holder }
+    }
   }
 
   for minute in @played..@lineups.size { @lineups[minute].set_here(child, is_here) }
