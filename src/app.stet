@@ -24,21 +24,27 @@ pub data SetupForm { periods: Text, period_minutes: Text, positions: Text }
 
 pub type Dialog = question(Question) | pick | repair(Event) | setup(SetupForm) | next_week | help
 
-pub data App {
-  sheet: Sheet,
-  page: Page = :grid,
-  cursor: Cursor = Cursor {},
+pub type App {
+  pub readonly sheet: Sheet,
+  pub readonly page: Page = :grid,
+  pub cursor: Cursor = Cursor {},
   // The selected row of the squad page.
-  child: Child = 0,
-  dialog: Dialog? = none,
+  pub child: Child = 0,
+  pub dialog: Dialog? = none,
   // The selected row of a dialog's list, and the text in its input.
-  choice: Size = 0,
-  typed: Text = "",
+  pub choice: Size = 0,
+  pub typed: Text = "",
   // Why the last key did nothing.
-  complaint: Text = "",
+  pub complaint: Text = "",
   // The sheet before each change, for undo.
-  earlier: List<Frozen<Sheet>> = [],
+  pub readonly earlier: List<Frozen<Sheet>> = [],
 }
+  // **A preview is never stale.** It's its repair of the sheet as that stands now.
+  claim if @page is :preview(preview) {
+    preview.repair.child < @sheet.squad.size
+      and preview.repair.minute < @sheet.lineups.size
+      and preview.revised == repair.repaired(@sheet, preview.repair)
+  }
 
 // A new team begins with its names.
 pub fn App.new(take sheet: Sheet) -> App {
@@ -48,13 +54,14 @@ pub fn App.new(take sheet: Sheet) -> App {
 
 // Every change to the sheet comes through here, so that it can be undone, and so that one that's
 // refused changes nothing. Returns false if it was refused.
-pub fn App.change(edit self, action: fn(edit Sheet) fails Refusal) -> Bool {
+fn App.change(edit self, action: fn(edit Sheet) fails Refusal) -> Bool {
   var changed = @sheet
   action(edit changed) catch refusal {
     @complaint = refusal.text()
     return false
   }
 
+  @close_preview()
   if changed != @sheet { @earlier.push(Frozen.of(replace(edit @sheet, changed))) }
   @keep_selection_inside()
   true
@@ -62,6 +69,7 @@ pub fn App.change(edit self, action: fn(edit Sheet) fails Refusal) -> Bool {
 
 pub fn App.undo(edit self) {
   before = @earlier.pop() else return @complaint.add("There's nothing to undo.")
+  @close_preview()
   @sheet = before
   @keep_selection_inside()
 }
@@ -71,6 +79,21 @@ fn App.keep_selection_inside(edit self) {
   if @cursor.minute >= @sheet.lineups.size or @cursor.place >= @sheet.setup.positions.size {
     @cursor = Cursor {}
   }
+}
+
+pub fn App.show_grid(edit self) {
+  // This is also how a preview is canceled.
+  claim @sheet == old @sheet
+
+  @page = :grid
+}
+
+pub fn App.show_squad(edit self) { @page = :squad }
+
+pub fn App.show_card(edit self) { @page = :card }
+
+fn App.close_preview(edit self) {
+  if @page is :preview(_) { @show_grid() }
 }
 
 pub fn App.ask(edit self, question: Question) {
@@ -158,6 +181,16 @@ pub fn App.start_repair(edit self, event: Event) {
 }
 
 pub fn App.preview_repair(edit self, event: Event) {
+  claim @sheet == old @sheet
+
+  // It's the repair that the coach entered.
+  claim if @page != old @page {
+    @page is :preview(preview)
+      and preview.repair.child == @choice
+      and preview.repair.event == event
+      and @typed.trim().to_int() == some(Int(preview.repair.minute))
+  }
+
   {
     @show_preview(Repair(@sheet, @choice, event, number(@typed)))
   } catch refusal {
@@ -165,7 +198,14 @@ pub fn App.preview_repair(edit self, event: Event) {
   }
 }
 
-pub fn App.try_next_scope(edit self, current: Repair) {
+pub fn App.try_next_scope(edit self) {
+  claim @sheet == old @sheet
+  claim if old @page is :preview(was) {
+    @page is :preview(now) and now.repair == Repair { ..was.repair, scope: now.repair.scope }
+  }
+
+  :preview(preview) = @page else return
+  current = preview.repair
   scope = Scope.all[(Int(current.scope) + 1) % Scope.all.size]
   @show_preview(Repair { ..current, scope }) catch refusal { @complaint = refusal.text() }
 }
@@ -178,8 +218,12 @@ fn App.show_preview(edit self, proposed: Repair) {
   @close_dialog()
 }
 
-pub fn App.accept(edit self, preview: Preview) {
-  @page = :grid
+pub fn App.accept(edit self) {
+  // **What she saw is what she gets.**
+  claim @sheet == if old @page is :preview(preview) { preview.revised } else { old @sheet }
+  claim @page is not :preview(_)
+
+  :preview(preview) = copy @page else return
   _ = @change(sheet => sheet = preview.revised)
 }
 

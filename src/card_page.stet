@@ -16,5 +16,5 @@ pub fn show(edit app: App) {
     "Up and Down scroll. To print this, use card.txt in the team's folder.",
     style: paint.muted,
   )
-  if ui.is_pressed(:escape, help: "grid") { app.page = :grid }
+  if ui.is_pressed(:escape, help: "grid") { app.show_grid() }
 }

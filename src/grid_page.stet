@@ -14,8 +14,8 @@ pub fn show(edit app: App) {
   if ui.is_pressed(:char('l'), help: "leaves") { app.start_repair(:leaves) }
   if ui.is_pressed(:char('a'), help: "arrives") { app.start_repair(:arrives) }
   if ui.is_pressed(:char('t'), help: "clock") { app.ask(:clock) }
-  if ui.is_pressed(:char('c'), help: "card") { app.page = :card }
-  if ui.is_pressed(:char('s'), help: "squad") { app.page = :squad }
+  if ui.is_pressed(:char('c'), help: "card") { app.show_card() }
+  if ui.is_pressed(:char('s'), help: "squad") { app.show_squad() }
   if ui.is_pressed(:char('m'), help: "match setup") { app.start_setup() }
   if ui.is_pressed(:char('n'), help: "next week") { app.dialog = :next_week }
   if ui.is_pressed(:char('?'), help: "help") { app.dialog = :help }

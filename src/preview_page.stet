@@ -17,9 +17,9 @@ pub fn show(edit app: App, preview: Preview) {
   if repair.minute > 0 { ui.text(changes_now(preview), style: paint.heading) }
 
   grid_page.move_cursor(edit app)
-  if ui.is_pressed(:enter, help: "accept") { app.accept(preview) }
-  if ui.is_pressed(:char('r'), help: "revise another way") { app.try_next_scope(preview.repair) }
-  if ui.is_pressed(:escape, help: "cancel") { app.page = :grid }
+  if ui.is_pressed(:enter, help: "accept") { app.accept() }
+  if ui.is_pressed(:char('r'), help: "revise another way") { app.try_next_scope() }
+  if ui.is_pressed(:escape, help: "cancel") { app.show_grid() }
 }
 
 // What the coach has to call out straight away.

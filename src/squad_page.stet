@@ -23,7 +23,7 @@ pub fn show(edit app: App) {
     if ui.is_pressed(:char('d'), help: "delete") { app.remove_player() }
   }
 
-  if ui.is_pressed(:escape, help: "grid") { app.page = :grid }
+  if ui.is_pressed(:escape, help: "grid") { app.show_grid() }
 }
 
 fn cell(player: Player, column: Size) -> Text {
