@@ -46,6 +46,39 @@ pub type App {
       and preview.revised == repair.repaired(@sheet, preview.repair)
   }
 
+  // So accepting it is safe.
+  claim if @page is :preview(preview) {
+    preview.revised.played >= @sheet.played
+      and preview.revised.keeps_places_before(preview.revised.played, @sheet)
+      and preview.revised.squad == @sheet.squad
+  }
+
+  // **The played minutes are locked.** `change` is left out as it does what it's given, so it's
+  // judged as part of each caller. The others that are left out have claims of their own.
+  claim every method except [change, undo, start_next_week, remove_player] {
+    @sheet.keeps_places_before(old @sheet.played, old @sheet)
+  }
+
+  claim every method except [change, undo, start_next_week, remove_player, accept] {
+    @sheet.keeps_attendance_before(old @sheet.played, old @sheet)
+  }
+
+  // Only the answer to a question unlocks them, or changes what a child is owed.
+  claim every method except [change, undo, start_next_week, remove_player, answer] {
+    @sheet.played >= old @sheet.played and @sheet.keeps_carried(old @sheet)
+  }
+
+  // **No work is lost.** Whatever changes the sheet leaves the one before it for undo.
+  claim every method except [undo] {
+    if @sheet == old @sheet {
+      @earlier == old @earlier
+    } else {
+      @earlier.size == old @earlier.size + 1
+        and @earlier[..old @earlier.size] == old @earlier
+        and @earlier[old @earlier.size] == old @sheet
+    }
+  }
+
 // A new team begins with its names.
 pub fn App.new(take sheet: Sheet) -> App {
   if not sheet.squad.is_empty() { return App { sheet } }
@@ -68,6 +101,12 @@ fn App.change(edit self, action: fn(edit Sheet) fails Refusal) -> Bool {
 }
 
 pub fn App.undo(edit self) {
+  claim if (old @earlier).last() is some(last) {
+    @sheet == last and @earlier == (old @earlier)[..old @earlier.size - 1]
+  } else {
+    @sheet == old @sheet and @earlier.is_empty()
+  }
+
   before = @earlier.pop() else return @complaint.add("There's nothing to undo.")
   @close_preview()
   @sheet = before
@@ -103,6 +142,9 @@ pub fn App.ask(edit self, question: Question) {
 
 // A question stays open if its answer is refused, and after a new name, to take the next one.
 pub fn App.answer(edit self, question: Question) {
+  claim question is :clock or @sheet.played == old @sheet.played
+  claim question is :carried(_) or @sheet.keeps_carried(old @sheet)
+
   typed = copy @typed
   if typed.is_blank() { return @close_dialog() }
   is_accepted = @change(sheet => match question {
@@ -159,6 +201,11 @@ fn App.assign(edit self, holder: Child?) -> Bool {
 }
 
 pub fn App.fill_grid(edit self) {
+  claim planner.fills_fairly(old @sheet, @sheet)
+  claim every minute in @sheet.played..@sheet.lineups.size {
+    planner.wastes_no_place(@sheet, @sheet.lineups[minute])
+  }
+
   before = copy @sheet
   if @change(sheet => planner.fill(edit sheet, before.lineups)) and @sheet == before {
     @complaint = "There's no open place that anyone can take. X empties the grid."
@@ -246,6 +293,9 @@ pub fn App.apply_setup(edit self, form: SetupForm) {
 }
 
 pub fn App.start_next_week(edit self) {
+  claim if week.next(old @sheet) returns following { @sheet == following }
+  claim if week.next(old @sheet) fails _ { @sheet == old @sheet }
+
   if @change(sheet => sheet = week.next(sheet)) {
     @close_dialog()
     @cursor = Cursor {}
@@ -258,6 +308,8 @@ pub fn App.toggle_keeps_goal(edit self) {
 }
 
 pub fn App.remove_player(edit self) {
+  claim @sheet == old @sheet or @sheet.only_lacks(old @child, old @sheet)
+
   child = @child
   _ = @change(sheet => sheet.remove_player(child))
 }

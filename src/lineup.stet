@@ -97,6 +97,8 @@ pub fn Lineup.remove_child(edit self, child: Child) {
   require child < @is_here.size
 
   claim @places.size == old @places.size and @is_here.size == old @is_here.size - 1
+  claim @is_here == (old @is_here).without(child)
+  claim every place, holder in old @places { @places[place] == renumbered(holder, child) }
 
   @places = @places.map(holder => renumbered(holder, child))
   @is_here.remove(child)

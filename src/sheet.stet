@@ -122,6 +122,43 @@ pub spec fn Sheet.keeps_attendance(self, other: Sheet) -> Bool {
   }
 }
 
+// The same children were there in every minute before `until`. Any who have been added weren't.
+pub spec fn Sheet.keeps_attendance_before(self, until: Int, other: Sheet) -> Bool {
+  until <= @lineups.size
+    and until <= other.lineups.size
+    and other.squad.size <= @squad.size
+    and every minute in 0..until {
+      every child in 0..@squad.size {
+        @lineups[minute].is_here[child]
+          == (child < other.squad.size and other.lineups[minute].is_here[child])
+      }
+    }
+}
+
+pub spec fn Sheet.keeps_carried(self, other: Sheet) -> Bool {
+  other.squad.size <= @squad.size and every child in 0..@squad.size {
+    @squad[child].carried == if child < other.squad.size { other.squad[child].carried } else { 0 }
+  }
+}
+
+// This is `other` without a child who hasn't played. The rest have only been renumbered.
+pub spec fn Sheet.only_lacks(self, child: Child, other: Sheet) -> Bool {
+  child < other.squad.size
+    and @squad == other.squad.without(child)
+    and @setup == other.setup
+    and @played == other.played
+    and every minute, was in other.lineups {
+      @lineups[minute].is_here == was.is_here.without(child) and every place, holder in was.places {
+        now = @lineups[minute].places[place]
+        if holder is some(held) and held != child {
+          now is some(kept) and kept == if held > child { held - 1 } else { held }
+        } else {
+          now is none and (holder is none or minute >= @played)
+        }
+      }
+    }
+}
+
 // The clock can also be set back, which is how the record of what was played is corrected.
 pub fn Sheet.set_played(edit self, minute: Int) {
   if not 0 <= minute <= @lineups.size { fail Refusal.minute_outside(@lineups.size) }
@@ -146,6 +183,7 @@ pub fn Sheet.set_lineup(edit self, column: Column, lineup: Lineup) {
 pub fn Sheet.assign(edit self, minute: Minute, place: Place, holder: Child?) {
   claim @differs_only_in_lineups(old self) and @keeps_places_before(@played, old self)
   claim @keeps_attendance(old self)
+  claim if minute < @played { fails } else { succeeds and @lineups[minute].places[place] == holder }
 
   if minute < @played { fail Refusal.already_played(@played) }
   var lineup = copy @lineups[minute]
@@ -223,6 +261,8 @@ pub fn Sheet.add_player(edit self, take player: Player) {
 
 pub fn Sheet.remove_player(edit self, child: Child) {
   require child < @squad.size
+
+  claim if succeeds { @only_lacks(child, old self) }
 
   if @plays_before(child, @played) { fail Refusal.has_played(@squad[child].name) }
   @squad.remove(child)
