@@ -284,7 +284,13 @@ pub fn App.start_setup(edit self) {
 }
 
 pub fn App.apply_setup(edit self, form: SetupForm) {
-  positions = form.positions.replace(",", " ").words().map(word => copy word)
+  // A position from an edited file may hold a space. Splitting it would empty the grid.
+  positions = if form.positions == @sheet.setup.positions.join(" ") {
+    copy @sheet.setup.positions
+  } else {
+    form.positions.replace(",", " ").words().map(word => copy word)
+  }
+
   is_accepted = @change(sheet => {
     sheet.set_setup(Setup(number(form.periods), number(form.period_minutes), positions))
   })

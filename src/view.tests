@@ -1,6 +1,7 @@
 // A Session runs the view with no terminal.
 import extra/tui
 import ./samples { filled, team }
+import ./setup { Setup }
 import ./touchline { fields_of }
 
 const up = "\x1b[A"
@@ -194,6 +195,14 @@ test "renaming positions keeps the grid, and a new shape empties it" {
   expect screen.press("m\t\tEF\r").contains("DEF Bo Ann Cy Bo")
   text = screen.press("l0\r\r{down}{right}{right}{right}m{erase}2\t{erase}7\t{erase}L,R\r")
   expect text.contains("P1 0-7 P2 7-14") and text.contains("L · ·") and text.contains("Ann away")
+}
+
+test "accepting the setup as it stands keeps the grid, even if a file gave a position two words" {
+  var sheet = match_day()
+  sheet.set_setup(Setup(4, 10, ["GK", each("Left back", "L,B")]))
+  var screen = Screen(sheet)
+  _ = screen.press("m\r")
+  expect screen.app.sheet == sheet and screen.app.dialog is none
 }
 
 test "a setup is refused if it's impossible, or the match has begun" {
