@@ -137,3 +137,33 @@ test "the terminal is put back after SIGTERM" with scenarios {
     expect program.terminal_output().contains("\x1b[?1049l")
   })
 }
+
+test "a sheet that can't be read isn't taken for a new team" with scenarios {
+  scenarios.run(main, autostart: false, () => {
+    write_file("team/sheet.json/notes", "a folder is in the way")
+    result = run_command("team")
+    expect result.exit_code == 1 and result.stderr.contains("can't read the sheet")
+  })
+}
+
+test "a fault in the middle of a save leaves the old sheet or the new one" with scenarios {
+  with_team(() => {
+    var is_promised = false
+    simulate(() => {
+      program = open_team()
+      program.type_text("f")
+
+      // A kill or a panic may lose the key, and then the screen never shows a full grid.
+      is_shown = becomes_true(5s, () => screen(program).contains("Ann    D        20"))
+      is_promised = is_shown and not screen(program).contains("Not saved")
+      program.type_text("q")
+      if program.wait_for_exit(60s) == 0 and is_shown { is_promised = true }
+    })
+
+    is_filled = periods(on_disk()) == ["Ann", "Bo", "Ann", "Bo"]
+    expect is_filled or on_disk() == team(2, "D")
+    if is_promised { expect is_filled }
+    press(open_team(), "", "Ann")
+    expect read_file("team/card.txt") == card.text(on_disk())
+  })
+}
