@@ -4,6 +4,8 @@ import ./refusal { Refusal }
 
 // Returns the name without the spaces around it, if it can't be mistaken for one of `others`.
 pub fn checked(typed: Str, others: [Text]) -> Text {
+  claim if succeeds { not others.has(result) }
+
   name = unicode.trim(typed)
   if name.is_empty() or name.char_list().any(char => char.is_unsafe_to_print()) {
     fail Refusal.bad_name

@@ -26,6 +26,15 @@ pub type Sheet {
     lineup.places.size == @setup.positions.size and lineup.is_here.size == @squad.size
   }
 
+  // **One name each.** The card and the saved file tell the children apart by name alone.
+  claim has_distinct_names(@squad)
+
+pub spec fn has_distinct_names(squad: [Player]) -> Bool {
+  every a in 0..squad.size {
+    every b in 0..a { squad[a].name != squad[b].name }
+  }
+}
+
 // The minutes from `from` up to `to`, which all have the same lineup.
 pub data Column { from: Minute, to: Minute }
 
@@ -36,6 +45,8 @@ pub fn Sheet.new(take setup: Setup) -> Sheet {
 
 // An empty grid, for the same children with these details.
 pub fn Sheet.restarted(self, take squad: List<Player>) -> Sheet {
+  proved require has_distinct_names(squad)
+
   claim result.squad == old squad
 
   everyone = Lineup(@setup.positions.size, List.filled(squad.size, true))
