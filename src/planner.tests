@@ -46,3 +46,23 @@ test "from an even start, no two children are more than a period apart" (
   // Nobody sits out twice running unless more than half of the squad is on the bench.
   expect substitutes > places or sheet.children().all(child => tally.bench_run(sheet, child) <= 1)
 }
+
+test "where fairness leaves a choice, the earlier plan says who plays, and where" {
+  (size, positions, lines) = each(
+    (3, "D", ["Cy", "Bo", "Ann", "Bo"]),
+    (2, "L R", ["Bo Ann", "Ann Bo", "Ann Bo", "Bo Ann"]),
+    (2, "GK D", ["Bo Ann", "Bo Ann", "Bo Ann", "Ann Bo"]),
+  )
+  var sheet = team(size, positions)
+  earlier = filled(sheet, lines)
+  fill(edit sheet, earlier.lineups)
+  expect sheet == earlier
+}
+
+test "with no earlier plan, a tie goes to the longest off the field, and then to the most owed" {
+  expect periods(planned(filled(team(2, "D"), ["Bo", "Ann"]))) == ["Bo", "Ann", "Bo", "Ann"]
+
+  var sheet = team(2, "D")
+  sheet.set_carried(0, -5)
+  expect periods(planned(sheet))[0] == "Bo"
+}

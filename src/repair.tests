@@ -76,6 +76,12 @@ test "a keeper moves in from the outfield if there's none on the bench" {
   expect periods(after(sheet, "Ann", :leaves, 35)).last() == "- Bo"
 }
 
+test "the keeper who moves in is the one who has had least time in goal" {
+  var sheet = filled(team(4, "GK L R"), ["Bo Ann Cy", "Ann Bo Cy", "Ann Bo Cy", "Ann Bo Cy"])
+  sheet.set_keeps_goal(3, false)
+  expect periods(after(sheet, "Ann", :leaves, 35)).last() == "Cy Bo Dev"
+}
+
 test "attendance can be taken on an empty grid, which stays empty" {
   expect periods(after(team(3, "D"), "Bo", :leaves, 0)) == ["-", "-", "-", "-"]
 }

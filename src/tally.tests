@@ -27,3 +27,18 @@ test "a shortfall adds to the share, and extra time doesn't take from it" {
   sheet.set_carried(1, -7)
   expect seconds_below_share(sheet, 0) == 420 and seconds_below_share(sheet, 1) == 0
 }
+
+test "part of a period ends a run on the bench" {
+  var sheet = filled(team(2, "D"), ["Ann", "Ann", "Ann", "Ann"])
+  sheet.set_played(19)
+  sheet.assign(19, 0, 1)
+  expect bench_run(sheet, 1) == 2
+}
+
+test "exactly half of a share isn't being squeezed out" {
+  var sheet = filled(team(2, "D"), ["Ann", "Ann", "Ann", "Bo"])
+  expect not is_squeezed_out(sheet, 1)
+  sheet.set_played(39)
+  sheet.assign(39, 0, 0)
+  expect is_squeezed_out(sheet, 1)
+}

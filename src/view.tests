@@ -167,6 +167,28 @@ test "a repair is previewed, and changes nothing until it's accepted" {
   expect not screen.press("u").contains("Minute 17") and screen.app.sheet == match_day()
 }
 
+test "undo can't reach behind a preview" {
+  var screen = Screen(match_day())
+  expect screen.press("t5\rl17\ru").contains("Preview") and screen.app.sheet.played == 5
+}
+
+// The words on the screen that are drawn in a style's color.
+fn Screen.words_in(edit self, style: tui.Style) -> List<Text> {
+  runs = @frame().runs().flat_map(row => row.filter(run => run.style.color == style.color))
+  runs.flat_map(run => run.text.words().map(word => copy word))
+}
+
+test "a preview marks just the places that it changes" {
+  var screen = Screen(match_day())
+  _ = screen.press("l17\r")
+  expect screen.words_in(paint.changed) == ["Cy", "Bo"]
+}
+
+test "two periods in a row on the bench stand out, and so does being a period short" {
+  var screen = Screen(filled(team(2, "D"), ["Ann", "Ann", "Bo", "Ann"]))
+  expect screen.words_in(paint.warning) == ["2", "10"]
+}
+
 test "r goes round the ways to revise, and the one on the screen is accepted" {
   var screen = Screen(match_day())
   expect screen.press("l17\rrrrr").contains("fill its gaps")
@@ -195,6 +217,12 @@ test "renaming positions keeps the grid, and a new shape empties it" {
   expect screen.press("m\t\tEF\r").contains("DEF Bo Ann Cy Bo")
   text = screen.press("l0\r\r{down}{right}{right}{right}m{erase}2\t{erase}7\t{erase}L,R\r")
   expect text.contains("P1 0-7 P2 7-14") and text.contains("L · ·") and text.contains("Ann away")
+}
+
+test "a new shape doesn't keep out a child who was only to leave early" {
+  var screen = Screen(match_day())
+  expect screen.press("l20\r\rt0\rm{erase}2\r").contains("Ann bench")
+  expect screen.app.sheet.lineups.all(lineup => lineup.is_here[0])
 }
 
 test "accepting the setup as it stands keeps the grid, even if a file gave a position two words" {
