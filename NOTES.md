@@ -14,18 +14,20 @@
    change during a repair. Who played them never does. But if a child arrives who was never marked
    away, and whom the grid had only on the bench, she's marked away until then, even before the
    clock. That hands her share of those minutes to the others. The stricter choice is to refuse,
-   and have the coach set the clock back first.
+   and have the coach set the clock back first. Deleting a child who has only been on the bench
+   hands over her share in the same way.
 
 ## Rules that must always hold
 1. No child holds two positions at once.
 2. A child who isn't there is never on the field.
-3. Minutes already played never change during a repair. Nor does who was there for them, apart
-   from the late child in question 4. Only undo and next week change the locked minutes' positions.
+3. Minutes already played never change during a repair, and only undo and next week change who
+   played before the clock. Who was there doesn't change either, except as in question 4.
 4. Open places go first to the eligible children who are furthest below their share, and no place
    is left open while an eligible child sits on the bench.
 5. Following the substitution card reproduces the grid exactly.
 6. A shortfall is carried into next week, and isn't lost or made up.
 7. The coach's work is never lost silently, and a preview changes nothing until she accepts it.
+   What she accepts is what she previewed.
 
 ## Other rules
 - A share counts only the places that are filled, so it grows as the grid does. It's kept to the

@@ -29,12 +29,38 @@ On the squad page, `a` adds a child, `r` renames, `d` deletes, `g` says whether 
 The figures beside each name are their minutes, minutes in goal, longest run of periods on the bench, share, shortfall from earlier weeks, and how far short of those two the grid leaves them. NOTES.md says how a share is worked out.
 
 ## What's proved
-- No child holds two positions at once, and a child who is away is never on the field. That holds for every lineup, even one from an edited file.
-- A repair changes nobody's position in any minute before it, and can't be dated before the match clock. The child who left doesn't play in the rest of the revised grid.
-- When a column is filled, no eligible child left on the bench is further below their share than one who got an open place, by the figures as they stand just before that column is filled. Working out those figures is only tested.
-- Filling moves nobody who was already placed. After a fill, or a repair that fills its gaps, no place in the rest of the match is open while an eligible child is on the bench.
+**The grid**
+- No child holds two positions at once, a child who is away is never on the field, and no two children have exactly the same name. That holds for every sheet, even one from an edited file.
+
+**Shares**
+- A share is an equal part of the filled places in each minute that the child is there for, rounded down to the millisecond in each minute, and then to the nearest second. Children who are there for the same minutes have the same share, and it's never more than their time there.
+- When next week starts, each child carries what they came with, plus their share, less the minutes that they played. The squad's total moves by at most two seconds a child, from rounding. Next week is only refused if a figure is too large to keep.
+
+**Picking**
+- In every column that a fill or a repair fills, no eligible child left on the bench is further below their share than one who got an open place. That's by the figures as they stand when the earlier columns are filled and the later ones aren't yet. How ties are broken, and who stands where, are only tested.
+- Filling moves nobody who was already placed, and puts no unwilling child in goal. After a fill, or a repair that fills its gaps, no place in the rest of the match is open while an eligible child is on the bench.
+
+**Repairs**
+- A repair changes nobody's position in any minute before it, and can't be dated before the match clock. The child who left doesn't play in the rest of the revised grid, and nobody else comes or goes.
+- It doesn't change who was there before it either, with one exception. A child who arrives while the sheet has them there, and who hasn't played, is marked away until then (question 4 in NOTES.md). No other child loses any of the share that they've earned.
+- It opens only the places of the child who left, and those that the chosen way of revising plans afresh. The one other move is of a keeper from the outfield into an open goal. When that happens, and which keeper moves, are only tested.
+- From the clock on, a child who is there can always leave, and one who is away can always arrive. The other reasons to refuse or allow a repair are only tested.
+
+**The coach's actions.** These cover every action in src/app.stet, and any that's added. Which key runs which action, and what's drawn, are only tested.
+- A preview is always its repair of the sheet as it stands. Making, revising or canceling one leaves the sheet alone, and accepting it gives exactly the previewed sheet.
+- Only undo and next week change who played where before the clock. Who was there can also change by the late arrival above, or by deleting a child who hasn't played.
+- Apart from undo and next week, the clock only goes back when she sets it, and what a child is owed only changes when she enters it.
+- Every other action that changes the sheet keeps the one before it, and undo brings that one back.
+
+**The card**
 - Following the card's list of changes gives exactly the grid, in every minute, and each change takes off the child who is really in that place. Putting the list into words is only tested.
-- When next week starts, each child carries what they came with, plus their share, less the minutes that they played.
+
+The proofs are about calls that return. Indexes and sums that aren't proved safe are checked as the program runs, and a failure there takes back the key. The proofs take it from the code that the goal is the position called GK, which is only tested.
 
 ## What's only tested
-Random match days compare the shares with a plain model, follow the printed card, and read the saved file back. Examples cover which repairs are refused, ties, passing the goal around, runs on the bench, the screens and keys, previews and undo. Saving is tried with a kill, a power cut, a full disk and two copies at once. The scripts in test/ type into the built program, and one fills and repairs a match of 1,440 periods.
+- Random match days, and pairs of repairs in a short match, are judged by a plain referee (src/referee.tests). It checks every pick against unrounded shares, which repairs are refused, and the keeper's move.
+- The printed card is followed by a strict reader (src/touchline.tests), on those match days and with names built from the card's own words, such as "nobody" and "Al for Cy". The saved file is read back each time.
+- Random keys check that the grid on a preview's screen is the one that Enter accepts, and that the played minutes stay as they are.
+- Examples cover ties, passing the goal around, time in goal, runs on the bench, the warnings, the setup, and the screens and keys.
+- Saving is tried with kills, power cuts and disk faults in the middle of a save, a full disk, a damaged or unreadable file, and two copies at once.
+- The scripts in test/ type into the built program, and one fills and repairs a match of 1,440 periods.
