@@ -55,7 +55,7 @@ The figures beside each name are their minutes, minutes in goal, longest run of 
 **The card**
 - Following the card's list of changes gives exactly the grid, in every minute, and each change takes off the child who is really in that place. Putting the list into words is only tested.
 
-The proofs are about calls that return. Indexes and sums that aren't proved safe are checked as the program runs, and a failure there takes back the key. The proofs take it from the code that the goal is the position called GK, which is only tested.
+The proofs are about calls that return. Indexes and sums that aren't proved safe are checked as the program runs. The proofs take it from the code that the goal is the position called GK, which is only tested.
 
 ## What's only tested
 - Random match days, and pairs of repairs in a short match, are judged by a plain referee (src/referee.tests). It checks every pick against unrounded shares, which repairs are refused, and the keeper's move.

@@ -102,10 +102,9 @@ pub fn fill(edit sheet: Sheet, planned: [Lineup]) {
 
   var next = sheet.played
   while next < sheet.lineups.size {
-    invariant sheet.played <= next <= sheet.lineups.size
-      and sheet.differs_only_in_lineups(old sheet)
+    // The columns so far are fair, and `next` begins another.
     invariant not (old sheet).continues_column(next)
-    invariant every minute in sheet.played..next { is_fair_at(old sheet, sheet.lineups, minute) }
+      and every minute in sheet.played..next { is_fair_at(old sheet, sheet.lineups, minute) }
     invariant every minute in 0..sheet.lineups.size {
       if sheet.played <= minute < next {
         only_adds((old sheet).lineups[minute], sheet.lineups[minute])

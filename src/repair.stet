@@ -194,10 +194,6 @@ fn opened(sheet: Sheet, repair: Repair) -> Sheet {
     :from_now => revised.open_places_from(repair.minute)
   }
 
-  prove every minute in repair.minute..sheet.lineups.size {
-    revised.lineups[minute].places == kept(sheet, repair, minute)
-  }
-
   cover_goal(edit revised)
   revised
 }
@@ -247,6 +243,15 @@ fn cover_goal(edit sheet: Sheet) {
 
     playing = keepers.filter(child => lineup.is_playing(child))
     keeper = playing.min_by(child => tally.goal_minutes(sheet, child)) else continue
+    spec so_far = sheet
     sheet.assign(column.from, goal, keeper) catch _ { panic("the column hasn't been played") }
+
+    // The goal was open, so no earlier move has touched this column.
+    prove so_far.lineups[column.from].places == (old sheet).lineups[column.from].places
+    prove at_most_covers_goal(
+      old sheet,
+      so_far.lineups[column.from].places,
+      sheet.lineups[column.from].places,
+    )
   }
 }

@@ -196,6 +196,22 @@ pub fn Sheet.assign(edit self, minute: Minute, place: Place, holder: Child?) {
   claim @keeps_attendance(old self)
   claim if minute < @played { fails } else { succeeds and @lineups[minute].places[place] == holder }
 
+  // The minutes that change all had this one's lineup, and all get the same new one.
+  claim every other in 0..@lineups.size {
+    @lineups[other] == (old @lineups)[other]
+      or ((old @lineups)[other] == (old @lineups)[minute] and @lineups[other] == @lineups[minute])
+  }
+
+  // A child who held another place trades with this one's holder, and nobody else moves.
+  claim if succeeds {
+    was = (old @lineups)[minute].places
+    every other in 0..was.size {
+      other == place
+        or @lineups[minute].places[other]
+          == if holder is not none and was[other] == holder { was[place] } else { was[other] }
+    }
+  }
+
   if minute < @played { fail Refusal.already_played(@played) }
   var lineup = copy @lineups[minute]
   if holder is some(child) { lineup.put(place, child) } else { lineup.open(place) }
