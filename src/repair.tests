@@ -43,6 +43,22 @@ test "a child can go off and come back" {
   expect tally.minutes(sheet, 0) == 25
 }
 
+test "a child who arrives late still has to leave early" {
+  var sheet = plan()
+
+  // Her arrival may have been expected later, or not entered at all.
+  if each(true, false) {
+    sheet = after(after(sheet, "Dev", :leaves, 0), "Dev", :arrives, 10)
+  }
+
+  sheet = after(sheet, "Dev", :leaves, 20)
+  sheet.set_played(0)
+
+  late = after(sheet, "Dev", :arrives, 8, each(Scope.all))
+  expect late.lineups[8..20].all(lineup => lineup.is_here[3])
+  expect not late.lineups[20..].any(lineup => lineup.is_here[3] or lineup.is_playing(3))
+}
+
 test "arriving twice doesn't erase the time that a child is known to have been there" {
   back = after(after(plan(), "Dev", :leaves, 3), "Dev", :arrives, 6)
   expect after(back, "Dev", :arrives, 9) fails :already_here("Dev")

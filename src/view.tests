@@ -225,6 +225,12 @@ test "a new shape doesn't keep out a child who was only to leave early" {
   expect screen.app.sheet.lineups.all(lineup => lineup.is_here[0])
 }
 
+test "a child who has to leave early isn't picked after that under a new shape" {
+  var screen = Screen(match_day())
+  expect screen.press("l20\r\rt0\rm\t\t{erase}D\rf").contains("D Ann Bo Cy Bo")
+  expect not screen.app.sheet.lineups[20..].any(lineup => lineup.is_here[0])
+}
+
 test "accepting the setup as it stands keeps the grid, even if a file gave a position two words" {
   var sheet = match_day()
   sheet.set_setup(Setup(4, 10, ["GK", each("Left back", "L,B")]))
