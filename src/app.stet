@@ -63,6 +63,11 @@ pub type App {
     @sheet.keeps_attendance_before(old @sheet.played, old @sheet)
   }
 
+  // Outside a repair, no arrival or departure is forgotten, even one that's still to come.
+  claim every method except [change, undo, start_next_week, remove_player, accept] {
+    @sheet.keeps_comings_and_goings(old @sheet)
+  }
+
   // Only the answer to a question unlocks them, or changes what a child is owed.
   claim every method except [change, undo, start_next_week, remove_player, answer] {
     @sheet.played >= old @sheet.played and @sheet.keeps_carried(old @sheet)

@@ -56,6 +56,12 @@ spec fn records_event(sheet: Sheet, repair: Repair, revised: Sheet) -> Bool {
     }
 }
 
+// By this minute the child has left, at some time after `since`, and hasn't come back.
+spec fn has_left(sheet: Sheet, child: Child, since: Int, minute: Int) -> Bool {
+  not sheet.lineups[minute].is_here[child]
+    and not every earlier in since..minute { not sheet.lineups[earlier].is_here[child] }
+}
+
 // Returns the revised sheet, with its clock at the repair's minute.
 pub fn repaired(sheet: Sheet, repair: Repair) -> Sheet {
   require repair.child < sheet.squad.size, repair.minute < sheet.lineups.size
@@ -98,6 +104,17 @@ pub fn repaired(sheet: Sheet, repair: Repair) -> Sheet {
   claim if succeeds and repair.event is :leaves {
     every minute in repair.minute..result.lineups.size {
       not result.lineups[minute].is_playing(repair.child)
+    }
+  }
+
+  // Nor is one who is known to leave later, whatever happens to them first.
+  claim if succeeds {
+    every minute in repair.minute..sheet.lineups.size {
+      every child in 0..sheet.squad.size {
+        if has_left(sheet, child, repair.minute, minute) {
+          not result.lineups[minute].is_here[child]
+        }
+      }
     }
   }
 

@@ -146,6 +146,17 @@ pub spec fn Sheet.keeps_attendance_before(self, until: Int, other: Sheet) -> Boo
     }
 }
 
+// The children of `other` come and go at the same minutes. If this match is longer, they stay as
+// they were at the end of that one.
+pub spec fn Sheet.keeps_comings_and_goings(self, other: Sheet) -> Bool {
+  other.squad.size <= @squad.size and every minute in 0..@lineups.size {
+    every child in 0..other.squad.size {
+      @lineups[minute].is_here[child]
+        == other.lineups[min(minute, other.lineups.size - 1)].is_here[child]
+    }
+  }
+}
+
 pub spec fn Sheet.keeps_carried(self, other: Sheet) -> Bool {
   other.squad.size <= @squad.size and every child in 0..@squad.size {
     @squad[child].carried == if child < other.squad.size { other.squad[child].carried } else { 0 }
