@@ -146,6 +146,33 @@ test "a sheet that can't be read isn't taken for a new team" with scenarios {
   })
 }
 
+// A key that meets a panic is lost, and the screen says so. Then the coach presses it again.
+fn quit(program: HostProcess) -> Int? {
+  for _ in 0..5 {
+    program.type_text("q")
+    if program.wait_for_exit(60s) is some(code) { return code }
+    expect program.terminal_output().contains("A bug stopped the last change")
+  }
+
+  none
+}
+
+test "it can still be quit after panics have kept the first screen from being drawn"
+    with scenarios {
+  with_team(() => {
+    simulate(
+      replay: "task_panic(Disk.sync_yielding, 2), task_panic(Disk.open_to_change, 1)",
+      () => {
+        program = open_team()
+        press(program, "f", "A bug stopped the last change")
+        expect quit(program) == 0
+      },
+    )
+
+    expect on_disk() == team(2, "D")
+  })
+}
+
 test "a fault in the middle of a save leaves the old sheet or the new one" with scenarios {
   with_team(() => {
     var is_promised = false
@@ -156,8 +183,7 @@ test "a fault in the middle of a save leaves the old sheet or the new one" with 
       // A kill or a panic may lose the key, and then the screen never shows a full grid.
       is_shown = becomes_true(5s, () => screen(program).contains("Ann    D        20"))
       is_promised = is_shown and not screen(program).contains("Not saved")
-      program.type_text("q")
-      if program.wait_for_exit(60s) == 0 and is_shown { is_promised = true }
+      if quit(program) == 0 and is_shown { is_promised = true }
     })
 
     is_filled = periods(on_disk()) == ["Ann", "Bo", "Ann", "Bo"]
