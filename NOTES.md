@@ -19,7 +19,8 @@
 
 ## Rules that must always hold
 1. No child holds two positions at once.
-2. A child who isn't there is never on the field.
+2. A child who isn't there is never on the field, and a departure that's entered for later isn't
+   forgotten.
 3. Minutes already played never change during a repair, and only undo and next week change who
    played before the clock. Who was there doesn't change either, except as in question 4.
 4. Open places go first to the eligible children who are furthest below their share, and no place
@@ -46,7 +47,8 @@
   highlighted, and so is being a whole period short. A finished grid that gives a child less than
   half of today's share gets a warning.
 - "Minute 17" means that 17 minutes have been played. A child who leaves is away for the rest of the
-  match, until they're entered as arriving.
+  match, until they're entered as arriving. That replaces anything entered for them later on. A
+  child who arrives is there until they're next due to leave.
 - When a child leaves, the preview first offers to fill only the gaps. When one arrives, it offers a
   new plan from the next break, or from that minute in the last period. On an empty grid it only
   takes attendance.
@@ -56,7 +58,8 @@
   only the coach knows who stood in. A child who was only on the bench is marked away until then,
   unless the minutes before the clock show them coming or going. Then they're "already here".
 - Once the clock has started, the setup can't change and a child who has played can't be deleted.
-  Before that, changing the periods or the number of positions empties the grid.
+  Before that, changing the periods or the number of positions empties the grid. The children still
+  come and go at the same minutes.
 - Next week counts the whole grid as played, keeps no copy of it, and expects everyone to be there.
 - Undo goes back as far as the start of the session.
 - Two children, or two positions, can't have names that differ only in case.

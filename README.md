@@ -41,7 +41,7 @@ The figures beside each name are their minutes, minutes in goal, longest run of 
 - Filling moves nobody who was already placed, and puts no unwilling child in goal. After a fill, or a repair that fills its gaps, no place in the rest of the match is open while an eligible child is on the bench.
 
 **Repairs**
-- A repair changes nobody's position in any minute before it, and can't be dated before the match clock. The child who left doesn't play in the rest of the revised grid, and nobody else comes or goes.
+- A repair changes nobody's position in any minute before it, and can't be dated before the match clock. The child who left doesn't play in the rest of the revised grid, and nobody else comes or goes. A child who is due to leave later still does, even if they arrive late.
 - It doesn't change who was there before it either, with one exception. A child who arrives while the sheet has them there, and who hasn't played, is marked away until then (question 4 in NOTES.md). No other child loses any of the share that they've earned.
 - It opens only the places of the child who left, and those that the chosen way of revising plans afresh. The one other move is of a keeper from the outfield into an open goal. When that happens, and which keeper moves, are only tested.
 - From the clock on, a child who is there can always leave, and one who is away can always arrive. The other reasons to refuse or allow a repair are only tested.
@@ -49,6 +49,7 @@ The figures beside each name are their minutes, minutes in goal, longest run of 
 **The coach's actions.** These cover every action in src/app.stet, and any that's added. Which key runs which action, and what's drawn, are only tested.
 - A preview is always its repair of the sheet as it stands. Making, revising or canceling one leaves the sheet alone, and accepting it gives exactly the previewed sheet.
 - Only undo and next week change who played where before the clock. Who was there can also change by the late arrival above, or by deleting a child who hasn't played.
+- Only a repair, undo and next week change when a child in the squad comes or goes.
 - Apart from undo and next week, the clock only goes back when she sets it, and what a child is owed only changes when she enters it.
 - Every other action that changes the sheet keeps the one before it, and undo brings that one back.
 

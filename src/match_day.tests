@@ -70,10 +70,13 @@ fn apply(edit sheet: Sheet, step: Step) {
 fn total_carried(sheet: Sheet) -> Int { sheet.squad.sum(player => Int(player.carried)) }
 
 fn check_harm(before: Sheet, after: Sheet, done: Repair) {
+  departure = referee.next_departure(rows_of(before), done)
   for minute, lineup in after.lineups {
     was = before.lineups[minute]
     if minute < done.minute {
       expect lineup.places == was.places
+    } else if done.event is :arrives and minute >= departure {
+      expect lineup.is_here == was.is_here
     } else {
       expect lineup.is_here[done.child] == (done.event is :arrives)
     }

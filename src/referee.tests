@@ -112,12 +112,24 @@ pub fn check_repair(before: Sheet, repair: Repair, after: Sheet) {
   check_fill(rows, after)
 }
 
+// The first minute after the repair at which its child is due to leave, or else the match's end.
+pub fn next_departure(rows: [Row], repair: Repair) -> Int {
+  for minute in repair.minute + 1..rows.size {
+    if rows[minute - 1].is_here[repair.child] and not rows[minute].is_here[repair.child] {
+      return minute
+    }
+  }
+
+  rows.size
+}
+
 fn record_event(edit rows: List<Row>, repair: Repair) {
   was_never_marked_away = repair.event is :arrives and rows[repair.minute].is_here[repair.child]
+  departure = next_departure(rows, repair)
   for minute, edit row in rows {
     if minute < repair.minute {
       if was_never_marked_away { row.is_here[repair.child] = false }
-    } else {
+    } else if repair.event is :leaves or minute < departure {
       row.is_here[repair.child] = repair.event is :arrives
       if repair.event is :leaves and row.places.find(some(repair.child)) is some(place) {
         row.places[place] = none

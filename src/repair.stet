@@ -39,17 +39,24 @@ pub spec fn corrects_attendance(sheet: Sheet, repair: Repair) -> Bool {
     and sheet.lineups.get(repair.minute)?.is_here.get(repair.child) == some(true)
 }
 
-// The child is there or away for the rest of the match, and nobody else comes or goes.
+// The child is away for the rest of the match, or there until they're due to leave. Nobody else
+// comes or goes.
 spec fn records_event(sheet: Sheet, repair: Repair, revised: Sheet) -> Bool {
   revised.lineups.size == sheet.lineups.size
     and repair.child < sheet.squad.size
     and every minute in 0..sheet.lineups.size {
       was = sheet.lineups[minute].is_here
       revised.lineups[minute].is_here
-        == if minute >= repair.minute {
-          was.with_item_at(repair.child, repair.event is :arrives)
-        } else if corrects_attendance(sheet, repair) {
+        == if minute < repair.minute {
+          if corrects_attendance(sheet, repair) {
+            was.with_item_at(repair.child, false)
+          } else {
+            was
+          }
+        } else if repair.event is :leaves {
           was.with_item_at(repair.child, false)
+        } else if sheet.is_away_during(repair.child, repair.minute, minute) {
+          was.with_item_at(repair.child, true)
         } else {
           was
         }

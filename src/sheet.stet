@@ -60,13 +60,16 @@ pub fn Sheet.has_shape_of(self, setup: Setup) -> Bool {
     and setup.positions.size == @setup.positions.size
 }
 
-// A new shape empties the grid. Only the children who were away for the whole match are still away.
+// A new shape empties the grid. The children still come and go at the same minutes.
 pub fn Sheet.set_setup(edit self, take setup: Setup) {
   if setup == @setup { return }
   if @played > 0 { fail Refusal.already_played(@played) }
   if not @has_shape_of(setup) {
-    is_here = List.filled_by(@squad.size, child => @lineups.any(lineup => lineup.is_here[child]))
-    @lineups = List.filled(setup.length(), Lineup(setup.positions.size, is_here))
+    last = @lineups.size - 1
+    @lineups = List.filled_by(
+      setup.length(),
+      minute => Lineup(setup.positions.size, @lineups[min(minute, last)].is_here),
+    )
   }
 
   @setup = setup
@@ -241,14 +244,20 @@ pub fn Sheet.open_places_from(edit self, from: Minute) {
   for minute in from..@lineups.size { @lineups[minute].open_all() }
 }
 
-// Marks a child as here, or as away, for the rest of the match.
+pub spec fn Sheet.is_away_during(self, child: Child, from: Int, to: Int) -> Bool {
+  every minute in from..to { not @lineups[minute].is_here[child] }
+}
+
+// Marks a child as away for the rest of the match, or else ends the absence that they're in. A
+// departure that's entered for later still stands.
 pub fn Sheet.set_here(edit self, child: Child, is_here: Bool) {
   require child < @squad.size
 
   claim @differs_only_in_lineups(old self) and @keeps_places_before(@played, old self)
   claim every minute in 0..@lineups.size {
+    is_back = is_here and not (old self).is_away_during(child, @played, minute)
     @lineups[minute].is_here
-      == if minute < @played {
+      == if minute < @played or is_back {
         (old @lineups)[minute].is_here
       } else {
         (old @lineups)[minute].is_here.with_item_at(child, is_here)
@@ -262,7 +271,10 @@ pub fn Sheet.set_here(edit self, child: Child, is_here: Bool) {
     }
   }
 
-  for minute in @played..@lineups.size { @lineups[minute].set_here(child, is_here) }
+  for minute in @played..@lineups.size {
+    if is_here and @lineups[minute].is_here[child] { return }
+    @lineups[minute].set_here(child, is_here)
+  }
 }
 
 // Marks a child as away for all that has been played.
