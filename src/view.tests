@@ -103,6 +103,30 @@ test "each child's figures are below the grid, or beside it on a wide screen" {
   expect screen.press("").contains("GK Ann Bo Ann Ann Ann GK 40 30 0 27 0 -13")
 }
 
+test "a child who is squeezed out is named even if an open place can't be given to anyone" {
+  var sheet = filled(team(3, "GK D"), ["Ann Bo", "Ann Bo", "Ann Bo", "- Bo"])
+  if each(true, false) {
+    sheet.set_played(40)
+  } else {
+    sheet.set_keeps_goal(0, false)
+    sheet.set_keeps_goal(2, false)
+  }
+
+  var screen = Screen(sheet)
+  text = screen.press("f")
+  expect text.contains("Less than half of today's share: Cy") and text.contains("1 open place")
+}
+
+test "the warning names every child who is squeezed out, however long their names" {
+  var sheet = filled(team(5, "D"), ["Ann", "Ann", "Ann", "Ann"])
+  for child in 1..5 {
+    sheet.rename(child, "{sheet.squad[child].name} Papadopoulos")
+  }
+
+  var screen = Screen(sheet)
+  expect screen.press("").replace("\n", " ").contains("Dev Papadopoulos, Eli Papadopoulos")
+}
+
 test "Page Down reaches the last child on a short screen" {
   var screen = Screen(team(10), (80, 18))
   expect not screen.press("").contains("Jo")
