@@ -1,5 +1,7 @@
 // A Session runs the view with no terminal.
 import extra/tui
+import ./planner
+import ./referee
 import ./samples { filled, team }
 import ./setup { Setup }
 import ./touchline { fields_of }
@@ -125,6 +127,50 @@ test "the warning names every child who is squeezed out, however long their name
 
   var screen = Screen(sheet)
   expect screen.press("").replace("\n", " ").contains("Dev Papadopoulos, Eli Papadopoulos")
+}
+
+type Upto40 = Int where 0 <= it <= 40
+data Member { keeps_goal: Bool, owed: Upto40, leaves_at: Upto40?, has_long_name: Bool }
+type Members = List<Member> where 1 <= it.size <= 8
+
+// The grid is filled from one minute, and the clock then set to another.
+fn sheet_of(members: [Member], filled_from: Upto40, clock: Upto40) -> Sheet {
+  var sheet = team(members.size, "GK D")
+  for child, member in members {
+    if member.has_long_name {
+      sheet.rename(child, "{sheet.squad[child].name} Papadopoulos")
+    }
+
+    sheet.set_keeps_goal(child, member.keeps_goal)
+    sheet.set_carried(child, member.owed)
+    sheet.set_played(member.leaves_at else 40)
+    sheet.set_here(child, false)
+  }
+
+  sheet.set_played(filled_from)
+  planner.fill(edit sheet, copy sheet.lineups)
+  sheet.set_played(clock)
+  sheet
+}
+
+test "the screen names just those with under half their share, once f has nothing to fill" (
+  members: Members,
+  filled_from: Upto40,
+  clock: Upto40,
+) {
+  set_time_limit(120s)
+  sheet = sheet_of(members, filled_from, clock)
+  rows = referee.rows_of(sheet)
+  squeezed = sheet.children().filter(child => {
+    minutes = F64(rows.count(row => row.places.has(some(child))))
+    referee.short_today(rows, child) > minutes + referee.one_second / 2.0
+  })
+
+  var screen = Screen(sheet)
+  (_, warning) = screen.press("").replace("\n", " ").cut_text("Less than half of today's share:")
+  named = sheet.children().filter(child => (warning else "").contains(sheet.squad[child].name))
+  is_finished = screen.press("f").contains("There's no open place")
+  expect named == if is_finished { squeezed } else { [] }
 }
 
 test "Page Down reaches the last child on a short screen" {
