@@ -44,8 +44,9 @@
 - If a repair leaves the goal open with no keeper on the bench, a keeper moves there from the
   outfield. With no keeper at all, it stays open.
 - A spell on the bench is a period that a child is there for and plays no part of. Two in a row are
-  highlighted, and so is being a whole period short. A finished grid that gives a child less than
-  half of today's share gets a warning.
+  highlighted, and so is being a whole period short.
+- Once `f` has nothing left to fill, a warning names every child who gets less than half of today's
+  share. Open places are counted on a line of their own.
 - "Minute 17" means that 17 minutes have been played. A child who leaves is away for the rest of the
   match, until they're entered as arriving. That replaces anything entered for them later on. A
   child who arrives is there until they're next due to leave.

@@ -62,6 +62,7 @@ The proofs are about calls that return. Indexes and sums that aren't proved safe
 - Random match days, and pairs of repairs in a short match, are judged by a plain referee (src/referee.tests). It checks every pick against unrounded shares, which repairs are refused, and the keeper's move.
 - The printed card is followed by a strict reader (src/touchline.tests), on those match days and with names built from the card's own words, such as "nobody" and "Al for Cy". The saved file is read back each time.
 - Random keys check that the grid on a preview's screen is the one that Enter accepts, and that the played minutes stay as they are.
+- On random squads, the screen warns of exactly the children who get less than half of their share.
 - Examples cover ties, passing the goal around, time in goal, runs on the bench, the warnings, the setup, and the screens and keys.
 - Saving is tried with kills, power cuts and disk faults in the middle of a save, a full disk, a damaged or unreadable file, and two copies at once.
 - The scripts in test/ type into the built program, and one fills and repairs a match of 1,440 periods.

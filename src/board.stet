@@ -1,4 +1,4 @@
-// The grid with each child's figures, and a line about what needs attention.
+// The grid with each child's figures, and warnings about what needs attention.
 import extra/term_ui as ui
 import extra/tui { Run, Style }
 import ./app { Cursor }
@@ -32,7 +32,7 @@ pub fn show(sheet: Sheet, cursor: Cursor, was: [Lineup] = []) {
     }
   })
 
-  if warning(sheet) is some(text) { ui.label(text, style: paint.warning) }
+  for warning in warnings(sheet) { ui.text(warning, style: paint.warning) }
 }
 
 fn titles(was: [Lineup]) -> List<Text> {
@@ -109,16 +109,31 @@ pub fn whereabouts(sheet: Sheet, lineup: Lineup, child: Child) -> Text {
 }
 
 // Nobody is called squeezed out while there are still places that they could be given.
-fn warning(sheet: Sheet) -> Text? {
-  lineups = sheet.columns().map(column => sheet.lineups[column.from])
-  open = lineups.sum(lineup => lineup.places.size - lineup.playing_count())
-  is_finished =
-    lineups.all(lineup => lineup.playing_count() == min(lineup.places.size, lineup.here_count()))
+fn warnings(sheet: Sheet) -> List<Text> {
+  var all = List<Text>()
   squeezed = sheet.children().filter(child => tally.is_squeezed_out(sheet, child))
-  if is_finished and not squeezed.is_empty() {
-    return "Less than half of today's share: "
-      + squeezed.map(child => sheet.squad[child].name).join(", ")
+  if not squeezed.is_empty() and not has_place_to_fill(sheet) {
+    names = squeezed.map(child => sheet.squad[child].name)
+    all.push("Less than half of today's share: " + names.join(", "))
   }
 
-  if open > 0 { open.with_noun("open place", "open places") } else { none }
+  lineups = sheet.columns().map(column => sheet.lineups[column.from])
+  open = lineups.sum(lineup => lineup.places.size - lineup.playing_count())
+  if open > 0 { all.push(open.with_noun("open place", "open places")) }
+  all
+}
+
+// Whether a child on the bench may take an open place, in a minute that hasn't been played.
+fn has_place_to_fill(sheet: Sheet) -> Bool {
+  goal = sheet.setup.goal()
+  for lineup in sheet.lineups[sheet.played..] {
+    for place, holder in lineup.places {
+      if holder is not none { continue }
+      for child, player in sheet.squad {
+        if lineup.is_on_bench(child) and (player.keeps_goal or goal != some(place)) { return true }
+      }
+    }
+  }
+
+  false
 }
