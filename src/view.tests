@@ -289,6 +289,15 @@ test "renaming positions keeps the grid, and a new shape empties it" {
   expect text.contains("P1 0-7 P2 7-14") and text.contains("L · ·") and text.contains("Ann away")
 }
 
+test "putting the positions in another order doesn't send an unwilling child into goal" {
+  var sheet = filled(team(2, "GK D"), ["Ann Bo", "Ann Bo", "Ann Bo", "Ann Bo"])
+  sheet.set_keeps_goal(1, false)
+  var screen = Screen(sheet)
+  text = screen.press("m\t\t{erase}{each("D GK", "d gk", "F GK")}\r")
+  expect screen.app.sheet.lineups.all(lineup => lineup.places[1] is none)
+  expect text.contains("8 open places")
+}
+
 test "a new shape doesn't keep out a child who was only to leave early" {
   var screen = Screen(match_day())
   expect screen.press("l20\r\rt0\rm{erase}2\r").contains("Ann bench")
