@@ -1,5 +1,6 @@
 // One match's plan. It's kept as a lineup for each minute, so that a period can be cut anywhere.
 // The grid's columns are worked out from that.
+import unicode
 import ./lineup { Child, Lineup }
 import ./names
 import ./refusal { Refusal }
@@ -62,6 +63,18 @@ pub fn Sheet.has_shape_of(self, setup: Setup) -> Bool {
 
 // A new shape empties the grid. The children still come and go at the same minutes.
 pub fn Sheet.set_setup(edit self, take setup: Setup) {
+  // **Nobody is moved.** A position that the match already had never goes to a different child.
+  claim self == old self or every minute, lineup in @lineups {
+    every place, holder in lineup.places {
+      every was, name in old @setup.positions {
+        if holder is not none
+            and unicode.name_key(name) == unicode.name_key(@setup.positions[place]) {
+          (old @lineups)[minute].places[was] == holder
+        }
+      }
+    }
+  }
+
   if setup == @setup { return }
   if @played > 0 { fail Refusal.already_played(@played) }
   if not @has_shape_of(setup) {
