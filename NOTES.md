@@ -59,8 +59,8 @@
   only the coach knows who stood in. A child who was only on the bench is marked away until then,
   unless the minutes before the clock show them coming or going. Then they're "already here".
 - Once the clock has started, the setup can't change and a child who has played can't be deleted.
-  Before that, changing the periods or the number of positions empties the grid. The children still
-  come and go at the same minutes.
+  Before that, changing the periods, or the number or order of the positions, empties the grid. The
+  children still come and go at the same minutes.
 - Next week counts the whole grid as played, keeps no copy of it, and expects everyone to be there.
 - Undo goes back as far as the start of the session.
 - Two children, or two positions, can't have names that differ only in case.

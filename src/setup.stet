@@ -1,4 +1,5 @@
 // The shape of a match: its periods and its positions.
+import unicode
 import ./names
 import ./refusal { Refusal }
 
@@ -59,6 +60,23 @@ pub fn Setup.goal(self) -> Place? {
   claim if result is some(place) { place < @positions.size }
 
   @positions.find_where(position => position.equals_no_case_ascii("GK"))
+}
+
+// Whether a position that both have is in a different row here, which is more than renaming.
+pub fn Setup.moves_a_position_of(self, other: Setup) -> Bool {
+  claim result != every place, name in @positions {
+    every was, earlier in other.positions {
+      was == place or unicode.name_key(earlier) != unicode.name_key(name)
+    }
+  }
+
+  for place, name in @positions {
+    for was, earlier in other.positions {
+      if was != place and unicode.name_key(earlier) == unicode.name_key(name) { return true }
+    }
+  }
+
+  false
 }
 
 expect Setup(2, 25, ["D", "gk"]).goal() == 1 and Setup(2, 25, ["D", "F"]).goal() is none

@@ -59,6 +59,7 @@ pub fn Sheet.has_shape_of(self, setup: Setup) -> Bool {
   setup.periods == @setup.periods
     and setup.period_minutes == @setup.period_minutes
     and setup.positions.size == @setup.positions.size
+    and not setup.moves_a_position_of(@setup)
 }
 
 // A new shape empties the grid. The children still come and go at the same minutes.
