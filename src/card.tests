@@ -64,17 +64,18 @@ test "a child called nobody isn't taken for an open place" {
 }
 
 test instruction_for {
-  "Ann Lee"      => "Ann Lee on for Bo"
-  "Ron Ford"     => "Ron Ford on for Bo"
-  "D'Arcy-Zoë"   => "D'Arcy-Zoë on for Bo"
-  "Nobody"       => `"Nobody" on for Bo`
-  "Ji On"        => `"Ji On" on for Bo`
-  "Al for Cy"    => `"Al for Cy" on for Bo`
-  "Sam (big)"    => `"Sam (big)" on for Bo`
-  "Ann  Lee"     => `"Ann  Lee" on for Bo`
-  "Al\u{a0}on"   => "\"Al\u{a0}on\" on for Bo"
-  "Al; Cy"       => `"Al; Cy" on for Bo`
-  `Jo "Ace" Lee` => `"Jo ""Ace"" Lee" on for Bo`
+  "Ann Lee"        => "Ann Lee on for Bo"
+  "Ron Ford"       => "Ron Ford on for Bo"
+  "D'Arcy-Zoë"     => "D'Arcy-Zoë on for Bo"
+  "Nobody"         => `"Nobody" on for Bo`
+  "Ji On"          => `"Ji On" on for Bo`
+  "Al for Cy"      => `"Al for Cy" on for Bo`
+  "Sam (big)"      => `"Sam (big)" on for Bo`
+  "Ann  Lee"       => `"Ann  Lee" on for Bo`
+  "Al\u{a0}on"     => "\"Al\u{a0}on\" on for Bo"
+  "Al; Cy"         => `"Al; Cy" on for Bo`
+  "nobody\u{2060}" => "\"nobody\u{2060}\" on for Bo"
+  `Jo "Ace" Lee`   => `"Jo ""Ace"" Lee" on for Bo`
 }
 
 fn instruction_for(name: Str) -> Text {

@@ -51,6 +51,15 @@ test "a new team starts by taking names, until a blank one" {
   expect screen.press(escape).contains("GK · · · ·")
 }
 
+fn pasted(text: Str) -> Text { "\x1b[200~{text}\x1b[201~" }
+
+test "a pasted name is refused if it only differs from another by what can't be seen" {
+  var screen = Screen(team(2))
+  opening = each("sa", "s{down}r{erase}", "m\t\t{erase}Ann ")
+  expect screen.press(opening + pasted("Ann\u{200b}") + "\r").contains("already taken")
+  expect screen.app.sheet == team(2)
+}
+
 test "the squad page changes a child's details" {
   var screen = Screen(team(3))
   expect screen.press("s{down}rb\rgo12\r").contains("Bob no owed 12 min")
