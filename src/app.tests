@@ -1,0 +1,44 @@
+import unicode
+import ./card
+import ./samples { filled, team }
+import ./touchline { fields_of, follow }
+
+// What a person sees on paper, where every kind of space looks the same.
+fn printed(text: Str) -> Text {
+  var seen = ""
+  for char in text.chars {
+    if unicode.is_default_ignorable(char) { continue }
+    seen.push_char(if char.is_space() and char != '\n' { ' ' } else { char })
+  }
+
+  seen
+}
+
+fn check_typed_name(name: Str) {
+  var app = App(team(1, "D"))
+  for typed in ["Ann Lee", name] {
+    app.typed = typed
+    app.answer(:new_name)
+  }
+
+  seen = printed(name).words().list().join(" ")
+  is_new = not ["", "Ann", "Ann Lee"].has(seen)
+  expect app.sheet.squad.size == if is_new { 3 } else { 2 }
+  if not is_new { return }
+
+  var sheet = filled(app.sheet, ["-", "Ann"])
+  for minute in [0, 20] { sheet.assign(minute, 0, 2) }
+  grid = fields_of(sheet).map(field => field.map(holder => holder.map(held => printed(held))))
+  expect follow(printed(card.text(sheet)), ["D"], 40) == grid
+}
+
+test "a name is accepted just if it looks new, and the card can then be followed on paper" {
+  set_time_limit(120s)
+  unseen = each("\u{ad}", "\u{200b}", "\u{200d}", "\u{2060}", "\u{3164}", "\u{fe0f}", "\u{feff}")
+  pieces: List<Text> = ["", "Ann", "Lee", "nobody", " on", " ", "\u{a0}", unseen]
+  for first in pieces {
+    for second in pieces {
+      for third in pieces { check_typed_name(first + second + third) }
+    }
+  }
+}
