@@ -63,7 +63,8 @@
   children still come and go at the same minutes.
 - Next week counts the whole grid as played, keeps no copy of it, and expects everyone to be there.
 - Undo goes back as far as the start of the session.
-- Two children, or two positions, can't have names that differ only in case.
+- Two children, or two positions, can't have names that differ only in case. A name that's typed is
+  also refused if it differs only in spacing or in characters that can't be seen.
 - On the card, a name is put in quotes if it could be misread: it has the word "nobody", "on" or
   "for", a parenthesis, a semicolon, a quote, or unusual spacing. Its own quotes are doubled.
 - A match has to fit in a day (1,440 minutes), because a lineup is kept for each minute.

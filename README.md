@@ -62,6 +62,7 @@ The proofs are about calls that return. Indexes and sums that aren't proved safe
 ## What's only tested
 - Random match days, and pairs of repairs in a short match, are judged by a plain referee (src/referee.tests). It checks every pick against unrounded shares, which repairs are refused, and the keeper's move.
 - The printed card is followed by a strict reader (src/touchline.tests), on those match days and with names built from the card's own words, such as "nobody" and "Al for Cy". The saved file is read back each time.
+- Typed names with odd spaces and unseen characters are checked as they look on paper. Letters of different alphabets that look alike aren't caught.
 - Random keys check that the grid on a preview's screen is the one that Enter accepts, and that the played minutes stay as they are.
 - On random squads, the screen warns of exactly the children who get less than half of their share.
 - Examples cover ties, passing the goal around, time in goal, runs on the bench, the warnings, the setup, and the screens and keys.

@@ -1,6 +1,7 @@
 // The state of the interface, and what the coach can do to it. This module knows nothing about the
 // screen or the disk.
 import ./lineup { Child }
+import ./names
 import ./planner
 import ./refusal { Refusal }
 import ./repair { Event, Repair, Scope }
@@ -153,8 +154,14 @@ pub fn App.answer(edit self, question: Question) {
   typed = copy @typed
   if typed.is_blank() { return @close_dialog() }
   is_accepted = @change(sheet => match question {
-    :new_name => sheet.add_player(Player { name: typed })
-    :name(child) => sheet.rename(child, typed)
+    :new_name => {
+      names.check_looks_new(typed, sheet.names())
+      sheet.add_player(Player { name: typed })
+    }
+    :name(child) => {
+      names.check_looks_new(typed, sheet.names_except(child))
+      sheet.rename(child, typed)
+    }
     :carried(child) => sheet.set_carried(child, number(typed))
     :clock => sheet.set_played(number(typed))
   })
@@ -297,6 +304,7 @@ pub fn App.apply_setup(edit self, form: SetupForm) {
   }
 
   is_accepted = @change(sheet => {
+    for place, position in positions { names.check_looks_new(position, positions[..place]) }
     sheet.set_setup(Setup(number(form.periods), number(form.period_minutes), positions))
   })
 

@@ -1,5 +1,6 @@
 // The pocket card, which says who comes on for whom and where.
 import ./lineup { Child, Lineup }
+import ./names
 import ./paint
 import ./setup { Place }
 import ./sheet { Sheet }
@@ -130,7 +131,8 @@ const own_words: List<Text> = ["nobody", "on", "for"]
 // An empty word stands for two spaces, which end a line's position. A preview puts semicolons
 // between instructions.
 fn is_plain(word: Str) -> Bool {
-  not word.is_empty()
-    and not own_words.has(word.lower_ascii())
+  key = names.visible_key(word)
+  not key.is_empty()
+    and not own_words.has(key)
     and not word.char_list().any(char => char is '"' | '(' | ')' | ';' or char.is_space())
 }

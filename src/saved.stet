@@ -1,5 +1,5 @@
-// The sheet as JSON. A file may have been edited by hand, so it's entered again through the same
-// checks as what the coach types.
+// The sheet as JSON. A file may have been edited by hand, so it's entered again through the
+// sheet's own checks.
 import json { Json }
 import ./lineup { Child, Lineup }
 import ./refusal { Refusal }

@@ -14,6 +14,10 @@ test "a saved sheet is read" {
   expect decode(encode(sheet)) == sheet
 }
 
+test "a team that was saved with names that look alike still opens" {
+  expect decode(example.replace("Bo", "Ann\u{200b}")).names() == ["Ann", "Ann\u{200b}"]
+}
+
 test "a file that breaks a rule is refused" {
   (good, bad, reason) = each(
     (`["Ann","Bo"]`, `["Ann","Ann"]`, "Ann is in a column twice"),

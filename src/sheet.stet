@@ -312,6 +312,12 @@ pub fn Sheet.children(self) -> List<Child> { List.filled_by(@squad.size, child =
 
 pub fn Sheet.names(self) -> List<Text> { @squad.map(player => player.name) }
 
+pub fn Sheet.names_except(self, child: Child) -> List<Text> {
+  var others = @names()
+  others.remove(child)
+  others
+}
+
 pub fn Sheet.plays_before(self, child: Child, minute: Minute) -> Bool {
   @lineups[..minute].any(lineup => lineup.is_playing(child))
 }
@@ -336,9 +342,7 @@ pub fn Sheet.remove_player(edit self, child: Child) {
 pub fn Sheet.rename(edit self, child: Child, name: Str) {
   require child < @squad.size
 
-  var others = @names()
-  others.remove(child)
-  @squad[child].name = names.checked(name, others)
+  @squad[child].name = names.checked(name, @names_except(child))
 }
 
 pub fn Sheet.set_keeps_goal(edit self, child: Child, keeps_goal: Bool) {
