@@ -193,3 +193,15 @@ test "a fault in the middle of a save leaves the old sheet or the new one" with 
     expect read_file("team/card.txt") == card.text(on_disk())
   })
 }
+
+test "a change that a panic takes back is taken back on the disk too" with scenarios {
+  with_team(() => {
+    simulate(replay: "cut_short(file_write, 4), task_panic(Disk.unlink, 1)", () => {
+      program = open_team()
+      press(program, "f", "A bug stopped the last change")
+      expect quit(program) == 0
+    })
+
+    expect on_disk() == team(2, "D") and read_file("team/card.txt") == card.text(on_disk())
+  })
+}
