@@ -175,7 +175,7 @@ test "it can still be quit after panics have kept the first screen from being dr
 
 test "a fault in the middle of a save leaves the old sheet or the new one" with scenarios {
   with_team(() => {
-    var is_promised = false
+    var is_promised = false, exit_code: Int? = none
     simulate(() => {
       program = open_team()
       program.type_text("f")
@@ -183,12 +183,16 @@ test "a fault in the middle of a save leaves the old sheet or the new one" with 
       // A kill or a panic may lose the key, and then the screen never shows a full grid.
       is_shown = becomes_true(5s, () => screen(program).contains("Ann    D        20"))
       is_promised = is_shown and not screen(program).contains("Not saved")
-      if quit(program) == 0 and is_shown { is_promised = true }
+      exit_code = quit(program)
+      if exit_code == 0 and is_shown { is_promised = true }
     })
 
     is_filled = periods(on_disk()) == ["Ann", "Bo", "Ann", "Bo"]
     expect is_filled or on_disk() == team(2, "D")
     if is_promised { expect is_filled }
+
+    // After a clean exit, the card that she prints is for the sheet that she'll open next.
+    if exit_code == 0 { expect read_file("team/card.txt") == card.text(on_disk()) }
     press(open_team(), "", "Ann")
     expect read_file("team/card.txt") == card.text(on_disk())
   })
