@@ -27,11 +27,19 @@ const retry_interval = 2s
 
 type Failure { message: LogLine }
 
-// `on_disk` is none unless both files are known to match it. That has them written at the start,
-// which mends a card that a crash left behind its sheet.
-type State { app: App, on_disk: Sheet? = none, save_error: Text? = none }
+type State { app: App, save_error: Text? = none }
 
-fn State.is_saved(self) -> Bool { @on_disk is some(sheet) and sheet == @app.sheet }
+// What's in the team's folder. It's kept out of State, because a panic puts that back as it was,
+// and doesn't put the files back.
+shared port OnDisk = Contents { holds, set }
+
+// `sheet` is none unless both files are known to match it. That has them written at the start,
+// which mends a card that a crash left behind its sheet.
+type Contents { sheet: Sheet? = none }
+
+fn Contents.holds(self, sheet: Sheet) -> Bool { @sheet is some(written) and written == sheet }
+
+fn Contents.set(edit self, take sheet: Sheet?) { @sheet = sheet }
 
 // Two copies on one team would overwrite each other's changes.
 fn lock(folder: Path) -> io.Lock {
@@ -60,18 +68,18 @@ fn load(folder: Path) -> Sheet {
   }
 }
 
-fn save(folder: Path, edit state: State) {
-  if state.is_saved() { return }
-  state.on_disk = none
-  io.save("{folder}/sheet.json", saved.encode(state.app.sheet))
-  io.save("{folder}/card.txt", card.text(state.app.sheet))
-  state.on_disk = state.app.sheet
+fn save(folder: Path, sheet: Sheet) {
+  if OnDisk.holds(sheet) { return }
+  OnDisk.set(none)
+  io.save("{folder}/sheet.json", saved.encode(sheet))
+  io.save("{folder}/card.txt", card.text(sheet))
+  OnDisk.set(sheet)
 }
 
 // The match won't wait for a full disk, so the coach carries on while the save is tried again.
 fn autosave(folder: Path, edit state: State) {
   if state.save_error is none {
-    save(folder, edit state) catch e { state.save_error = "Not saved: {e}" }
+    save(folder, state.app.sheet) catch e { state.save_error = "Not saved: {e}" }
   }
 
   if state.save_error is some(message) {
@@ -96,7 +104,7 @@ fn run(folder: Path) -> ui.Ending {
   // If a signal stopped the program, it exits by that signal once main has returned.
   if received is some(signal) { Signals.exit_with_signal(signal) }
 
-  save(folder, edit state) catch e {
+  save(folder, state.app.sheet) catch e {
     Console.print(saved.encode(state.app.sheet))
     fail Failure { message: "can't save, so what belongs in sheet.json is printed above: {e}" }
   }
@@ -106,7 +114,7 @@ fn run(folder: Path) -> ui.Ending {
 
 fn main() -> u8 {
   options = cli.read<Options>("fairplay") catch e { return cli.report(e) }
-  ending = run(options.folder.path()) catch failure {
+  ending = with OnDisk = Contents {} { run(options.folder.path()) } catch failure {
     return io.report(1, "fairplay: {failure.message}")
   }
 
