@@ -7,7 +7,8 @@
 2. **Should earlier weeks outweigh today?** A shortfall is added to today's share in full. So large
    shortfalls can squeeze another child out of a match, against the promise of a share of *each*
    match. The sheet then warns the coach, but doesn't overrule the order. Extra minutes from earlier
-   weeks are never taken off today's share. They only cancel a later shortfall.
+   weeks are never taken off today's share. They only cancel a later shortfall. With only one
+   keeper, who plays every minute, the others' shortfalls grow all season and can't be made up.
 3. **Who is "eligible"?** Here it's a child who is there and isn't already on the field. For the
    goal, the child also has to be willing to keep goal.
 4. **May a late arrival correct who was there?** The spec says that minutes already played never
@@ -16,19 +17,31 @@
    clock. That hands her share of those minutes to the others. The stricter choice is to refuse,
    and have the coach set the clock back first. Deleting a child who has only been on the bench
    hands over her share in the same way.
+5. **Should a child who has to leave early go first?** Picks go by the figures so far, and don't
+   look ahead. So a child who is only there for the first period can lose a tie at kick-off and not
+   play at all. The sheet warns the coach. The other choice is to favor whoever has least time left.
+6. **Should marking a child away cancel a departure that's entered for later?** Here it does, since
+   the sheet only keeps who is there in each minute. So if a child is due to leave at 20, is marked
+   away at 0 and then arrives, the departure has to be entered again. Keeping it would take a list
+   of arrivals and departures in the saved file.
+7. **Does a child who is added after a match have a share of it?** The sheet can't tell that a match
+   is over unless the clock says so. So one who is added before next week starts counts as having
+   sat on the bench since the clock, and carries that shortfall. Next week could ask about them.
+8. **What if sheet.json is replaced while the team is open,** by an editor or a backup? The next
+   change overwrites it without a word. The other choices are to stop saving, or to keep a copy.
 
 ## Rules that must always hold
 1. No child holds two positions at once.
 2. A child who isn't there is never on the field, and a departure that's entered for later isn't
-   forgotten.
+   forgotten, except as in question 6.
 3. Minutes already played never change during a repair, and only undo and next week change who
    played before the clock. Who was there doesn't change either, except as in question 4.
 4. Open places go first to the eligible children who are furthest below their share, and no place
    is left open while an eligible child sits on the bench.
 5. Following the substitution card reproduces the grid exactly.
 6. A shortfall is carried into next week, and isn't lost or made up.
-7. The coach's work is never lost silently, and a preview changes nothing until she accepts it.
-   What she accepts is what she previewed.
+7. The coach's work is never lost silently, except as in question 8. A preview changes nothing until
+   she accepts it, and what she accepts is what she previewed.
 
 ## Other rules
 - A share counts only the places that are filled, so it grows as the grid does. It's kept to the
@@ -48,8 +61,8 @@
 - Once `f` has nothing left to fill, a warning names every child who gets less than half of today's
   share. Open places are counted on a line of their own.
 - "Minute 17" means that 17 minutes have been played. A child who leaves is away for the rest of the
-  match, until they're entered as arriving. That replaces anything entered for them later on. A
-  child who arrives is there until they're next due to leave.
+  match, until they're entered as arriving. A child who arrives is there until they're next due to
+  leave.
 - When a child leaves, the preview first offers to fill only the gaps. When one arrives, it offers a
   new plan from the next break, or from that minute in the last period. On an empty grid it only
   takes attendance.

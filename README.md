@@ -11,9 +11,9 @@ A lineup grid for a youth soccer coach, in the terminal. It turns positions by p
 2. The match starts as seven a side, in four periods of ten minutes. `m` changes that.
 3. Pick children with the arrows and Enter, or press `f` to fill every open place.
 4. If a child is hurt after 17 minutes, press `l`, choose the child, and type `17` and Enter. The preview marks what would change. Enter accepts it, `r` tries another way to revise, and Esc cancels.
-5. `c` shows the card. After the match, `n` carries each child's shortfall into next week.
+5. `c` shows the card. After the match, `n` carries each child's shortfall into next week. Press it before you add or delete anyone for that week.
 
-For a late child, enter that they leave at minute 0, and press `a` when they arrive.
+For a late child, enter that they leave at minute 0, and press `a` when they arrive. If they also have to leave early, enter that after their arrival.
 
 | Key | On the grid |
 |-|-|
@@ -41,7 +41,7 @@ The figures beside each name are their minutes, minutes in goal, longest run of 
 - Filling moves nobody who was already placed, and puts no unwilling child in goal. After a fill, or a repair that fills its gaps, no place in the rest of the match is open while an eligible child is on the bench.
 
 **Repairs**
-- A repair changes nobody's position in any minute before it, and can't be dated before the match clock. The child who left doesn't play in the rest of the revised grid, and nobody else comes or goes. A child who is due to leave later still does, even if they arrive late.
+- A repair changes nobody's position in any minute before it, and can't be dated before the match clock. The child who left doesn't play in the rest of the revised grid, and nobody else comes or goes. An arrival never cancels a later departure, though an earlier departure replaces one (question 6 in NOTES.md).
 - It doesn't change who was there before it either, with one exception. A child who arrives while the sheet has them there, and who hasn't played, is marked away until then (question 4 in NOTES.md). No other child loses any of the share that they've earned.
 - It opens only the places of the child who left, and those that the chosen way of revising plans afresh. The one other move is of a keeper from the outfield into an open goal. When that happens, and which keeper moves, are only tested.
 - From the clock on, a child who is there can always leave, and one who is away can always arrive. The other reasons to refuse or allow a repair are only tested.
@@ -49,7 +49,7 @@ The figures beside each name are their minutes, minutes in goal, longest run of 
 **The coach's actions.** These cover every action in src/app.stet, and any that's added. Which key runs which action, and what's drawn, are only tested.
 - A preview is always its repair of the sheet as it stands. Making, revising or canceling one leaves the sheet alone, and accepting it gives exactly the previewed sheet.
 - Only undo and next week change who played where before the clock. Who was there can also change by the late arrival above, or by deleting a child who hasn't played.
-- Only a repair, undo and next week change when a child in the squad comes or goes.
+- A child's arrivals and departures are only changed by a repair, undo or next week.
 - A new setup never hands a position to a different child.
 - Apart from undo and next week, the clock only goes back when she sets it, and what a child is owed only changes when she enters it.
 - Every other action that changes the sheet keeps the one before it, and undo brings that one back.
@@ -66,5 +66,5 @@ The proofs are about calls that return. Indexes and sums that aren't proved safe
 - Random keys check that the grid on a preview's screen is the one that Enter accepts, and that the played minutes stay as they are.
 - On random squads, the screen warns of exactly the children who get less than half of their share.
 - Examples cover ties, passing the goal around, time in goal, runs on the bench, the warnings, the setup, and the screens and keys.
-- Saving is tried with kills, power cuts and disk faults in the middle of a save, a full disk, a damaged or unreadable file, and two copies at once.
+- Saving is tried with kills, power cuts and disk faults in the middle of a save, a full disk, a damaged or unreadable file, and two copies at once. Even after a panic, a clean exit leaves a card that matches the saved sheet.
 - The scripts in test/ type into the built program, and one fills and repairs a match of 1,440 periods.
