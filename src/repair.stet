@@ -272,6 +272,8 @@ fn cover_goal(edit sheet: Sheet) {
 
     // The goal was open, so no earlier move has touched this column.
     prove so_far.lineups[column.from].places == (old sheet).lineups[column.from].places
+
+    // So this move is all that has changed in it.
     prove at_most_covers_goal(
       old sheet,
       so_far.lineups[column.from].places,
