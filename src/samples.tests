@@ -11,6 +11,16 @@ pub fn team(size: Size, positions: Str = "GK LB RB LM CM RM ST") -> Sheet {
   sheet
 }
 
+// The owner's squad of ten, with an empty grid for seven a side.
+pub fn tigers() -> Sheet {
+  var sheet = Sheet(Setup.seven_a_side())
+  for name in "Ava Ben Cleo Dev Eli Fay Gus Hana Ivo Jo".words() {
+    sheet.add_player(Player { name })
+  }
+
+  sheet
+}
+
 // Fills a period from each line of names, in which "-" leaves a place open.
 pub fn filled(take sheet: Sheet, periods: [Str]) -> Sheet {
   for period, line in periods {

@@ -2,8 +2,9 @@
 import extra/tui
 import ./planner
 import ./referee
-import ./samples { filled, team }
+import ./samples { filled, team, tigers }
 import ./setup { Setup }
+import ./sheet { Player }
 import ./touchline { fields_of }
 
 const up = "\x1b[A"
@@ -338,6 +339,54 @@ test "next week shows the shortfall from this one" {
   var screen = Screen(match_day())
   expect screen.press("n{escape}").contains("GK Ann Cy Bo Ann")
   expect screen.press("n\r").contains("Cy bench 0 0 0 0 7 7")
+}
+
+// One of the figures for each child, as it's drawn under this title.
+fn Screen.figures(edit self, title: Str) -> List<Int> {
+  lines = @press("").lines().map(line => line.words().map(word => copy word))
+  top = lines.find_where(words => words.first() == "Child") else panic("no figures are shown")
+  column = lines[top].find(title) else panic("no figure is called {title}")
+  rows = lines[top + 1..][..@app.sheet.squad.size]
+  rows.map(words => words[column].to_int() else panic("{words} isn't a child's row"))
+}
+
+test "ten weeks with one keeper don't keep a newcomer out of the match" {
+  var sheet = tigers()
+  for name in ["Kai", "Lea"] { sheet.add_player(Player { name }) }
+  for child in 1..12 { sheet.set_keeps_goal(child, false) }
+  var screen = Screen(sheet, (80, 30))
+  text = screen.press("fn\r".repeat(10) + "saMax\r\rg{escape}f")
+  expect screen.figures("Min") == [40] + List.filled(12, 20)
+  expect not text.contains("Less than half")
+}
+
+test "a large shortfall counts for one period, but is shown and carried in full" {
+  var sheet = tigers()
+  for child in 0..9 { sheet.set_carried(child, 30) }
+  var screen = Screen(sheet)
+  _ = screen.press("f")
+  expect screen.figures("Min") == List.filled(8, 30) + [20, 20]
+  expect ["Share", "Owed", "Short"].map(title => screen.figures(title)[8]) == [28, 30, 18]
+  _ = screen.press("n\r")
+  expect screen.figures("Owed") == List.filled(8, 28) + [38, 8]
+}
+
+test "a shortfall of less than a period counts in full" {
+  var sheet = tigers()
+  sheet.set_carried(9, 5)
+  var screen = Screen(sheet)
+  _ = screen.press("f")
+  expect screen.app.sheet.lineups[0].is_playing(9) and screen.figures("Short")[9] == 3
+  expect screen.figures("Min") == List.filled(7, 30) + [20, 20, 30]
+}
+
+test "the picker counts a shortfall for one period at most" {
+  var sheet = filled(team(2, "D"), ["Ann", "Ann"])
+  sheet.set_carried(0, 30)
+  var screen = Screen(sheet)
+  text = screen.press("{right}{right}\r")
+  expect text.contains("Bo bench 0 10 │") and text.contains("Ann bench 0 0 │")
+  expect screen.press("\r").contains("D Ann Ann Bo ·")
 }
 
 // Digits and Enter are listed more than once, so that dialogs are often answered.
