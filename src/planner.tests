@@ -47,6 +47,40 @@ test "from an even start, no two children are more than a period apart" (
   expect substitutes > places or sheet.children().all(child => tally.bench_run(sheet, child) <= 1)
 }
 
+// Small numbers of minutes make ties, and `odd_seconds` breaks them.
+data Member { keeps_goal: Bool, owed_minutes: i8, odd_seconds: i8? }
+type Members = List<Member> where 1 <= it.size <= 14
+type Upto6 = Int where 1 <= it <= 6
+
+test "whatever they're owed, only a needed keeper gets more than a period ahead of anyone" (
+  members: Members,
+  all_keep_goal: Bool,
+  period_count: Upto6,
+  period_minutes: Upto6,
+  places: Upto6,
+  goal: Upto6?,
+  periods_gone: u8,
+) {
+  positions = List.filled_by(places, place => if goal == place + 1 { "GK" } else { "P{place}" })
+  var empty = Sheet(Setup(period_count, period_minutes, positions))
+  for child, member in members {
+    empty.add_player(Player {
+      name: "C{child}",
+      keeps_goal: all_keep_goal or member.keeps_goal,
+      carried: i32(60 * Int(member.owed_minutes) + (member.odd_seconds else 0)),
+    })
+  }
+
+  empty.set_played(periods_gone % period_count * period_minutes)
+  sheet = planned(empty)
+  minutes = sheet.children().map(child => sheet.lineups.count(lineup => lineup.is_playing(child)))
+  has_few_keepers = positions.has("GK") and sheet.squad.any(player => not player.keeps_goal)
+  for child, player in sheet.squad {
+    if has_few_keepers and player.keeps_goal { continue }
+    expect minutes.all(other => minutes[child] - other <= period_minutes)
+  }
+}
+
 test "where fairness leaves a choice, the earlier plan says who plays, and where" {
   (size, positions, lines) = each(
     (3, "D", ["Cy", "Bo", "Ann", "Bo"]),
