@@ -4,11 +4,6 @@
 1. **Is a child owed anything for time away?** The spec doesn't define a share. Here, each minute of
    play is divided equally among the children who are there for it. So a child who is late, hurt or
    absent builds up no shortfall for the time that they miss.
-2. **Should earlier weeks outweigh today?** A shortfall is added to today's share in full. So large
-   shortfalls can squeeze another child out of a match, against the promise of a share of *each*
-   match. The sheet then warns the coach, but doesn't overrule the order. Extra minutes from earlier
-   weeks are never taken off today's share. They only cancel a later shortfall. With only one
-   keeper, who plays every minute, the others' shortfalls grow all season and can't be made up.
 3. **Who is "eligible"?** Here it's a child who is there and isn't already on the field. For the
    goal, the child also has to be willing to keep goal.
 4. **May a late arrival correct who was there?** The spec says that minutes already played never
@@ -42,15 +37,22 @@
 6. A shortfall is carried into next week, and isn't lost or made up.
 7. The coach's work is never lost silently, except as in question 8. A preview changes nothing until
    she accepts it, and what she accepts is what she previewed.
+8. When everyone is there throughout, filling an empty grid leaves no child more than one period
+   ahead of another, whatever they're owed. The only exception is a keeper, in a squad where not
+   everyone keeps goal. If the clock has been set inside a period, rule 4 comes first, and the rest
+   of that period can come on top.
 
 ## Other rules
 - A share counts only the places that are filled, so it grows as the grid does. It's kept to the
   second, and shown to the nearest minute.
+- A shortfall is added to today's share, up to one period's minutes. That holds in every fill,
+  repair and list of children to pick, and in Short. Owed and next week's sum have all of it.
+- Extra minutes from earlier weeks never come off today's share. They only cancel a later shortfall.
 - Columns are filled from left to right, and the goal first. Time that's already planned for later
   counts against a child's share.
 - Among children equally far below their share, the one with fewer minutes today goes first. Then
-  comes one who was in the plan being repaired, then the longest off the field, then the most owed,
-  then the order of the squad.
+  comes one who was in the plan being repaired, then the longest off the field, then the most owed
+  in all, then the order of the squad.
 - The goal is the position called GK, and a match needn't have one. Of the keepers who are picked
   for a period, it goes to the one who was planned there, or else who has had least of it today.
   The coach may put anyone in goal by hand.

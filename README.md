@@ -26,7 +26,7 @@ For a late child, enter that they leave at minute 0, and press `a` when they arr
 
 On the squad page, `a` adds a child, `r` renames, `d` deletes, `g` says whether they keep goal, and `o` enters the minutes that they're owed from earlier weeks.
 
-The figures beside each name are their minutes, minutes in goal, longest run of periods on the bench, share, shortfall from earlier weeks, and how far short of those two the grid leaves them. NOTES.md says how a share is worked out.
+The figures beside each name are their minutes, minutes in goal, longest run of periods on the bench, share, shortfall from earlier weeks, and how far short of those two the grid leaves them. A shortfall counts for at most one period's minutes in a match, in that last figure and in every pick, though all of it is shown and carried. So a large one is repaid slowly, and not at all in a match that divides evenly. NOTES.md says how a share is worked out.
 
 ## What's proved
 **The grid**
@@ -64,6 +64,7 @@ The proofs are about calls that return. Indexes and sums that aren't proved safe
 - The printed card is followed by a strict reader (src/touchline.tests), on those match days and with names built from the card's own words, such as "nobody" and "Al for Cy". The saved file is read back each time.
 - Typed names with odd spaces and unseen characters are checked as they look on paper. Letters of different alphabets that look alike aren't caught.
 - Random keys check that the grid on a preview's screen is the one that Enter accepts, and that the played minutes stay as they are.
+- On random squads who are all there, a fill of whole periods leaves nobody but a needed keeper more than a period ahead of another child.
 - On random squads, the screen warns of exactly the children who get less than half of their share.
 - Examples cover ties, passing the goal around, time in goal, runs on the bench, the warnings, the setup, and the screens and keys.
 - Saving is tried with kills, power cuts and disk faults in the middle of a save, a full disk, a damaged or unreadable file, and two copies at once. Even after a panic, a clean exit leaves a card that matches the saved sheet.

@@ -157,6 +157,10 @@ const legend = """
   Owed   shortfall from earlier weeks
   Short  Share + Owed - Min. The highest is picked first
 
+  Owed counts for at most one period's minutes in a match,
+  in Short and in every pick. All of it goes into next
+  week's sum.
+
   The arrows move around the grid, and Page Up and Page
   Down scroll the children. If a child is missing at
   kick-off, press l and enter minute 0.

@@ -34,7 +34,12 @@ spec fn may_take(sheet: Sheet, place: Int, child: Child) -> Bool {
 
 spec fn below_share(sheet: Sheet, grid: [Lineup], child: Child) -> Int {
   opaque
-  tally.below_share_in(grid, child, sheet.squad.get(child)?.carried else 0)
+  tally.below_share_in(
+    grid,
+    child,
+    sheet.squad.get(child)?.carried else 0,
+    sheet.setup.period_minutes,
+  )
 }
 
 // Whoever got an open place may take it, and by the figures of the grid `so_far`, nobody who may

@@ -17,10 +17,10 @@ test "the coach's own picks stay, and count against their share from the start" 
   expect periods(sheet) == ["Bo", "Cy", "Dev", "Ann"]
 }
 
-test "a shortfall from earlier weeks is made up first" {
+test "a shortfall from earlier weeks is made up first, by a period at most" {
   var sheet = team(3, "D")
   sheet.set_carried(2, 12)
-  expect periods(planned(sheet)) == ["Cy", "Cy", "Ann", "Bo"]
+  expect periods(planned(sheet)) == ["Cy", "Ann", "Bo", "Cy"]
 }
 
 test "with too few children, the goal is filled and the last places stay open" {
@@ -79,6 +79,13 @@ test "whatever they're owed, only a needed keeper gets more than a period ahead 
     if has_few_keepers and player.keeps_goal { continue }
     expect minutes.all(other => minutes[child] - other <= period_minutes)
   }
+}
+
+test "the rest of a period that has begun goes by Short too, even if that's over a period ahead" {
+  var sheet = team(2, "D")
+  sheet.set_carried(1, 10)
+  sheet.set_played(25)
+  expect periods(planned(sheet))[3..] == ["Bo", "Bo"]
 }
 
 test "where fairness leaves a choice, the earlier plan says who plays, and where" {

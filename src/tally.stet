@@ -24,8 +24,15 @@ pub spec fn share_in(lineups: [Lineup], child: Child) -> Int {
   (lineups.sum(lineup => part_ms(lineup, child)) + 500) / 1000
 }
 
-pub spec fn below_share_in(lineups: [Lineup], child: Child, carried: Int) -> Int {
-  share_in(lineups, child) + max(carried, 0) - 60 * minutes_in(lineups, child)
+pub spec fn below_share_in(
+  lineups: [Lineup],
+  child: Child,
+  carried: Int,
+  period_minutes: Int,
+) -> Int {
+  share_in(lineups, child)
+    + min(max(carried, 0), 60 * period_minutes)
+    - 60 * minutes_in(lineups, child)
 }
 
 // Everyone's share less everyone's time, in seconds.
@@ -83,12 +90,14 @@ fn share_ms(lineup: Lineup, child: Child) -> Int {
 // Having had extra in earlier weeks never takes away from today's share.
 pub fn shortfall_seconds(sheet: Sheet, child: Child) -> Int { max(sheet.squad[child].carried, 0) }
 
-// How far below their share, with any shortfall, the grid leaves a child. It's negative for one who
-// is above it.
+// How far below their share the grid leaves a child. It's negative for one who is above it. A
+// shortfall counts for one period at most, so that it can't keep another child out of the match.
 pub fn seconds_below_share(sheet: Sheet, child: Child) -> Int {
-  claim result == below_share_in(sheet.lineups, child, sheet.squad[child].carried)
+  claim result
+    == below_share_in(sheet.lineups, child, sheet.squad[child].carried, sheet.setup.period_minutes)
 
-  share_seconds(sheet, child) + shortfall_seconds(sheet, child) - 60 * minutes(sheet, child)
+  counted = min(shortfall_seconds(sheet, child), 60 * sheet.setup.period_minutes)
+  share_seconds(sheet, child) + counted - 60 * minutes(sheet, child)
 }
 
 // Whether a child gets less than half of today's share.

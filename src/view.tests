@@ -493,6 +493,9 @@ test "only Enter accepts a preview, as it was drawn, and no key rewrites the pas
 
 test "? explains the figures" {
   var screen = Screen(match_day())
-  expect screen.press("?").contains("Owed shortfall from earlier weeks")
+  text = screen.press("?")
+  expect text.contains("Owed shortfall from earlier weeks")
+  expect text.contains("Owed counts for at most one period's minutes in a match,")
+  expect text.contains("All of it goes into next") and text.contains("Esc close")
   expect not screen.press("\r").contains("earlier weeks")
 }
