@@ -1,5 +1,6 @@
 // A Session runs the view with no terminal.
 import extra/tui
+import ./card
 import ./planner
 import ./referee
 import ./samples { filled, team, tigers }
@@ -387,6 +388,31 @@ test "the picker counts a shortfall for one period at most" {
   text = screen.press("{right}{right}\r")
   expect text.contains("Bo bench 0 10 │") and text.contains("Ann bench 0 0 │")
   expect screen.press("\r").contains("D Ann Ann Bo ·")
+}
+
+test "a child who isn't in this match is away, and is owed nothing for it" {
+  var screen = Screen(tigers())
+  _ = screen.press("f")
+  changes = card.changes(screen.app.sheet)
+  expect screen.press("saKai\r").contains("Is Kai in this match?")
+  text = screen.press("n\r{escape}")
+  expect text.contains("Kai away") and screen.figures("Share") == List.filled(10, 28) + [0]
+  expect card.changes(screen.app.sheet) == changes and not text.contains("Less than half")
+
+  expect screen.press("n\r").contains("Kai bench")
+  squad = screen.press("s")
+  expect squad.contains("Ivo yes owed 8 min\nJo yes owed 8 min\nKai yes even")
+  expect squad.count("yes 2 min ahead") == 8
+}
+
+test "a child who is in this match has a share of it, and undo or Esc adds nobody" {
+  var screen = Screen(tigers())
+  expect screen.press("fsaKai\ry\r{escape}").contains("Less than half of today's share: Kai")
+  expect screen.figures("Share") == List.filled(11, 25)
+  _ = screen.press("u")
+  expect screen.app.sheet.squad.size == 10
+  expect screen.press("saKai\r").contains("Is Kai in this match?")
+  expect not screen.press(escape).contains("Kai") and screen.app.sheet.squad.size == 10
 }
 
 // Digits and Enter are listed more than once, so that dialogs are often answered.
