@@ -69,6 +69,11 @@ pub type App {
     @sheet.keeps_comings_and_goings(old @sheet)
   }
 
+  // **Nobody joins unasked.** With anyone on the grid, a new child would take from their shares.
+  claim every method except [change, undo] {
+    (old @sheet).has_empty_grid() or @sheet.squad.size <= old @sheet.squad.size
+  }
+
   // Only the answer to a question unlocks them, or changes what a child is owed.
   claim every method except [change, undo, start_next_week, remove_player, answer] {
     @sheet.played >= old @sheet.played and @sheet.keeps_carried(old @sheet)

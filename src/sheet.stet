@@ -89,6 +89,15 @@ pub fn Sheet.set_setup(edit self, take setup: Setup) {
   @setup = setup
 }
 
+// Whether nobody has a place in any minute.
+pub fn Sheet.has_empty_grid(self) -> Bool {
+  claim result == every lineup in @lineups {
+    every holder in lineup.places { holder is none }
+  }
+
+  @lineups.all(lineup => lineup.places.all(holder => holder is none))
+}
+
 // A column is a period, or the part of one between two changes. What has been played is never in
 // the same column as what hasn't.
 pub spec fn Sheet.continues_column(self, minute: Int) -> Bool {
