@@ -19,9 +19,6 @@
    the sheet only keeps who is there in each minute. So if a child is due to leave at 20, is marked
    away at 0 and then arrives, the departure has to be entered again. Keeping it would take a list
    of arrivals and departures in the saved file.
-7. **Does a child who is added after a match have a share of it?** The sheet can't tell that a match
-   is over unless the clock says so. So one who is added before next week starts counts as having
-   sat on the bench since the clock, and carries that shortfall. Next week could ask about them.
 8. **What if sheet.json is replaced while the team is open,** by an editor or a backup? The next
    change overwrites it without a word. The other choices are to stop saving, or to keep a copy.
 
@@ -41,6 +38,7 @@
    ahead of another, whatever they're owed. The only exception is a keeper, in a squad where not
    everyone keeps goal. If the clock has been set inside a period, rule 4 comes first, and the rest
    of that period can come on top.
+9. Adding a child who isn't in this match changes nothing that any other child has or carries.
 
 ## Other rules
 - A share counts only the places that are filled, so it grows as the grid does. It's kept to the
@@ -73,6 +71,8 @@
 - An arrival is refused if the child wasn't marked away and the grid already has them playing, since
   only the coach knows who stood in. A child who was only on the bench is marked away until then,
   unless the minutes before the clock show them coming or going. Then they're "already here".
+- A child who is added to an empty grid, or as being in this match, is there from the clock on.
+  After `y` or `n` the next name is asked for, and Esc at that question ends the list.
 - Once the clock has started, the setup can't change and a child who has played can't be deleted.
   Before that, changing the periods, or the number or order of the positions, empties the grid. The
   children still come and go at the same minutes.

@@ -11,7 +11,7 @@ A lineup grid for a youth soccer coach, in the terminal. It turns positions by p
 2. The match starts as seven a side, in four periods of ten minutes. `m` changes that.
 3. Pick children with the arrows and Enter, or press `f` to fill every open place.
 4. If a child is hurt after 17 minutes, press `l`, choose the child, and type `17` and Enter. The preview marks what would change. Enter accepts it, `r` tries another way to revise, and Esc cancels.
-5. `c` shows the card. After the match, `n` carries each child's shortfall into next week. Press it before you add or delete anyone for that week.
+5. `c` shows the card. After the match, `n` carries each child's shortfall into next week. Press it before you delete anyone for that week.
 
 For a late child, enter that they leave at minute 0, and press `a` when they arrive. If they also have to leave early, enter that after their arrival.
 
@@ -24,7 +24,7 @@ For a late child, enter that they leave at minute 0, and press `a` when they arr
 | `c`, `s`, `m` | The card, the squad, and the match's periods and positions |
 | `n`, `u`, `?`, `q` | Next week, undo, what the figures mean, and quit |
 
-On the squad page, `a` adds a child, `r` renames, `d` deletes, `g` says whether they keep goal, and `o` enters the minutes that they're owed from earlier weeks.
+On the squad page, `a` adds a child, `r` renames, `d` deletes, `g` says whether they keep goal, and `o` enters the minutes that they're owed from earlier weeks. If anyone is on the grid, you're asked whether a new child is in this match. `y` gives them a share of it, `n` adds them as away for all of it, though they can still arrive, and Esc adds nobody.
 
 The figures beside each name are their minutes, minutes in goal, longest run of periods on the bench, share, shortfall from earlier weeks, and how far short of those two the grid leaves them. A shortfall counts for at most one period's minutes in a match, in that last figure and in every pick, though all of it is shown and carried. So a large one is repaid slowly, and not at all in a match that divides evenly. NOTES.md says how a share is worked out.
 

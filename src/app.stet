@@ -23,7 +23,14 @@ pub type Question = new_name | name(Child) | carried(Child) | clock
 
 pub data SetupForm { periods: Text, period_minutes: Text, positions: Text }
 
-pub type Dialog = question(Question) | pick | repair(Event) | setup(SetupForm) | next_week | help
+pub type Dialog =
+  | question(Question)
+  | is_in_match(name: Text)
+  | pick
+  | repair(Event)
+  | setup(SetupForm)
+  | next_week
+  | help
 
 pub type App {
   pub readonly sheet: Sheet,
@@ -70,7 +77,8 @@ pub type App {
   }
 
   // **Nobody joins unasked.** With anyone on the grid, a new child would take from their shares.
-  claim every method except [change, undo] {
+  // `add_player` takes the coach's answer.
+  claim every method except [change, undo, add_player] {
     (old @sheet).has_empty_grid() or @sheet.squad.size <= old @sheet.squad.size
   }
 
@@ -151,34 +159,46 @@ pub fn App.ask(edit self, question: Question) {
   @typed = if question is :name(child) { @sheet.squad[child].name } else { "" }
 }
 
-// A question stays open if its answer is refused, and after a new name, to take the next one.
+// A question stays open if its answer is refused.
 pub fn App.answer(edit self, question: Question) {
   claim question is :clock or @sheet.played == old @sheet.played
   claim question is :carried(_) or @sheet.keeps_carried(old @sheet)
 
   typed = copy @typed
   if typed.is_blank() { return @close_dialog() }
-  is_accepted = @change(sheet => match question {
-    :new_name => {
-      names.check_looks_new(typed, sheet.names())
-      sheet.add_player(Player { name: typed })
-    }
-    :name(child) => {
+  is_accepted = match question {
+    :new_name => return @take_new_name(typed)
+    :name(child) => @change(sheet => {
       names.check_looks_new(typed, sheet.names_except(child))
       sheet.rename(child, typed)
-    }
-    :carried(child) => sheet.set_carried(child, number(typed))
-    :clock => sheet.set_played(number(typed))
-  })
-
-  if not is_accepted { return }
-
-  if question is :new_name {
-    @child = @sheet.squad.size - 1
-    @typed.clear()
-  } else {
-    @close_dialog()
+    })
+    :carried(child) => @change(sheet => sheet.set_carried(child, number(typed)))
+    :clock => @change(sheet => sheet.set_played(number(typed)))
   }
+
+  if is_accepted { @close_dialog() }
+}
+
+// The grid may be of a match that's over, and only the coach knows.
+fn App.take_new_name(edit self, typed: Str) {
+  name = {
+    names.check_looks_new(typed, @sheet.names())
+    names.checked(typed, @sheet.names())
+  } catch refusal {
+    @complaint = refusal.text()
+    return
+  }
+
+  if @sheet.has_empty_grid() { @add_player(name, true) } else { @dialog = :is_in_match(name) }
+}
+
+// Goes on to ask for the next name.
+pub fn App.add_player(edit self, name: Str, is_in_match: Bool) {
+  claim is_in_match or @sheet == old @sheet or @sheet.only_adds_absentee(old @sheet)
+
+  if not @change(sheet => sheet.add_player(Player { name }, is_in_match)) { return }
+  @child = @sheet.squad.size - 1
+  @ask(:new_name)
 }
 
 fn number(typed: Str) -> Int { typed.trim().to_int() else fail Refusal.not_a_number }

@@ -11,6 +11,7 @@ import ./tally
 pub fn show(edit app: App, dialog: Dialog) {
   match dialog {
     :question(question) => ask(edit app, question)
+    :is_in_match(name) => ask_if_in_match(edit app, name)
     :pick => pick(edit app)
     :repair(event) => ask_who_and_when(edit app, event)
     :setup(form) => ask_setup(edit app, form)
@@ -20,11 +21,11 @@ pub fn show(edit app: App, dialog: Dialog) {
 }
 
 // Every dialog says why its answer was refused, and closes at Esc.
-fn framed(edit app: App, title: Str, enter_help: Str, body: fn(edit App)) {
+fn framed(edit app: App, title: Str, key_help: Str, body: fn(edit App)) {
   ui.dialog("dialog", title, width: :fixed(60), () => {
     body(edit app)
     if not app.complaint.is_empty() { ui.text(app.complaint, style: paint.problem) }
-    ui.label("Enter {enter_help}  Esc close", style: paint.muted)
+    ui.label("{key_help}  Esc close", style: paint.muted)
     if ui.is_pressed(:escape) { app.close_dialog() }
   })
 }
@@ -43,9 +44,18 @@ fn wording(sheet: Sheet, question: Question) -> (Text, Text) {
 
 fn ask(edit app: App, question: Question) {
   (title, prompt) = wording(app.sheet, question)
-  framed(edit app, title, "accept", (edit state) => {
+  framed(edit app, title, "Enter accept", (edit state) => {
     ui.text(prompt)
     if ui.text_input("answer", edit state.typed) { state.answer(question) }
+  })
+}
+
+fn ask_if_in_match(edit app: App, name: Str) {
+  framed(edit app, "Add a child", "y yes  n no", (edit state) => {
+    ui.text("Is {name} in this match?")
+    ui.text("If not, they're added as away, and nobody's figures change.")
+    if ui.is_pressed(:char('y')) { state.add_player(name, true) }
+    if ui.is_pressed(:char('n')) { state.add_player(name, false) }
   })
 }
 
@@ -53,7 +63,7 @@ fn pick(edit app: App) {
   column = app.column()
   title = "{app.sheet.setup.positions[app.cursor.place]}, minutes {column.from}-{column.to}"
   candidates = app.candidates()
-  framed(edit app, title, "pick", (edit state) => {
+  framed(edit app, title, "Enter pick", (edit state) => {
     state.choice = ui.table_list(
       "candidates",
       pick_columns,
@@ -92,7 +102,7 @@ fn pick_cell(app: App, child: Child, field: Size) -> Text {
 
 // The arrows choose the child while the minute is typed.
 fn ask_who_and_when(edit app: App, event: Event) {
-  framed(edit app, "Who {event.name}, and when?", "preview", (edit state) => {
+  framed(edit app, "Who {event.name}, and when?", "Enter preview", (edit state) => {
     sheet = state.sheet
     at_the_end = sheet.lineups[sheet.lineups.size - 1]
     count = sheet.squad.size
@@ -113,7 +123,7 @@ fn ask_who_and_when(edit app: App, event: Event) {
 }
 
 fn ask_setup(edit app: App, take form: SetupForm) {
-  framed(edit app, "Match setup", "accept  Tab next field", (edit state) => {
+  framed(edit app, "Match setup", "Enter accept  Tab next field", (edit state) => {
     submitted = [
       field("Periods", edit form.periods),
       field("Minutes each", edit form.period_minutes),
@@ -139,7 +149,7 @@ fn field(title: Str, edit value: Text) -> Bool {
 }
 
 fn confirm_next_week(edit app: App) {
-  framed(edit app, "Start next week?", "start", (edit state) => {
+  framed(edit app, "Start next week?", "Enter start", (edit state) => {
     ui.text(
       "The whole grid counts as played. What each child is short is carried over, and the grid is emptied."
     )
@@ -167,7 +177,7 @@ const legend = """
   """
 
 fn help(edit app: App) {
-  framed(edit app, "The figures", "or", (edit state) => {
+  framed(edit app, "The figures", "Enter or", (edit state) => {
     ui.text(legend)
     if ui.is_pressed(:enter) { state.close_dialog() }
   })

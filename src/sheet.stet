@@ -331,11 +331,22 @@ pub fn Sheet.plays_before(self, child: Child, minute: Minute) -> Bool {
   @lineups[..minute].any(lineup => lineup.is_playing(child))
 }
 
-// A child who is added during a match is there from the present minute.
-pub fn Sheet.add_player(edit self, take player: Player) {
+// This is `other` with one more child, who is away for the whole match.
+pub spec fn Sheet.only_adds_absentee(self, other: Sheet) -> Bool {
+  @squad.size == other.squad.size + 1
+    and @squad[..other.squad.size] == other.squad
+    and @setup == other.setup
+    and @played == other.played
+    and every minute, was in other.lineups {
+      @lineups[minute].places == was.places and @lineups[minute].is_here == was.is_here + [false]
+    }
+}
+
+// A child who is in this match is there from the present minute. Any other is away for all of it.
+pub fn Sheet.add_player(edit self, take player: Player, is_in_match: Bool = true) {
   name = names.checked(player.name, @names())
   @squad.push(Player { ..player, name })
-  for minute, edit lineup in @lineups { lineup.add_child(minute >= @played) }
+  for minute, edit lineup in @lineups { lineup.add_child(is_in_match and minute >= @played) }
 }
 
 pub fn Sheet.remove_player(edit self, child: Child) {

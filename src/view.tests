@@ -219,7 +219,7 @@ test "the clock stays inside the match" {
 
 test "a child who is added during the match has no share of what was played" {
   var screen = Screen(team(1, "D"))
-  expect screen.press("ft20\rsaZed\r\r{escape}").contains("Zed away 0 0 2 10 0 10")
+  expect screen.press("ft20\rsaZed\ry\r{escape}").contains("Zed away 0 0 2 10 0 10")
 }
 
 test "c shows the card" {
@@ -391,7 +391,7 @@ test "the picker counts a shortfall for one period at most" {
 }
 
 test "a child who isn't in this match is away, and is owed nothing for it" {
-  var screen = Screen(tigers())
+  var screen = Screen(tigers(), (80, 30))
   _ = screen.press("f")
   changes = card.changes(screen.app.sheet)
   expect screen.press("saKai\r").contains("Is Kai in this match?")
@@ -406,13 +406,39 @@ test "a child who isn't in this match is away, and is owed nothing for it" {
 }
 
 test "a child who is in this match has a share of it, and undo or Esc adds nobody" {
-  var screen = Screen(tigers())
+  var screen = Screen(tigers(), (80, 30))
   expect screen.press("fsaKai\ry\r{escape}").contains("Less than half of today's share: Kai")
   expect screen.figures("Share") == List.filled(11, 25)
   _ = screen.press("u")
   expect screen.app.sheet.squad.size == 10
   expect screen.press("saKai\r").contains("Is Kai in this match?")
   expect not screen.press(escape).contains("Kai") and screen.app.sheet.squad.size == 10
+}
+
+test "a child who isn't in this match can still arrive, or be taken back with one undo" {
+  var screen = Screen(match_day())
+  _ = screen.press("t{each(0, 15)}\r")
+  before = copy screen.app.sheet
+  expect screen.press("saKai\rn\r{escape}a20\r\r").contains("played to minute 20")
+  expect screen.figures("Share")[3] == 10 and screen.figures("Min")[3] > 0
+  _ = screen.press("uu")
+  expect screen.app.sheet == before
+}
+
+test "the question is asked of each new name that's allowed, and only y, n or Esc answers it" {
+  var screen = Screen(filled(team(2, "D"), ["-", "-", "-", "Ann"]))
+  expect screen.press("saann\r").contains("already taken")
+  expect screen.press("{erase} Kai \r\rudq").contains("Is Kai in this match?")
+  expect screen.app.sheet.squad.size == 2
+  expect screen.press("nLea\r").contains("Is Lea in this match?")
+  expect screen.press("y").contains("4 so far") and screen.app.typed == ""
+  expect screen.app.sheet.lineups.all(lineup => lineup.is_here == [true, true, false, true])
+}
+
+test "with an empty grid, a new child is added with no question" {
+  var screen = Screen(match_day())
+  expect screen.press("XsaKai\r").contains("4 so far")
+  expect screen.app.sheet.lineups.all(lineup => lineup.is_here[3])
 }
 
 // Digits and Enter are listed more than once, so that dialogs are often answered.
@@ -446,6 +472,7 @@ const any_key = [
   "u",
   "x",
   "X",
+  "y",
   "?",
 ]
 
