@@ -50,6 +50,7 @@ The figures beside each name are their minutes, minutes in goal, longest run of 
 - A preview is always its repair of the sheet as it stands. Making, revising or canceling one leaves the sheet alone, and accepting it gives exactly the previewed sheet.
 - Only undo and next week change who played where before the clock. Who was there can also change by the late arrival above, or by deleting a child who hasn't played.
 - A child's arrivals and departures are only changed by a repair, undo or next week.
+- With anyone on the grid, a child is only added by the answer to whether they're in this match, or by undo. Adding one who isn't changes no other child's places, attendance, minutes, share, Short or what they carry into next week, and earns the new child nothing.
 - A new setup never hands a position to a different child.
 - Apart from undo and next week, the clock only goes back when she sets it, and what a child is owed only changes when she enters it.
 - Every other action that changes the sheet keeps the one before it, and undo brings that one back.

@@ -1,5 +1,7 @@
 // Closes a match, and carries what each child is owed into the next.
-import ./lineup { Child }
+part proofs/absentee
+
+import ./lineup { Child, Lineup }
 import ./refusal { Refusal }
 import ./sheet { Player, Sheet }
 import ./tally
