@@ -441,6 +441,17 @@ test "with an empty grid, a new child is added with no question" {
   expect screen.app.sheet.lineups.all(lineup => lineup.is_here[3])
 }
 
+// The keys that enter a departure of the last child in the squad, and accept it.
+fn last_leaves_at(minute: Int) -> Text { "l{down.repeat(9)}{minute}\r\r" }
+
+test "a departure on an empty grid locks nothing, and one on a filled grid moves the clock" {
+  var screen = Screen(tigers())
+  expect not screen.press(last_leaves_at(10)).contains("played to")
+  expect not screen.press("f").contains("open place")
+  expect screen.press("l{up.repeat(9)}17\r").contains("Ava leaves at minute 17")
+  expect screen.press("\r").contains("played to minute 17")
+}
+
 // Digits and Enter are listed more than once, so that dialogs are often answered.
 const any_key = [
   up,
