@@ -87,6 +87,14 @@ pub type App {
     @sheet.played >= old @sheet.played and @sheet.keeps_carried(old @sheet)
   }
 
+  // **An empty grid isn't locked unasked.** The answer to a question is how the coach sets the
+  // clock.
+  claim every method except [change, undo, answer] {
+    if (old @sheet).has_empty_grid() and @sheet.has_empty_grid() {
+      @sheet.played <= old @sheet.played
+    }
+  }
+
   // **No work is lost.** Whatever changes the sheet leaves the one before it for undo.
   claim every method except [undo] {
     if @sheet == old @sheet {
