@@ -66,8 +66,9 @@
 - When a child leaves, the preview first offers to fill only the gaps. When one arrives, it offers a
   new plan from the next break, or from that minute in the last period. On an empty grid it only
   takes attendance.
-- Accepting a repair sets the clock to its minute. To correct the record, or after entering a
-  departure that's known in advance, the coach sets the clock back with `t`.
+- Accepting a repair sets the clock to its minute, unless the grid is empty both before and after.
+  Then the clock stays where it was. To correct the record, or after entering a departure in
+  advance on a grid that has anyone on it, the coach sets the clock back with `t`.
 - An arrival is refused if the child wasn't marked away and the grid already has them playing, since
   only the coach knows who stood in. A child who was only on the bench is marked away until then,
   unless the minutes before the clock show them coming or going. Then they're "already here".

@@ -13,7 +13,7 @@ A lineup grid for a youth soccer coach, in the terminal. It turns positions by p
 4. If a child is hurt after 17 minutes, press `l`, choose the child, and type `17` and Enter. The preview marks what would change. Enter accepts it, `r` tries another way to revise, and Esc cancels.
 5. `c` shows the card. After the match, `n` carries each child's shortfall into next week. Press it before you delete anyone for that week.
 
-For a late child, enter that they leave at minute 0, and press `a` when they arrive. If they also have to leave early, enter that after their arrival.
+For a late child, enter that they leave at minute 0, and press `a` when they arrive. If they also have to leave early, enter that after their arrival. If you know in advance who comes or goes, enter it before you fill the grid. While the grid is empty, that doesn't move the clock.
 
 | Key | On the grid |
 |-|-|
@@ -44,6 +44,7 @@ The figures beside each name are their minutes, minutes in goal, longest run of 
 - A repair changes nobody's position in any minute before it, and can't be dated before the match clock. The child who left doesn't play in the rest of the revised grid, and nobody else comes or goes. An arrival never cancels a later departure, though an earlier departure replaces one (question 6 in NOTES.md).
 - It doesn't change who was there before it either, with one exception. A child who arrives while the sheet has them there, and who hasn't played, is marked away until then (question 4 in NOTES.md). No other child loses any of the share that they've earned.
 - It opens only the places of the child who left, and those that the chosen way of revising plans afresh. The one other move is of a keeper from the outfield into an open goal. When that happens, and which keeper moves, are only tested.
+- It moves the clock to its minute, unless the grid is empty both before and after. Then the clock stays where it was.
 - From the clock on, a child who is there can always leave, and one who is away can always arrive. The other reasons to refuse or allow a repair are only tested.
 
 **The coach's actions.** These cover every action in src/app.stet, and any that's added. Which key runs which action, and what's drawn, are only tested.

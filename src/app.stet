@@ -59,6 +59,9 @@ pub type App {
     preview.revised.played >= @sheet.played
       and preview.revised.keeps_places_before(preview.revised.played, @sheet)
       and preview.revised.squad == @sheet.squad
+      and if @sheet.has_empty_grid() and preview.revised.has_empty_grid() {
+        preview.revised.played == @sheet.played
+      }
   }
 
   // **The played minutes are locked.** `change` is left out as it does what it's given, so it's

@@ -89,8 +89,14 @@ pub fn allows(sheet: Sheet, repair: Repair) -> Bool {
   repair.minute > 0 and not rows[..repair.minute].any(row => row.places.has(some(repair.child)))
 }
 
-pub fn check_repair(before: Sheet, repair: Repair, after: Sheet) {
-  expect after.played == repair.minute and after.squad == before.squad
+pub fn check_repair(before: Sheet, repair: Repair, take after: Sheet) {
+  both = rows_of(before) + rows_of(after)
+  has_anyone = both.any(row => row.places.any(holder => holder is not none))
+  expect after.played == if has_anyone { repair.minute } else { before.played }
+  expect after.squad == before.squad
+
+  // Wherever the clock is, only the minutes from the repair on are given out.
+  after.set_played(repair.minute)
   var rows = rows_of(before)
   record_event(edit rows, repair)
   if repair.scope is :by_hand {

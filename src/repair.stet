@@ -28,7 +28,7 @@ pub fn Repair.new(sheet: Sheet, child: Child, event: Event, minute: Int) -> Repa
 // A child who leaves only makes gaps. One who arrives makes none, and so needs a new plan to get a
 // game. If nothing has been planned yet, the coach is just taking attendance.
 fn usual_scope(sheet: Sheet, event: Event, minute: Minute) -> Scope {
-  if sheet.lineups.all(lineup => lineup.playing_count() == 0) { return :by_hand }
+  if sheet.has_empty_grid() { return :by_hand }
   if event is :leaves { return :gaps }
   if sheet.setup.next_break(minute) < sheet.lineups.size { :from_break } else { :from_now }
 }
@@ -69,7 +69,8 @@ spec fn has_left(sheet: Sheet, child: Child, since: Int, minute: Int) -> Bool {
     and not every earlier in since..minute { not sheet.lineups[earlier].is_here[child] }
 }
 
-// Returns the revised sheet, with its clock at the repair's minute.
+// Returns the revised sheet. Its clock is at the repair's minute, unless the coach is only taking
+// attendance on an empty grid.
 pub fn repaired(sheet: Sheet, repair: Repair) -> Sheet {
   require repair.child < sheet.squad.size, repair.minute < sheet.lineups.size
 
@@ -85,10 +86,18 @@ pub fn repaired(sheet: Sheet, repair: Repair) -> Sheet {
   // **The past stands.** That includes what was played before an earlier repair.
   claim if succeeds {
     sheet.played <= repair.minute
-      and result.played == repair.minute
       and result.keeps_places_before(repair.minute, sheet)
       and result.squad == sheet.squad
       and result.setup == sheet.setup
+  }
+
+  claim if succeeds {
+    result.played
+      == if sheet.has_empty_grid() and result.has_empty_grid() {
+        sheet.played
+      } else {
+        repair.minute
+      }
   }
 
   claim if succeeds { records_event(sheet, repair, result) }
@@ -135,7 +144,7 @@ pub fn repaired(sheet: Sheet, repair: Repair) -> Sheet {
   // any other fill.
   claim if succeeds {
     if repair.scope is :by_hand {
-      result == opened(sheet, repair)
+      result.lineups == opened(sheet, repair).lineups
     } else {
       planner.fills_fairly(opened(sheet, repair), result)
     }
@@ -143,6 +152,7 @@ pub fn repaired(sheet: Sheet, repair: Repair) -> Sheet {
 
   var revised = opened(sheet, repair)
   if repair.scope is not :by_hand { planner.fill(edit revised, sheet.lineups) }
+  if sheet.has_empty_grid() and revised.has_empty_grid() { revised.set_played(sheet.played) }
   revised
 }
 

@@ -102,9 +102,19 @@ test "attendance can be taken on an empty grid, which stays empty" {
   expect periods(after(team(3, "D"), "Bo", :leaves, 0)) == ["-", "-", "-", "-"]
 }
 
+test "the clock stays where it was just if the grid is empty both before and after" {
+  var empty = team(3, "D")
+  empty.set_played(each(0, 5))
+  expect after(empty, "Bo", each(Event.all), 12).played == empty.played
+  expect after(empty, "Bo", :leaves, 12, :gaps).played == 12
+  expect after(filled(team(3, "D"), ["-", "-", "Bo"]), "Bo", :leaves, 12, :by_hand).played == 12
+
+  // A way of revising that finds nobody to send on leaves the grid empty too.
+  expect after(team(1, "D"), "Ann", :leaves, 12, :gaps).played == 0
+}
+
 test "a child who has to leave early still gets a share of the first half" {
   var sheet = after(team(10), "Jo", :leaves, 20)
-  sheet.set_played(0)
   planner.fill(edit sheet, copy sheet.lineups)
   expect tally.minutes(sheet, 9) >= 10
 }
