@@ -3,7 +3,7 @@ import extra/tui
 import ./card
 import ./planner
 import ./referee
-import ./samples { filled, team, tigers }
+import ./samples { filled, names_at, team, tigers }
 import ./setup { Setup }
 import ./sheet { Player }
 import ./touchline { fields_of }
@@ -450,6 +450,20 @@ test "a departure on an empty grid locks nothing, and one on a filled grid moves
   expect not screen.press("f").contains("open place")
   expect screen.press("l{up.repeat(9)}17\r").contains("Ava leaves at minute 17")
   expect screen.press("\r").contains("played to minute 17")
+}
+
+test "a child who can only stay for the first period plays it" {
+  var screen = Screen(tigers())
+  _ = screen.press(last_leaves_at(10) + "f")
+  expect names_at(screen.app.sheet, 0) == "Jo Ava Ben Cleo Dev Eli Fay"
+  expect screen.figures("Min") == List.filled(9, 30) + [10]
+}
+
+test "a child who has to miss the last period starts" {
+  var screen = Screen(tigers())
+  _ = screen.press(last_leaves_at(30) + "f")
+  expect screen.app.sheet.lineups[0].is_playing(9)
+  expect screen.figures("Min") == List.filled(8, 30) + [20, 20]
 }
 
 // Digits and Enter are listed more than once, so that dialogs are often answered.
