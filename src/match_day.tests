@@ -110,6 +110,22 @@ test "the rules hold after each step of any match day" (starts_filled: Bool, ste
   }
 }
 
+// Random match days seldom have several children with no minutes who leave at different times.
+test "attendance that's entered before the fill is followed fairly" (
+  events: List<(Who, Event, When)>,
+  keepers: [Bool; 5],
+) {
+  set_time_limit(120s)
+  var sheet = team(5, "GK D")
+  for child, keeps_goal in keepers { sheet.set_keeps_goal(child, keeps_goal) }
+  for (child, event, minute) in events {
+    apply(edit sheet, :repair(child, event, minute, :by_hand)) catch _ {}
+  }
+
+  expect sheet.played == 0
+  apply(edit sheet, :fill)
+}
+
 // Few random repairs are allowed and meet a full grid, so this tries a whole small world.
 test "every pair of repairs in a short match makes fair picks" {
   set_time_limit(120s)

@@ -71,9 +71,19 @@ fn check_picks(sheet: Sheet, so_far: [Row], minute: Size, row: Row) {
         expect holder is some(picked)
           and below_share(sheet, so_far, picked)
             > below_share(sheet, so_far, child) - 2.0 * one_second
+          and not has_less_time_left(sheet, so_far, minute, child, picked)
       }
     }
   }
+}
+
+// Whether the two are level and have no minutes, and `child` is the first who has to go.
+fn has_less_time_left(sheet: Sheet, rows: [Row], minute: Size, child: Size, rival: Size) -> Bool {
+  gap = below_share(sheet, rows, child) - below_share(sheet, rows, rival)
+  first_gone = rows[minute..].first_where(row => not (row.is_here[child] and row.is_here[rival]))
+  gap.abs() < 1.0e-9
+    and not rows.any(row => row.places.has(some(child)) or row.places.has(some(rival)))
+    and first_gone?.is_here[rival] == true
 }
 
 pub fn allows(sheet: Sheet, repair: Repair) -> Bool {
