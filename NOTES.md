@@ -12,9 +12,6 @@
    clock. That hands her share of those minutes to the others. The stricter choice is to refuse,
    and have the coach set the clock back first. Deleting a child who has only been on the bench
    hands over her share in the same way.
-5. **Should a child who has to leave early go first?** Picks go by the figures so far, and don't
-   look ahead. So a child who is only there for the first period can lose a tie at kick-off and not
-   play at all. The sheet warns the coach. The other choice is to favor whoever has least time left.
 6. **Should marking a child away cancel a departure that's entered for later?** Here it does, since
    the sheet only keeps who is there in each minute. So if a child is due to leave at 20, is marked
    away at 0 and then arrives, the departure has to be entered again. Keeping it would take a list
@@ -48,9 +45,11 @@
 - Extra minutes from earlier weeks never come off today's share. They only cancel a later shortfall.
 - Columns are filled from left to right, and the goal first. Time that's already planned for later
   counts against a child's share.
-- Among children equally far below their share, the one with fewer minutes today goes first. Then
-  comes one who was in the plan being repaired, then the longest off the field, then the most owed
-  in all, then the order of the squad.
+- Among children equally far below their share, a fill or a repair takes the one with fewer minutes
+  today first. Of those who have none, played or planned, it takes whoever is next due to leave
+  soonest. Then comes one who was in the plan being repaired, then the longest off the field, then
+  the most owed in all, then the order of the squad. The list to pick from by hand leaves its ties
+  in the order of the squad.
 - The goal is the position called GK, and a match needn't have one. Of the keepers who are picked
   for a period, it goes to the one who was planned there, or else who has had least of it today.
   The coach may put anyone in goal by hand.

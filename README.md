@@ -15,6 +15,8 @@ A lineup grid for a youth soccer coach, in the terminal. It turns positions by p
 
 For a late child, enter that they leave at minute 0, and press `a` when they arrive. If they also have to leave early, enter that after their arrival. If you know in advance who comes or goes, enter it before you fill the grid. While the grid is empty, that doesn't move the clock.
 
+Among children who are equally far below their share and have no minutes yet, the next to leave goes first. That only breaks a tie. A child who leaves early can still miss out, as when the others are owed more, and then the sheet only warns you.
+
 | Key | On the grid |
 |-|-|
 | Enter, `x`, `X` | Pick a child, empty a place, or empty all that hasn't been played |
@@ -62,7 +64,7 @@ The figures beside each name are their minutes, minutes in goal, longest run of 
 The proofs are about calls that return. Indexes and sums that aren't proved safe are checked as the program runs. The proofs take it from the code that the goal is the position called GK, which is only tested.
 
 ## What's only tested
-- Random match days, and pairs of repairs in a short match, are judged by a plain referee (src/referee.tests). It checks every pick against unrounded shares, which repairs are refused, and the keeper's move.
+- Random match days, and pairs of repairs in a short match, are judged by a plain referee (src/referee.tests). It checks every pick against unrounded shares, that the next to leave wins a tie among children with no minutes, which repairs are refused, and the keeper's move.
 - The printed card is followed by a strict reader (src/touchline.tests), on those match days and with names built from the card's own words, such as "nobody" and "Al for Cy". The saved file is read back each time.
 - Typed names with odd spaces and unseen characters are checked as they look on paper. Letters of different alphabets that look alike aren't caught.
 - Random keys check that the grid on a preview's screen is the one that Enter accepts, and that the played minutes stay as they are.

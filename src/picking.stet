@@ -9,7 +9,7 @@ pub data Standing {
   keeps_goal: Bool = true,
   goal_minutes: Size = 0,
   // Among children who are equally far below their share, the highest of these goes first.
-  tie_break: (Int, Bool, Int, Int) = (0, false, 0, 0),
+  tie_break: (Int, Int, Bool, Int, Int) = (0, 0, false, 0, 0),
 }
 
 // `standings` has an entry for each child. Each of `wishes` names a child for some of the places,

@@ -171,13 +171,15 @@ fn choice_at(sheet: Sheet, minute: Minute, planned: Lineup) -> Choice {
 
   var standings = List<Standing>()
   for child, player in sheet.squad {
+    minutes = tally.minutes(sheet, child)
     standings.push(Standing {
       below_share: tally.seconds_below_share(sheet, child),
       keeps_goal: player.keeps_goal,
       goal_minutes: tally.goal_minutes(sheet, child),
       // Fewer minutes come before the earlier plan, which a late child was never in.
       tie_break: (
-        -tally.minutes(sheet, child),
+        -minutes,
+        if minutes == 0 { -next_departure(sheet, child, minute) } else { 0 },
         planned.is_playing(child),
         minutes_waiting(sheet, child, minute),
         player.carried,
@@ -190,6 +192,13 @@ fn choice_at(sheet: Sheet, minute: Minute, planned: Lineup) -> Choice {
     standings,
     wishes: [staying_put(sheet, minute), planned.places],
   }
+}
+
+// The first minute from now that the child isn't there for, or else the end of the match.
+fn next_departure(sheet: Sheet, child: Child, now: Minute) -> Int {
+  stay = sheet.lineups[now..].find_where(lineup => not lineup.is_here[child])
+    else return sheet.lineups.size
+  now + stay
 }
 
 fn minutes_waiting(sheet: Sheet, child: Child, now: Minute) -> Int {

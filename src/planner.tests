@@ -100,6 +100,32 @@ test "where fairness leaves a choice, the earlier plan says who plays, and where
   expect sheet == earlier
 }
 
+fn with_absence(take sheet: Sheet, child: Child, from: Minute, to: Minute = 40) -> Sheet {
+  sheet.set_played(from)
+  sheet.set_here(child, false)
+  sheet.set_played(to)
+  sheet.set_here(child, true)
+  sheet.set_played(0)
+  sheet
+}
+
+test "of those with no minutes, the next to leave goes first, even before the earlier plan" {
+  var sheet = with_absence(with_absence(team(3, "D"), 1, 30), 2, 20, to: each(30, 40))
+  fill(edit sheet, filled(team(3, "D"), ["Ann", "Ann", "Ann", "Ann"]).lineups)
+  expect periods(sheet)[..3] == ["Cy", "Bo", "Ann"]
+}
+
+test "leaving early only breaks a tie, and only for a child with no minutes" {
+  var sheet = with_absence(team(2, "D"), 1, 10)
+  sheet.set_carried(0, 1)
+  expect periods(planned(sheet)) == ["Ann", "Ann", "Ann", "Ann"]
+  expect tally.is_squeezed_out(planned(sheet), 1)
+
+  // Each has had a period when the third is filled, and Ann has waited longer.
+  sheet = filled(with_absence(team(2, "D"), 1, 30), ["Ann", "Bo"])
+  expect periods(planned(sheet))[2] == "Ann"
+}
+
 test "with no earlier plan, a tie goes to the longest off the field, and then to the most owed" {
   expect periods(planned(filled(team(2, "D"), ["Bo", "Ann"]))) == ["Bo", "Ann", "Bo", "Ann"]
 
