@@ -209,3 +209,24 @@ test "a change that a panic takes back is taken back on the disk too" with scena
     expect on_disk() == team(2, "D") and read_file("team/card.txt") == card.text(on_disk())
   })
 }
+
+fn found(number: Int) -> Text? { read_file("team/sheet-found-{number}.json") }
+
+test "a sheet.json that was replaced is kept under the first free number, and named"
+    with scenarios {
+  with_team(() => {
+    program = open_team()
+    press(program, "", "Ann")
+    write_file("team/sheet.json", "backup")
+    press(program, "f", "D  Ann")
+    expect found(1) == "backup" and screen(program).contains("sheet-found-1.json")
+    expect periods(on_disk()) == ["Ann", "Bo", "Ann", "Bo"]
+    expect read_file("team/card.txt") == card.text(on_disk())
+
+    press(program, "x", "1 open place")
+    expect found(2) is none
+    write_file("team/sheet.json", "second")
+    press(program, "u", "sheet-found-2.json")
+    expect found(2) == "second" and found(1) == "backup"
+  })
+}
