@@ -1,7 +1,8 @@
 // These tests run the real main on a simulated machine, with a terminal and a disk.
 import extra/tui
 import server/scenarios {
-  HostProcess, becomes_true, main_host, read_file, run_command, start_command, write_file,
+  HostProcess, becomes_true, main_host, read_file, read_file_bytes, remove_file, run_command,
+  start_command, write_file,
 }
 import ./samples { periods, team }
 
@@ -210,7 +211,9 @@ test "a change that a panic takes back is taken back on the disk too" with scena
   })
 }
 
-fn found(number: Int) -> Text? { read_file("team/sheet-found-{number}.json") }
+fn copy_file(number: Int) -> Text { "team/sheet-found-{number}.json" }
+
+fn found(number: Int) -> Text? { read_file(copy_file(number)) }
 
 test "a sheet.json that was replaced is kept under the first free number, and named"
     with scenarios {
@@ -228,5 +231,82 @@ test "a sheet.json that was replaced is kept under the first free number, and na
     write_file("team/sheet.json", "second")
     press(program, "u", "sheet-found-2.json")
     expect found(2) == "second" and found(1) == "backup"
+  })
+}
+
+type CopyNumber = Int where 1 <= it <= 4
+
+// What happens to sheet.json between two saves. `restore` puts back one that the program saved.
+type Meddling = overwrite(List<u8>) | restore(u8) | remove | leave
+
+data Round { meddling: Meddling, takes_name: CopyNumber?, meets_full_disk: Bool }
+
+const sheet_file = "team/sheet.json"
+
+// Sets the clock, and waits until that's saved.
+fn save_clock(program: HostProcess, minute: Int, meets_full_disk: Bool) {
+  before = read_file_bytes(sheet_file)
+  if meets_full_disk { main_host().edit_disk(disk => disk.free_bytes = 0) }
+  press(program, "t{minute}\r", "played to minute {minute}")
+  if meets_full_disk {
+    expect screen(program).contains("Not saved") and read_file_bytes(sheet_file) == before
+    main_host().edit_disk(disk => disk.free_bytes = 1_000_000)
+    expect becomes_true(5s, () => not screen(program).contains("Not saved"))
+  }
+
+  expect on_disk().played == minute
+}
+
+test "just the files that others put there are kept, once each, and no copy is overwritten" (
+  rounds: [Round; 6],
+) with scenarios {
+  set_time_limit(120s)
+  with_team(() => {
+    program = open_team()
+    press(program, "", "Ann")
+    var versions: List<List<u8>> = [read_file_bytes(sheet_file) else panic("there's no sheet")]
+    var copies = Map<Int, List<u8>>()
+    for round in rounds {
+      match round.meddling {
+        :overwrite(bytes) => write_file(sheet_file, bytes)
+        :restore(version) => write_file(sheet_file, versions[version % versions.size])
+        :remove => remove_file(sheet_file)
+        :leave => {}
+      }
+
+      if round.takes_name is some(number) {
+        write_file(copy_file(number), "from another day")
+        copies[number] = copy "from another day".bytes
+      }
+
+      before = read_file_bytes(sheet_file)
+      save_clock(program, versions.size, round.meets_full_disk)
+      if before is some(bytes) and bytes != versions.last() {
+        var number = 1
+        while copies.has(number) { number += 1 }
+        copies[number] = bytes
+        expect screen(program).contains("sheet-found-{number}.json")
+      }
+
+      versions.push(read_file_bytes(sheet_file) else panic("there's no sheet"))
+      for number in 1..=11 {
+        expect read_file_bytes(copy_file(number)) == copies.get(number)
+      }
+    }
+  })
+}
+
+test "no fault in a save destroys a sheet.json that was replaced before it" with scenarios {
+  with_team(() => {
+    program = open_team()
+    press(program, "", "Ann")
+    write_file(sheet_file, "backup")
+    simulate(() => {
+      program.type_text("f")
+      _ = quit(program)
+    })
+
+    scenarios.power_loss()
+    expect read_file(sheet_file) == "backup" or found(1) == "backup"
   })
 }
