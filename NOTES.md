@@ -16,8 +16,6 @@
    the sheet only keeps who is there in each minute. So if a child is due to leave at 20, is marked
    away at 0 and then arrives, the departure has to be entered again. Keeping it would take a list
    of arrivals and departures in the saved file.
-8. **What if sheet.json is replaced while the team is open,** by an editor or a backup? The next
-   change overwrites it without a word. The other choices are to stop saving, or to keep a copy.
 
 ## Rules that must always hold
 1. No child holds two positions at once.
@@ -29,13 +27,14 @@
    is left open while an eligible child sits on the bench.
 5. Following the substitution card reproduces the grid exactly.
 6. A shortfall is carried into next week, and isn't lost or made up.
-7. The coach's work is never lost silently, except as in question 8. A preview changes nothing until
-   she accepts it, and what she accepts is what she previewed.
+7. The coach's work is never lost silently. A preview changes nothing until she accepts it, and what
+   she accepts is what she previewed.
 8. When everyone is there throughout, filling an empty grid leaves no child more than one period
    ahead of another, whatever they're owed. The only exception is a keeper, in a squad where not
    everyone keeps goal. If the clock has been set inside a period, rule 4 comes first, and the rest
    of that period can come on top.
 9. Adding a child who isn't in this match changes nothing that any other child has or carries.
+10. A sheet.json that was replaced between saves is never destroyed.
 
 ## Other rules
 - A share counts only the places that are filled, so it grows as the grid does. It's kept to the
@@ -86,3 +85,6 @@
 - A team can be open in only one window. A damaged sheet.json is refused and left as it is. If a
   save fails, the screen says so and it's tried again. If it still fails at the end, the sheet is
   printed, and the exit code is 1.
+- The latest copy of a replaced sheet.json is named on the screen until the program ends, and all of
+  them are then named on standard error. What a failed save tried to write counts as written. If
+  nothing changes after the file is replaced, nothing is saved, and it opens next time.

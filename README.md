@@ -6,6 +6,8 @@ A lineup grid for a youth soccer coach, in the terminal. It turns positions by p
 
 `tigers` is the team's folder, which is created if it's missing. Each change is saved at once in `tigers/sheet.json`, and `tigers/card.txt` is the card, ready to print.
 
+If sheet.json is replaced while the team is open, by an editor or a backup, the next save first keeps that file as `sheet-found-1.json`, or under the first number that's free, and the screen names it. If it can't be kept, the file is left alone and the save counts as failed. A replacement in the very moment of a save may be missed, so quit before you restore a backup.
+
 ## A first match
 1. Type each child's name and Enter. A blank name ends the list, and Esc goes to the grid.
 2. The match starts as seven a side, in four periods of ten minutes. `m` changes that.
@@ -72,4 +74,5 @@ The proofs are about calls that return. Indexes and sums that aren't proved safe
 - On random squads, the screen warns of exactly the children who get less than half of their share.
 - Examples cover ties, passing the goal around, time in goal, runs on the bench, the warnings, the setup, and the screens and keys.
 - Saving is tried with kills, power cuts and disk faults in the middle of a save, a full disk, a damaged or unreadable file, and two copies at once. Even after a panic, a clean exit leaves a card that matches the saved sheet.
+- Between saves, sheet.json is replaced, restored and removed at random, and exactly the right copies have to be kept. A replaced file also has to survive those faults.
 - The scripts in test/ type into the built program, and one fills and repairs a match of 1,440 periods.

@@ -192,6 +192,9 @@ test "a fault in the middle of a save leaves the old sheet or the new one" with 
     expect is_filled or on_disk() == team(2, "D")
     if is_promised { expect is_filled }
 
+    // Its own files are never taken for somebody else's.
+    expect found(1) is none
+
     // After a clean exit, the card that she prints is for the sheet that she'll open next.
     if exit_code == 0 { expect read_file("team/card.txt") == card.text(on_disk()) }
     press(open_team(), "", "Ann")
@@ -308,5 +311,54 @@ test "no fault in a save destroys a sheet.json that was replaced before it" with
 
     scenarios.power_loss()
     expect read_file(sheet_file) == "backup" or found(1) == "backup"
+  })
+}
+
+test "a sheet that was edited before the team was opened isn't copied" with scenarios {
+  with_team(() => {
+    write_file(sheet_file, saved.encode(team(2, "D")).replace("\n", " "))
+    program = open_team()
+    press(program, "f", "D  Ann")
+    expect found(1) is none
+  })
+}
+
+test "if the copy can't be kept, the file is left alone and the save has failed" with scenarios {
+  with_team(() => {
+    program = open_team()
+    press(program, "", "Ann")
+    write_file(sheet_file, "backup")
+    path = each(sheet_file, copy_file(1))
+    main_host().edit_disk(disk => disk.denied = [path])
+    press(program, "f", "Not saved")
+    program.type_text("q")
+    expect program.wait_for_exit(1s) == 1 and program.terminal_output().contains(`"until": 40`)
+    expect read_file(sheet_file) == "backup" and found(1) is none
+  })
+}
+
+test "a copy is made once, however often the save after it fails" with scenarios {
+  with_team(() => {
+    program = open_team()
+    press(program, "", "Ann")
+    write_file(sheet_file, "backup")
+    main_host().edit_disk(disk => disk.free_bytes = 50)
+    press(program, "f", "Not saved")
+    expect not becomes_true(10s, () => found(2) is not none)
+    expect found(1) == "backup" and screen(program).contains("sheet-found-1.json")
+  })
+}
+
+test "a copy that's made by the last save is named after the screen has closed" with scenarios {
+  with_team(() => {
+    program = open_team()
+    press(program, "", "Ann")
+    main_host().edit_disk(disk => disk.free_bytes = 0)
+    press(program, "f", "Not saved")
+    write_file(sheet_file, "backup")
+    main_host().edit_disk(disk => disk.free_bytes = 1_000_000)
+    expect quit(program) == 0 and found(1) == "backup"
+    (_, afterwards) = program.terminal_output().cut_text("\x1b[?1049l")
+    expect afterwards is some(text) and text.contains("sheet-found-1.json")
   })
 }
