@@ -1,28 +1,15 @@
 # Notes
 
 ## Open questions about the spec
-1. **Is a child owed anything for time away?** The spec doesn't define a share. Here, each minute of
-   play is divided equally among the children who are there for it. So a child who is late, hurt or
-   absent builds up no shortfall for the time that they miss.
-3. **Who is "eligible"?** Here it's a child who is there and isn't already on the field. For the
-   goal, the child also has to be willing to keep goal.
-4. **May a late arrival correct who was there?** The spec says that minutes already played never
-   change during a repair. Who played them never does. But if a child arrives who was never marked
-   away, and whom the grid had only on the bench, she's marked away until then, even before the
-   clock. That hands her share of those minutes to the others. The stricter choice is to refuse,
-   and have the coach set the clock back first. Deleting a child who has only been on the bench
-   hands over her share in the same way.
-6. **Should marking a child away cancel a departure that's entered for later?** Here it does, since
-   the sheet only keeps who is there in each minute. So if a child is due to leave at 20, is marked
-   away at 0 and then arrives, the departure has to be entered again. Keeping it would take a list
-   of arrivals and departures in the saved file.
+None.
 
 ## Rules that must always hold
 1. No child holds two positions at once.
 2. A child who isn't there is never on the field, and a departure that's entered for later isn't
-   forgotten, except as in question 6.
+   forgotten, except that marking the child away before then replaces it.
 3. Minutes already played never change during a repair, and only undo and next week change who
-   played before the clock. Who was there doesn't change either, except as in question 4.
+   played before the clock. Who was there doesn't change either, except that a late arrival, or
+   deleting a child who has only been on the bench, may correct it.
 4. Open places go first to the eligible children who are furthest below their share, and no place
    is left open while an eligible child sits on the bench.
 5. Following the substitution card reproduces the grid exactly.
@@ -37,11 +24,15 @@
 10. A sheet.json that was replaced between saves is never destroyed.
 
 ## Other rules
+- Each minute of play is divided equally among the children who are there for it. So time away earns
+  nothing, and a child who is late, hurt or absent builds up no shortfall for it.
 - A share counts only the places that are filled, so it grows as the grid does. It's kept to the
   second, and shown to the nearest minute.
 - A shortfall is added to today's share, up to one period's minutes. That holds in every fill,
   repair and list of children to pick, and in Short. Owed and next week's sum have all of it.
 - Extra minutes from earlier weeks never come off today's share. They only cancel a later shortfall.
+- A child is eligible for a place if they're there and aren't already on the field. For the goal,
+  they also have to be willing to keep it.
 - Columns are filled from left to right, and the goal first. Time that's already planned for later
   counts against a child's share.
 - Among children equally far below their share, a fill or a repair takes the one with fewer minutes
@@ -61,6 +52,8 @@
 - "Minute 17" means that 17 minutes have been played. A child who leaves is away for the rest of the
   match, until they're entered as arriving. A child who arrives is there until they're next due to
   leave.
+- Marking a child away replaces a departure that's entered for later. If they then arrive, that
+  departure has to be entered again.
 - When a child leaves, the preview first offers to fill only the gaps. When one arrives, it offers a
   new plan from the next break, or from that minute in the last period. On an empty grid it only
   takes attendance.
@@ -70,6 +63,8 @@
 - An arrival is refused if the child wasn't marked away and the grid already has them playing, since
   only the coach knows who stood in. A child who was only on the bench is marked away until then,
   unless the minutes before the clock show them coming or going. Then they're "already here".
+- Such a late arrival hands the child's share of the earlier minutes to the others, even before the
+  clock. So does deleting a child who has only been on the bench.
 - A child who is added to an empty grid, or as being in this match, is there from the clock on.
   After `y` or `n` the next name is asked for, and Esc at that question ends the list.
 - Once the clock has started, the setup can't change and a child who has played can't be deleted.

@@ -45,8 +45,8 @@ The figures beside each name are their minutes, minutes in goal, longest run of 
 - Filling moves nobody who was already placed, and puts no unwilling child in goal. After a fill, or a repair that fills its gaps, no place in the rest of the match is open while an eligible child is on the bench.
 
 **Repairs**
-- A repair changes nobody's position in any minute before it, and can't be dated before the match clock. The child who left doesn't play in the rest of the revised grid, and nobody else comes or goes. An arrival never cancels a later departure, though an earlier departure replaces one (question 6 in NOTES.md).
-- It doesn't change who was there before it either, with one exception. A child who arrives while the sheet has them there, and who hasn't played, is marked away until then (question 4 in NOTES.md). No other child loses any of the share that they've earned.
+- A repair changes nobody's position in any minute before it, and can't be dated before the match clock. The child who left doesn't play in the rest of the revised grid, and nobody else comes or goes. An arrival never cancels a later departure, though an earlier departure replaces one.
+- It doesn't change who was there before it either, with one exception. A child who arrives while the sheet has them there, and who hasn't played, is marked away until then. No other child loses any of the share that they've earned.
 - It opens only the places of the child who left, and those that the chosen way of revising plans afresh. The one other move is of a keeper from the outfield into an open goal. When that happens, and which keeper moves, are only tested.
 - It moves the clock to its minute, unless the grid is empty both before and after. Then the clock stays where it was.
 - From the clock on, a child who is there can always leave, and one who is away can always arrive. The other reasons to refuse or allow a repair are only tested.
