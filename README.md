@@ -41,7 +41,8 @@ The figures beside each name are their minutes, minutes in goal, longest run of 
 - When next week starts, each child carries what they came with, plus their share, less the minutes that they played. The squad's total moves by at most two seconds a child, from rounding. Next week is only refused if a figure is too large to keep.
 
 **Picking**
-- In every column that a fill or a repair fills, no eligible child left on the bench is further below their share than one who got an open place. That's by the figures as they stand when the earlier columns are filled and the later ones aren't yet. How ties are broken, and who stands where, are only tested.
+- In every column that a fill or a repair fills, no eligible child left on the bench is further below their share than one who got an open place. That's by the figures as they stand when the earlier columns are filled and the later ones aren't yet, with a shortfall counted for one period at most. A tie goes to a child with fewer minutes. The other tie breaks, and who stands where, are only tested.
+- When everyone is there throughout, filling an empty grid from kick-off or a break leaves no child more than one period ahead of another, whatever they're owed. The only exception is a keeper, in a squad where not everyone keeps goal. If the clock has been set inside a period, this doesn't hold: the rest of that period can come on top.
 - Filling moves nobody who was already placed, and puts no unwilling child in goal. After a fill, or a repair that fills its gaps, no place in the rest of the match is open while an eligible child is on the bench.
 
 **Repairs**
@@ -70,7 +71,6 @@ The proofs are about calls that return. Indexes and sums that aren't proved safe
 - The printed card is followed by a strict reader (src/touchline.tests), on those match days and with names built from the card's own words, such as "nobody" and "Al for Cy". The saved file is read back each time.
 - Typed names with odd spaces and unseen characters are checked as they look on paper. Letters of different alphabets that look alike aren't caught.
 - Random keys check that the grid on a preview's screen is the one that Enter accepts, and that the played minutes stay as they are.
-- On random squads who are all there, a fill of whole periods leaves nobody but a needed keeper more than a period ahead of another child.
 - On random squads, the screen warns of exactly the children who get less than half of their share.
 - Examples cover ties, passing the goal around, time in goal, runs on the bench, the warnings, the setup, and the screens and keys.
 - Saving is tried with kills, power cuts and disk faults in the middle of a save, a full disk, a damaged or unreadable file, and two copies at once. Even after a panic, a clean exit leaves a card that matches the saved sheet.

@@ -25,6 +25,12 @@ pub spec fn sits_out(lineup: Lineup, child: Child) -> Bool {
   lineup.is_here[child] and every holder in lineup.places { holder != some(child) }
 }
 
+// `a` is further below their share, or as far and no lower in the first part of the tie break.
+spec fn is_as_needy(a: Standing, b: Standing) -> Bool {
+  a.below_share > b.below_share
+    or (a.below_share == b.below_share and a.tie_break.0 >= b.tie_break.0)
+}
+
 // The place is held by an eligible child, and nobody eligible on the bench is further below their
 // share. Or it's open, and nobody on the bench is eligible.
 spec fn is_fairly_given(lineup: Lineup, place: Place, choice: Choice) -> Bool {
@@ -33,7 +39,7 @@ spec fn is_fairly_given(lineup: Lineup, place: Place, choice: Choice) -> Bool {
     and every child in 0..lineup.is_here.size {
       if sits_out(lineup, child) and (not is_goal or choice.standings[child].keeps_goal) {
         lineup.places[place] is some(picked)
-          and choice.standings[picked].below_share >= choice.standings[child].below_share
+          and is_as_needy(choice.standings[picked], choice.standings[child])
       }
     }
 }
@@ -78,7 +84,7 @@ spec fn has_neediest_keeper(before: Lineup, after: Lineup, goal: Place, choice: 
   every child in 0..before.is_here.size {
     if sits_out(before, child) and choice.standings[child].keeps_goal {
       after.places[goal] is some(keeper)
-        and choice.standings[keeper].below_share >= choice.standings[child].below_share
+        and is_as_needy(choice.standings[keeper], choice.standings[child])
     }
   }
 }
@@ -124,6 +130,19 @@ fn give(edit lineup: Lineup, place: Place, choice: Choice) {
 
   var first: Child? = none
   for child, standing in choice.standings {
+    invariant if first is some(best) {
+      best < child
+        and sits_out(lineup, best)
+        and (choice.goal != some(place) or choice.standings[best].keeps_goal)
+    }
+
+    invariant every other in 0..child {
+      if sits_out(lineup, other)
+          and (choice.goal != some(place) or choice.standings[other].keeps_goal) {
+        first is some(best) and is_as_needy(choice.standings[best], choice.standings[other])
+      }
+    }
+
     if not lineup.is_on_bench(child) { continue }
     if choice.goal == some(place) and not standing.keeps_goal { continue }
     if first is some(rival) and not goes_before(standing, choice.standings[rival]) { continue }

@@ -1,5 +1,5 @@
 // Fills a sheet's open places, one column at a time.
-part proofs/picks
+part proofs/even, proofs/picks
 
 import ./lineup { Child, Lineup }
 import ./picking { Choice, Standing }
@@ -42,8 +42,14 @@ spec fn below_share(sheet: Sheet, grid: [Lineup], child: Child) -> Int {
   )
 }
 
-// Whoever got an open place may take it, and by the figures of the grid `so_far`, nobody who may
-// take it and was left on the bench is further below their share.
+// The child is further below their share than the other, or as far and with no more minutes.
+spec fn is_as_needy(sheet: Sheet, grid: [Lineup], child: Child, other: Child) -> Bool {
+  gap = below_share(sheet, grid, child) - below_share(sheet, grid, other)
+  gap > 0 or (gap == 0 and tally.minutes_in(grid, child) <= tally.minutes_in(grid, other))
+}
+
+// Whoever got an open place may take it, and by the figures of the grid `so_far`, is as needy as
+// anyone who may take it and was left on the bench.
 spec fn picks_fairly(sheet: Sheet, so_far: [Lineup], before: Lineup, after: Lineup) -> Bool {
   opaque
   only_adds(before, after)
@@ -53,7 +59,7 @@ spec fn picks_fairly(sheet: Sheet, so_far: [Lineup], before: Lineup, after: Line
       if before.places[place] is none and after.places[place] is some(picked) {
         may_take(sheet, place, picked) and every child in 0..sheet.squad.size {
           if picking.sits_out(after, child) and may_take(sheet, place, child) {
-            below_share(sheet, so_far, picked) >= below_share(sheet, so_far, child)
+            is_as_needy(sheet, so_far, picked, child)
           }
         }
       }
@@ -93,6 +99,22 @@ pub spec fn fills_fairly(before: Sheet, after: Sheet) -> Bool {
   every minute in before.played..before.lineups.size { is_fair_at(before, after.lineups, minute) }
 }
 
+// The grid is empty, everyone is there throughout, and the clock is at kick-off or a break.
+spec fn is_fresh(sheet: Sheet) -> Bool {
+  sheet.has_empty_grid()
+    and sheet.played % sheet.setup.period_minutes == 0
+    and every lineup in sheet.lineups {
+      every is_here in lineup.is_here { is_here }
+    }
+}
+
+// The child is a keeper, in a match that has a goal and a squad where not everyone keeps it.
+spec fn is_needed_in_goal(sheet: Sheet, child: Child) -> Bool {
+  sheet.setup.goal() is not none
+    and sheet.squad.get(child)?.keeps_goal == some(true)
+    and not every player in sheet.squad { player.keeps_goal }
+}
+
 // Fills the open places in the minutes that haven't been played. `planned` is an earlier plan for
 // the same match, which is followed wherever fairness leaves a choice.
 pub fn fill(edit sheet: Sheet, planned: [Lineup]) {
@@ -104,6 +126,16 @@ pub fn fill(edit sheet: Sheet, planned: [Lineup]) {
   }
 
   claim fills_fairly(old sheet, sheet)
+
+  // **Nobody is squeezed out by what others are owed.**
+  claim every child in 0..sheet.squad.size {
+    every other in 0..sheet.squad.size {
+      if is_fresh(old sheet) and not is_needed_in_goal(old sheet, child) {
+        tally.minutes_in(sheet.lineups, child)
+          <= tally.minutes_in(sheet.lineups, other) + sheet.setup.period_minutes
+      }
+    }
+  }
 
   var next = sheet.played
   while next < sheet.lineups.size {
@@ -125,6 +157,8 @@ pub fn fill(edit sheet: Sheet, planned: [Lineup]) {
     proof column_keeps_it_fair(old sheet, so_far, sheet, column)
     next = column.to
   }
+
+  proof stays_even(old sheet, sheet.lineups)
 }
 
 fn fill_column(edit sheet: Sheet, column: Column, planned: Lineup) {
@@ -166,6 +200,7 @@ fn choice_at(sheet: Sheet, minute: Minute, planned: Lineup) -> Choice {
   claim result.goal == sheet.setup.goal() and result.standings.size == sheet.squad.size
   claim every child in 0..sheet.squad.size {
     result.standings[child].below_share == below_share(sheet, sheet.lineups, child)
+      and result.standings[child].tie_break.0 == -tally.minutes_in(sheet.lineups, child)
       and result.standings[child].keeps_goal == sheet.squad[child].keeps_goal
   }
 
