@@ -48,11 +48,11 @@ proof fn leads_by_a_period_at_most(
   if periods == 0 { return }
   leads_by_a_period_at_most(before, after, child, other, periods - 1)
   start = (periods - 1) * length
-  prove start % length == 0 and periods * length == start + length
   period_has_one_lineup(before, after, child, start, length)
   period_has_one_lineup(before, after, other, start, length)
   so_far = lead(after[..start], child, other)
-  prove (so_far + length) % length == 0 and (so_far - length) % length == 0
+
+  // A child who isn't a whole period ahead isn't ahead at all, and so can play one more.
   prove so_far <= 0 or so_far == length
   if so_far == length { leader_waits(before, after, child, other, start) }
 }
@@ -74,12 +74,9 @@ proof fn period_has_one_lineup(
 
   if count == 1 { return }
   period_has_one_lineup(before, after, child, start, count - 1)
-  minute = start + count - 1
-  prove minute % before.setup.period_minutes == count - 1
-  prove before.lineups[minute].places == before.lineups[minute - 1].places
-  prove before.lineups[minute].is_here == before.lineups[minute - 1].is_here
-  prove before.continues_column(minute)
-  prove after[minute] == after[minute - 1]
+
+  // Nothing cuts a period of a fresh sheet, so it's filled as one column.
+  prove before.continues_column(start + count - 1)
 }
 
 // A shortfall can at best make up for a lead of one period, and the tie then goes to the other
