@@ -28,8 +28,11 @@ with open("team/sheet.json", "w") as file:
     )
 
 
-def press(keys):
-    """Opens the team, types the keys and quits. Returns each minute's places, as they were saved."""
+def press(keys, replacement=None):
+    """Opens the team, types the keys and quits. Returns each minute's places, as they were saved.
+
+    A replacement is written over sheet.json once the team is open.
+    """
     started = time.monotonic()
     keyboard, terminal = pty.openpty()
     fcntl.ioctl(terminal, termios.TIOCSWINSZ, struct.pack("4H", 24, 80, 0, 0))
@@ -39,6 +42,9 @@ def press(keys):
     screen = b""
     while b"quit" not in screen:
         screen += os.read(keyboard, 4096)
+    if replacement is not None:
+        with open("team/sheet.json", "wb") as file:
+            file.write(replacement)
     os.write(keyboard, keys + b"q")
     try:
         while os.read(keyboard, 4096):
@@ -74,3 +80,16 @@ repaired = press(b"l100\r\r")
 assert repaired[:100] == planned[:100]
 assert all(planned[0][0] not in places and len(set(places)) == len(positions) for places in repaired[100:])
 assert follow_card() == repaired
+
+# A child who isn't in the match is added, after a large file has replaced the sheet.
+backup = bytes(range(256)) * 40_000
+assert press(b"saKai\rn\r", backup) == repaired
+with open("team/sheet.json") as file:
+    assert all("Kai" in column["away"] for column in json.load(file)["columns"])
+with open("team/sheet-found-1.json", "rb") as file:
+    assert file.read() == backup
+assert not os.path.exists("team/sheet-found-2.json")
+
+# On an empty grid, the last child of the old squad is to leave after one minute, and so starts.
+early = press(b"t0\rXl" + b"\x1b[B" * 24 + b"1\r\rf")
+assert names[-1] in early[0] and all(None not in places for places in early)
