@@ -18,10 +18,11 @@ None.
    she accepts is what she previewed.
 8. When everyone is there throughout, filling an empty grid leaves no child more than one period
    ahead of another, whatever they're owed. The only exception is a keeper, in a squad where not
-   everyone keeps goal. If the clock has been set inside a period, rule 4 comes first, and the rest
-   of that period can come on top.
+   everyone keeps goal. If the clock has been set inside a period, rule 4 comes first, and part of
+   a period can come on top.
 9. Adding a child who isn't in this match changes nothing that any other child has or carries.
-10. A sheet.json that was replaced between saves is never destroyed.
+10. A sheet.json that was replaced between saves is never destroyed. Only a replacement in the very
+    moment of a save may be missed.
 
 ## Other rules
 - Each minute of play is divided equally among the children who are there for it. So time away earns
@@ -82,4 +83,4 @@ None.
   printed, and the exit code is 1.
 - The latest copy of a replaced sheet.json is named on the screen until the program ends, and all of
   them are then named on standard error. What a failed save tried to write counts as written. If
-  nothing changes after the file is replaced, nothing is saved, and it opens next time.
+  nothing changes after the file is replaced, nothing is saved, and that file stays.

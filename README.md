@@ -42,7 +42,7 @@ The figures beside each name are their minutes, minutes in goal, longest run of 
 
 **Picking**
 - In every column that a fill or a repair fills, no eligible child left on the bench is further below their share than one who got an open place. That's by the figures as they stand when the earlier columns are filled and the later ones aren't yet, with a shortfall counted for one period at most. A tie goes to a child with fewer minutes. The other tie breaks, and who stands where, are only tested.
-- When everyone is there throughout, filling an empty grid from kick-off or a break leaves no child more than one period ahead of another, whatever they're owed. The only exception is a keeper, in a squad where not everyone keeps goal. If the clock has been set inside a period, this doesn't hold: the rest of that period can come on top.
+- When everyone is there throughout, filling an empty grid from kick-off or a break leaves no child more than one period ahead of another, whatever they're owed. The only exception is a keeper, in a squad where not everyone keeps goal. If the clock has been set inside a period, this doesn't hold, and part of a period can come on top.
 - Filling moves nobody who was already placed, and puts no unwilling child in goal. After a fill, or a repair that fills its gaps, no place in the rest of the match is open while an eligible child is on the bench.
 
 **Repairs**
