@@ -17,23 +17,34 @@ None.
 7. The coach's work is never lost silently. A preview changes nothing until she accepts it, and what
    she accepts is what she previewed.
 8. When everyone is there throughout, filling an empty grid leaves no child more than one period
-   ahead of another, whatever they're owed. The only exception is a keeper, in a squad where not
-   everyone keeps goal. If the clock has been set inside a period, rule 4 comes first, and part of
-   a period can come on top.
+   ahead of another, whatever they're owed. The exceptions are a keeper, in a squad where not
+   everyone keeps goal, and a child who goes in goal when the turns are unequal. If the clock has
+   been set inside a period, rule 4 comes first, and part of a period can come on top.
 9. Adding a child who isn't in this match changes nothing that any other child has or carries.
 10. A sheet.json that was replaced between saves is never destroyed. Only a replacement in the very
     moment of a save may be missed.
+11. Inside a period, no fill or repair gives an open goal to another child while the last keeper can
+    carry on. She can if she kept it in the minute before, is there and is willing, and in a fill,
+    isn't down for an outfield place.
+12. When everyone is there throughout, filling an empty grid from kick-off leaves no child who stays
+    out of goal more than the longest turn ahead of another. If the turns are unequal and anyone is
+    owed minutes, the lead is still under two such turns.
+13. With one turn, every answer is what it was before there were turns, apart from the keeper
+    staying.
 
 ## Other rules
+- A period has from 1 turn up to one for each of its minutes. Turns last whole minutes, and are as
+  equal as possible, with the longer ones first. Every turn begins a column. A new team has one
+  turn, and so does a sheet that was saved without the number.
 - Each minute of play is divided equally among the children who are there for it. So time away earns
   nothing, and a child who is late, hurt or absent builds up no shortfall for it.
 - A share counts only the places that are filled, so it grows as the grid does. It's kept to the
   second, and shown to the nearest minute.
-- A shortfall is added to today's share, up to one period's minutes. That holds in every fill,
-  repair and list of children to pick, and in Short. Owed and next week's sum have all of it.
+- A shortfall is added to today's share, up to the shortest turn's minutes. That holds in every
+  fill, repair and list of children to pick, and in Short. Owed and next week's sum have all of it.
 - Extra minutes from earlier weeks never come off today's share. They only cancel a later shortfall.
 - A child is eligible for a place if they're there and aren't already on the field. For the goal,
-  they also have to be willing to keep it.
+  they also have to be willing to keep it, and while the last keeper can carry on, nobody else is.
 - Columns are filled from left to right, and the goal first. Time that's already planned for later
   counts against a child's share.
 - Among children equally far below their share, a fill or a repair takes the one with fewer minutes
@@ -41,13 +52,16 @@ None.
   soonest. Then comes one who was in the plan being repaired, then the longest off the field, then
   the most owed in all, then the order of the squad. The list to pick from by hand leaves its ties
   in the order of the squad.
-- The goal is the position called GK, and a match needn't have one. Of the keepers who are picked
-  for a period, it goes to the one who was planned there, or else who has had least of it today.
-  The coach may put anyone in goal by hand.
-- If a repair leaves the goal open with no keeper on the bench, a keeper moves there from the
-  outfield. With no keeper at all, it stays open.
-- A spell on the bench is a period that a child is there for and plays no part of. Two in a row are
-  highlighted, and so is being a whole period short.
+- The goal is the position called GK, and a match needn't have one. At a break, or if nobody can
+  carry on, it goes to one of the keepers who are picked for that column: the one who was planned
+  there, or else who has had least of it today. The coach may put anyone in goal by hand, in any
+  column.
+- If the last keeper is down for an outfield place while the goal is open, a repair that fills
+  places moves her into goal and fills her place. A fill picks another keeper.
+- If a repair leaves the goal open with nobody to carry on and no keeper on the bench, a keeper
+  moves there from the outfield. With no keeper at all, it stays open.
+- A spell on the bench is a turn that a child is there for and plays no part of. Two in a row are
+  highlighted, and so is being short by the shortest turn's minutes.
 - Once `f` has nothing left to fill, a warning names every child who gets less than half of today's
   share. Open places are counted on a line of their own.
 - "Minute 17" means that 17 minutes have been played. A child who leaves is away for the rest of the
@@ -56,8 +70,9 @@ None.
 - Marking a child away replaces a departure that's entered for later. If they then arrive, that
   departure has to be entered again.
 - When a child leaves, the preview first offers to fill only the gaps. When one arrives, it offers a
-  new plan from the next break, or from that minute in the last period. On an empty grid it only
-  takes attendance.
+  new plan from the first turn that begins at or after that minute, or from that minute if no turn
+  is left to begin. With one turn, that's called the next break. On an empty grid it only takes
+  attendance.
 - Accepting a repair sets the clock to its minute, unless the grid is empty both before and after.
   Then the clock stays where it was. To correct the record, or after entering a departure in
   advance on a grid that has anyone on it, the coach sets the clock back with `t`.
@@ -69,8 +84,8 @@ None.
 - A child who is added to an empty grid, or as being in this match, is there from the clock on.
   After `y` or `n` the next name is asked for, and Esc at that question ends the list.
 - Once the clock has started, the setup can't change and a child who has played can't be deleted.
-  Before that, changing the periods, or the number or order of the positions, empties the grid. The
-  children still come and go at the same minutes.
+  Before that, changing the periods, the turns, or the number or order of the positions, empties
+  the grid. The children still come and go at the same minutes.
 - Next week counts the whole grid as played, keeps no copy of it, and expects everyone to be there.
 - Undo goes back as far as the start of the session.
 - Two children, or two positions, can't have names that differ only in case. A name that's typed is
