@@ -21,7 +21,7 @@ pub type Page = grid | squad | card | preview(Preview)
 // A question that's answered by typing a line.
 pub type Question = new_name | name(Child) | carried(Child) | clock
 
-pub data SetupForm { periods: Text, period_minutes: Text, positions: Text }
+pub data SetupForm { periods: Text, period_minutes: Text, positions: Text, turns: Text }
 
 pub type Dialog =
   | question(Question)
@@ -328,6 +328,7 @@ pub fn App.start_setup(edit self) {
     periods: "{current.periods}",
     period_minutes: "{current.period_minutes}",
     positions: current.positions.join(" "),
+    turns: "{current.turns}",
   })
 }
 
@@ -341,7 +342,9 @@ pub fn App.apply_setup(edit self, form: SetupForm) {
 
   is_accepted = @change(sheet => {
     for place, position in positions { names.check_looks_new(position, positions[..place]) }
-    sheet.set_setup(Setup(number(form.periods), number(form.period_minutes), positions))
+    sheet.set_setup(
+      Setup(number(form.periods), number(form.period_minutes), positions, number(form.turns))
+    )
   })
 
   if is_accepted { @close_dialog() }

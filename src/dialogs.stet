@@ -128,6 +128,7 @@ fn ask_setup(edit app: App, take form: SetupForm) {
       field("Periods", edit form.periods),
       field("Minutes each", edit form.period_minutes),
       field("Positions", edit form.positions),
+      field("Turns each", edit form.turns),
     ]
     ui.text(
       "Put spaces between positions, and call the goal GK. Anything but renaming them empties the grid."

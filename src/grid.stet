@@ -1,4 +1,4 @@
-// Draws the grid of positions against periods.
+// Draws the grid of positions against turns.
 import extra/tui { Frame, Style }
 import ./app { Cursor }
 import ./lineup { Lineup }

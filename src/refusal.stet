@@ -2,6 +2,7 @@
 
 pub type Refusal =
   | bad_length
+  | bad_turns(most: Int)
   | no_positions
   | bad_name
   | name_taken(Text)
@@ -18,6 +19,7 @@ pub Refusal is Shown {
   fn text(self) -> Text {
     match self {
       :bad_length => "A match needs a period of a minute or more, and has to fit in a day."
+      :bad_turns(most) => "The turns have to be from 1 to {most}, the minutes in a period."
       :no_positions => "A match needs at least one position."
       :bad_name => "A name can't be blank or hold control characters."
       :name_taken(name) => "The name {name} is already taken."

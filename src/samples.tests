@@ -5,8 +5,8 @@ import ./sheet { Player, Sheet }
 const children: List<Text> = ["Ann", "Bo", "Cy", "Dev", "Eli", "Fay", "Gus", "Hal", "Ivy", "Jo"]
 
 // An empty grid of four periods of ten minutes.
-pub fn team(size: Size, positions: Str = "GK LB RB LM CM RM ST") -> Sheet {
-  var sheet = Sheet(Setup(4, 10, positions.words().map(word => copy word)))
+pub fn team(size: Size, positions: Str = "GK LB RB LM CM RM ST", turns: Int = 1) -> Sheet {
+  var sheet = Sheet(Setup(4, 10, positions.words().map(word => copy word), turns))
   for name in children[..size] { sheet.add_player(Player { name }) }
   sheet
 }
@@ -21,12 +21,21 @@ pub fn tigers() -> Sheet {
   sheet
 }
 
-// Fills a period from each line of names, in which "-" leaves a place open.
-pub fn filled(take sheet: Sheet, periods: [Str]) -> Sheet {
-  for period, line in periods {
+// The same squad and any `others`, in a match of two periods.
+pub fn halves(minutes: Int = 20, turns: Int = 2, others: Str = "") -> Sheet {
+  var sheet = tigers()
+  sheet.set_setup(Setup(2, minutes, sheet.setup.positions, turns))
+  for name in others.words() { sheet.add_player(Player { name }) }
+  sheet
+}
+
+// Fills a column from each line of names, in which "-" leaves a place open.
+pub fn filled(take sheet: Sheet, lines: [Str]) -> Sheet {
+  columns = sheet.columns()
+  for index, line in lines {
     for place, name in line.words().list() {
       holder = sheet.squad.find_where(player => player.name == name)
-      sheet.assign(period * sheet.setup.period_minutes, place, holder)
+      sheet.assign(columns[index].from, place, holder)
     }
   }
 

@@ -9,6 +9,8 @@ import ./sheet { Column, Player, Sheet }
 data SavedSheet {
   periods: Int,
   period_minutes: Int,
+  // Older sheets don't have this.
+  turns: Int = 1,
   positions: List<Text>,
   squad: List<SavedPlayer>,
   played: Int,
@@ -28,6 +30,7 @@ pub fn encode(sheet: Sheet) -> Text {
   saved = SavedSheet {
     periods: sheet.setup.periods,
     period_minutes: sheet.setup.period_minutes,
+    turns: sheet.setup.turns,
     positions: sheet.setup.positions,
     squad: sheet.squad.map(player => SavedPlayer {
       name: player.name,
@@ -64,7 +67,7 @@ pub fn decode(bytes: [u8]) -> Sheet {
 }
 
 fn rebuilt(saved: SavedSheet) -> Sheet {
-  var sheet = Sheet(Setup(saved.periods, saved.period_minutes, saved.positions))
+  var sheet = Sheet(Setup(saved.periods, saved.period_minutes, saved.positions, saved.turns))
   for player in saved.squad {
     sheet.add_player(Player {
       name: player.name,

@@ -14,6 +14,11 @@ test "a saved sheet is read" {
   expect decode(encode(sheet)) == sheet
 }
 
+test "the turns are saved, and a sheet from before there were any has one" {
+  expect decode(example).setup.turns == 1
+  expect decode(encode(samples.halves(25, 3))) == samples.halves(25, 3)
+}
+
 test "a team that was saved with names that look alike still opens" {
   expect decode(example.replace("Bo", "Ann\u{200b}")).names() == ["Ann", "Ann\u{200b}"]
 }
@@ -30,6 +35,8 @@ test "a file that breaks a rule is refused" {
     (`"played":4`, `"played":21`, "from 0 to 20"),
     (`"name":"Bo"`, `"name":"ann"`, "already taken"),
     (`"periods":2`, `"periods":0`, "needs a period"),
+    (`"periods":2`, `"periods":2,"turns":0`, "from 1 to 10"),
+    (`"periods":2`, `"periods":2,"turns":11`, "from 1 to 10"),
     (`"played":4`, `"played":4,"score":1`, "isn't known to this version"),
   )
   _ = decode(example.replace(good, bad)) catch damage {

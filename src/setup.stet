@@ -1,4 +1,4 @@
-// The shape of a match: its periods and its positions.
+// The shape of a match: its periods, the turns that each is cut into, and its positions.
 import unicode
 import ./names
 import ./refusal { Refusal }
@@ -17,19 +17,23 @@ pub type Setup {
   pub readonly periods: Count,
   pub readonly period_minutes: Count,
   pub readonly positions: List<Text>,
+  // In each period.
+  pub readonly turns: Count = 1,
 }
   claim @periods * @period_minutes <= max_minutes
   claim @positions.size > 0
+  claim @turns <= @period_minutes
 
-pub fn Setup.new(periods: Int, period_minutes: Int, positions: [Text]) -> Setup {
+pub fn Setup.new(periods: Int, period_minutes: Int, positions: [Text], turns: Int = 1) -> Setup {
   count = Count.of(periods) else fail Refusal.bad_length
   each_lasts = Count.of(period_minutes) else fail Refusal.bad_length
   if count * each_lasts > max_minutes { fail Refusal.bad_length }
+  if not 1 <= turns <= each_lasts { fail Refusal.bad_turns(each_lasts) }
 
   var checked = List<Text>()
   for position in positions { checked.push(names.checked(position, checked)) }
   if checked.is_empty() { fail Refusal.no_positions }
-  Setup { periods: count, period_minutes: each_lasts, positions: checked }
+  Setup { periods: count, period_minutes: each_lasts, positions: checked, turns }
 }
 
 pub fn Setup.seven_a_side() -> Setup {
@@ -42,6 +46,19 @@ pub fn Setup.length(self) -> Count { @periods * @period_minutes }
 pub fn Setup.period_of(self, minute: Minute) -> Int { minute / @period_minutes + 1 }
 
 pub fn Setup.starts_period(self, minute: Minute) -> Bool { minute % @period_minutes == 0 }
+
+pub fn Setup.shortest_turn(self) -> Count { @period_minutes / @turns }
+
+// A period's spare minutes go to its first turns, one each.
+pub fn Setup.minutes_into_turn(self, minute: Minute) -> Minute {
+  short = @shortest_turn()
+  in_long_turns = @period_minutes % @turns * (short + 1)
+  into_period = minute % @period_minutes
+  if into_period < in_long_turns { return into_period % (short + 1) }
+  (into_period - in_long_turns) % short
+}
+
+pub fn Setup.starts_turn(self, minute: Minute) -> Bool { @minutes_into_turn(minute) == 0 }
 
 // The first break or end of the match, at or after a minute of the match. The kick-off counts.
 pub fn Setup.next_break(self, minute: Minute) -> Minute {
@@ -83,5 +100,6 @@ expect Setup(2, 25, ["D", "gk"]).goal() == 1 and Setup(2, 25, ["D", "F"]).goal()
 expect Setup(24, 60, ["D"]).length() == max_minutes
 expect Setup(each(0, -1, 145, Int.max_value()), 10, ["D"]) fails :bad_length
 expect Setup(4, 0, ["D"]) fails :bad_length
+expect Setup(4, 10, ["D"], each(0, -1, 11, Int.max_value())) fails :bad_turns(10)
 expect Setup(4, 10, []) fails :no_positions
 expect Setup(4, 10, ["D", "d"]) fails :name_taken("d")

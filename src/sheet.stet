@@ -58,6 +58,7 @@ pub fn Sheet.restarted(self, take squad: List<Player>) -> Sheet {
 pub fn Sheet.has_shape_of(self, setup: Setup) -> Bool {
   setup.periods == @setup.periods
     and setup.period_minutes == @setup.period_minutes
+    and setup.turns == @setup.turns
     and setup.positions.size == @setup.positions.size
     and not setup.moves_a_position_of(@setup)
 }
@@ -98,12 +99,12 @@ pub fn Sheet.has_empty_grid(self) -> Bool {
   @lineups.all(lineup => lineup.places.all(holder => holder is none))
 }
 
-// A column is a period, or the part of one between two changes. What has been played is never in
+// A column is a turn, or the part of one between two changes. What has been played is never in
 // the same column as what hasn't.
 pub spec fn Sheet.continues_column(self, minute: Int) -> Bool {
   0 < minute < @lineups.size
     and minute != @played
-    and minute % @setup.period_minutes > 0
+    and @setup.minutes_into_turn(minute) > 0
     and @lineups[minute] == @lineups[minute - 1]
 }
 
@@ -112,7 +113,7 @@ fn Sheet.starts_column(self, minute: Minute) -> Bool {
 
   claim result == not @continues_column(minute)
 
-  @setup.starts_period(minute) or minute == @played or @lineups[minute] != @lineups[minute - 1]
+  @setup.starts_turn(minute) or minute == @played or @lineups[minute] != @lineups[minute - 1]
 }
 
 pub fn Sheet.column_at(self, minute: Minute) -> Column {

@@ -38,6 +38,7 @@ pub fn show(edit app: App) {
 }
 
 fn title(sheet: Sheet) -> Text {
+  turns = if sheet.setup.turns > 1 { " · {sheet.setup.turns} turns each" } else { "" }
   clock = if sheet.played > 0 { " · played to minute {sheet.played}" } else { "" }
-  "Fair playing time · {sheet.setup.periods} × {sheet.setup.period_minutes} min{clock}"
+  "Fair playing time · {sheet.setup.periods} × {sheet.setup.period_minutes} min{turns}{clock}"
 }

@@ -3,7 +3,7 @@ import extra/tui
 import ./card
 import ./planner
 import ./referee
-import ./samples { filled, names_at, team, tigers }
+import ./samples { filled, halves, names_at, team, tigers }
 import ./setup { Setup }
 import ./sheet { Player }
 import ./touchline { fields_of }
@@ -334,6 +334,43 @@ test "a setup is refused if it's impossible, or the match has begun" {
   expect screen.press("m{erase}0\r").contains("A match needs a period")
   expect screen.press("{escape}t5\rm0\r").contains("has been played up to")
   expect screen.app.sheet.setup == match_day().setup
+}
+
+test "every turn begins a column, and only a period's first has its number" {
+  var screen = Screen(halves(25, 1))
+  expect screen.press("").starts_with("Fair playing time · 2 × 25 min\nP1 0-25 P2 25-50 Child")
+  expect screen.press("m\t\t\t{erase}3\r")
+    .contains("2 × 25 min · 3 turns each\nP1 0-9 9-17 17-25 P2 25-34 34-42 42-50\n")
+  expect screen.press("{right}\r\r").contains("GK · Ava · · · ·")
+  expect screen.press("{up}{right}\r\r").contains("GK · Ava Ben · · ·")
+  expect screen.press("{up}{left}x").contains("GK · · Ben · · ·")
+}
+
+test "turns that don't fit are refused with the reason, and the grid stays" {
+  var screen = Screen(halves())
+  _ = screen.press("f")
+  before = copy screen.app.sheet
+  (keys, reason) = each(
+    ("\t\t\t{erase}0", "from 1 to 20"),
+    ("\t\t\t{erase}21", "from 1 to 20"),
+    ("\t\t\t{erase}1.5", "whole number"),
+    ("\t\t\t{erase}", "whole number"),
+    ("\t{erase}1", "from 1 to 1,"),
+  )
+  text = screen.press("m{keys}\r")
+  expect text.contains("Turns each") and text.contains(reason) and screen.app.sheet == before
+}
+
+test "new turns empty the grid, can be undone, and are refused once the clock has started" {
+  var screen = Screen(halves(), (100, 24))
+  _ = screen.press("f")
+  before = copy screen.app.sheet
+  four_turns = "m\t\t\t{erase}4\r"
+  expect screen.press(four_turns).contains("\nGK · · · · · · · ·\n")
+  expect screen.app.sheet == halves(turns: 4)
+  expect screen.press("u").contains("2 turns each") and screen.app.sheet == before
+  expect screen.press("t5\r{four_turns}").contains("has been played up to minute 5")
+  expect screen.app.sheet.setup == before.setup and screen.app.sheet.lineups == before.lineups
 }
 
 test "next week shows the shortfall from this one" {
