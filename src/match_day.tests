@@ -17,6 +17,8 @@ type Where = Int where 0 <= it < 3
 type Who = Int where 0 <= it < 5
 type Owed = Int where -30 <= it <= 30
 
+type Turns = Int where 1 <= it <= 4
+
 type Step =
   | assign(When, Where, Who?)
   | fill
@@ -92,9 +94,13 @@ fn check_harm(before: Sheet, after: Sheet, done: Repair) {
   }
 }
 
-test "the rules hold after each step of any match day" (starts_filled: Bool, steps: List<Step>) {
+test "the rules hold after each step of any match day" (
+  turns: Turns,
+  starts_filled: Bool,
+  steps: List<Step>,
+) {
   set_time_limit(120s)
-  var sheet = team(5, "GK L R")
+  var sheet = team(5, "GK L R", turns)
   for child, name in ["nobody", "Ann on", "Al for Cy"] { sheet.rename(child, name) }
   if starts_filled { apply(edit sheet, :fill) }
   for step in steps {
@@ -114,9 +120,10 @@ test "the rules hold after each step of any match day" (starts_filled: Bool, ste
 test "attendance that's entered before the fill is followed fairly" (
   events: List<(Who, Event, When)>,
   keepers: [Bool; 5],
+  turns: Turns,
 ) {
   set_time_limit(120s)
-  var sheet = team(5, "GK D")
+  var sheet = team(5, "GK D", turns)
   for child, keeps_goal in keepers { sheet.set_keeps_goal(child, keeps_goal) }
   for (child, event, minute) in events {
     apply(edit sheet, :repair(child, event, minute, :by_hand)) catch _ {}
@@ -129,7 +136,7 @@ test "attendance that's entered before the fill is followed fairly" (
 // Few random repairs are allowed and meet a full grid, so this tries a whole small world.
 test "every pair of repairs in a short match makes fair picks" {
   set_time_limit(120s)
-  var sheet = Sheet(Setup(3, 2, ["D", "GK"]))
+  var sheet = Sheet(each(Setup(3, 2, ["D", "GK"]), Setup(2, 3, ["D", "GK"], 2)))
   for name in ["Ann", "Bo", "Cy", "Dev"] { sheet.add_player(Player { name }) }
   for child in each(1..=4)..4 { sheet.set_keeps_goal(child, false) }
   sheet.set_carried(3, each(0, 3))

@@ -9,8 +9,9 @@ import ./paint
 pub fn show(edit app: App, preview: Preview) {
   repair = preview.repair
   name = app.sheet.squad[repair.child].name
+  way = repair.scope.description(app.sheet.setup)
   ui.text(
-    "Preview: {name} {repair.event.name} at minute {repair.minute}; {repair.scope.description}",
+    "Preview: {name} {repair.event.name} at minute {repair.minute}; {way}",
     style: paint.accent,
   )
   board.show(preview.revised, app.cursor, was: app.sheet.lineups)

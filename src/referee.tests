@@ -36,13 +36,28 @@ pub fn below_share(sheet: Sheet, rows: [Row], child: Size) -> F64 {
 
 fn goal_of(sheet: Sheet) -> Size? { sheet.setup.positions.find("GK") }
 
+// A period's minutes are dealt out to its turns like cards.
+pub fn turn_lengths(sheet: Sheet) -> List<Int> {
+  var lengths = List.filled(sheet.setup.turns, 0)
+  for minute in 0..sheet.setup.period_minutes { lengths[minute % lengths.size] += 1 }
+  lengths
+}
+
+fn begins_turn(sheet: Sheet, minute: Size) -> Bool {
+  var left = Int(minute % sheet.setup.period_minutes)
+  for length in turn_lengths(sheet) {
+    if left > 0 { left -= length }
+  }
+
+  left == 0
+}
+
 // Checks that `after` is `start` with its open places given out fairly, from left to right.
 pub fn check_fill(start: [Row], after: Sheet) {
   filled = rows_of(after)
   expect filled[..after.played] == start[..after.played]
   for minute in after.played..start.size {
-    is_break = minute % after.setup.period_minutes == 0
-    if is_break or minute == after.played or start[minute] != start[minute - 1] {
+    if begins_turn(after, minute) or minute == after.played or start[minute] != start[minute - 1] {
       check_picks(after, filled[..minute] + start[minute..], minute, filled[minute])
     } else {
       expect filled[minute] == filled[minute - 1]
@@ -116,9 +131,7 @@ pub fn check_repair(before: Sheet, repair: Repair, take after: Sheet) {
 
   var is_afresh = repair.scope is :from_now
   for minute in repair.minute..rows.size {
-    if repair.scope is :from_break and minute % before.setup.period_minutes == 0 {
-      is_afresh = true
-    }
+    if repair.scope is :from_turn and begins_turn(before, minute) { is_afresh = true }
 
     if is_afresh {
       for edit holder in rows[minute].places { holder = none }
@@ -164,9 +177,7 @@ fn move_keepers(edit rows: List<Row>, goal: Size, sheet: Sheet) {
     .filter(child => sheet.squad[child].keeps_goal)
   for minute in sheet.played..rows.size {
     row = start[minute]
-    if minute % sheet.setup.period_minutes > 0
-        and minute > sheet.played
-        and row == start[minute - 1] {
+    if not begins_turn(sheet, minute) and minute > sheet.played and row == start[minute - 1] {
       rows[minute] = rows[minute - 1]
     } else if row.places[goal] is none and not keepers.any(child => row.has_on_bench(child)) {
       keeper = keepers

@@ -4,18 +4,23 @@ part proofs/earned
 import ./lineup { Child, Lineup }
 import ./planner
 import ./refusal { Refusal }
-import ./setup { Minute }
+import ./setup { Minute, Setup }
 import ./sheet { Sheet }
 import ./tally
 
 pub type Event = leaves | arrives
 
 // How much of the remaining plan is revised.
-pub table Scope | description: Str {
-  gaps          | "keep the plan and fill its gaps"
-  from_break    | "plan afresh from the next break"
-  from_now      | "plan afresh from this minute"
-  by_hand       | "leave the gaps for you to fill"
+pub type Scope = gaps | from_turn | from_now | by_hand
+
+pub fn Scope.description(self, setup: Setup) -> Text {
+  match self {
+    :gaps => "keep the plan and fill its gaps"
+    :from_turn if setup.turns == 1 => "plan afresh from the next break"
+    :from_turn => "plan afresh from the next turn"
+    :from_now => "plan afresh from this minute"
+    :by_hand => "leave the gaps for you to fill"
+  }
 }
 
 pub data Repair { child: Child, event: Event, minute: Minute, scope: Scope }
@@ -30,7 +35,7 @@ pub fn Repair.new(sheet: Sheet, child: Child, event: Event, minute: Int) -> Repa
 fn usual_scope(sheet: Sheet, event: Event, minute: Minute) -> Scope {
   if sheet.has_empty_grid() { return :by_hand }
   if event is :leaves { return :gaps }
-  if sheet.setup.next_break(minute) < sheet.lineups.size { :from_break } else { :from_now }
+  if sheet.setup.next_turn(minute) < sheet.lineups.size { :from_turn } else { :from_now }
 }
 
 // The child arrives, though the sheet has had them there.
@@ -160,7 +165,7 @@ pub fn repaired(sheet: Sheet, repair: Repair) -> Sheet {
 spec fn plans_afresh(sheet: Sheet, repair: Repair, minute: Int) -> Bool {
   match repair.scope {
     :gaps | :by_hand => false
-    :from_break => minute - minute % sheet.setup.period_minutes >= repair.minute
+    :from_turn => any start in repair.minute..=minute { sheet.setup.starts_turn(start) }
     :from_now => true
   }
 }
@@ -224,7 +229,7 @@ fn opened(sheet: Sheet, repair: Repair) -> Sheet {
   match repair.scope {
     :by_hand => return revised
     :gaps => {}
-    :from_break => revised.open_places_from(sheet.setup.next_break(repair.minute))
+    :from_turn => revised.open_places_from(sheet.setup.next_turn(repair.minute))
     :from_now => revised.open_places_from(repair.minute)
   }
 

@@ -32,6 +32,13 @@ test "a late child joins at the next break, or at once in the last period" {
   expect periods(after(without, "Bo", :arrives, 33)).last() == "Bo"
 }
 
+test "a late child joins at the first turn from then on, or at once in the last turn" {
+  without = after(filled(team(2, "D", turns: 3), List.filled(12, "Ann")), "Bo", :leaves, 0)
+  (arrives, joins) = each((1, 4), (4, 4), (5, 7), (8, 10), (37, 37), (38, 38))
+  expect after(without, "Bo", :arrives, arrives).lineups.find_where(lineup => lineup.is_playing(1))
+    == joins
+}
+
 test "a child who was only on the bench can arrive without being marked away first" {
   sheet = after(plan(), "Dev", :arrives, 8)
   expect not sheet.lineups[7].is_here[3] and sheet.lineups[8].is_here[3]

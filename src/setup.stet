@@ -60,16 +60,16 @@ pub fn Setup.minutes_into_turn(self, minute: Minute) -> Minute {
 
 pub fn Setup.starts_turn(self, minute: Minute) -> Bool { @minutes_into_turn(minute) == 0 }
 
-// The first break or end of the match, at or after a minute of the match. The kick-off counts.
-pub fn Setup.next_break(self, minute: Minute) -> Minute {
+// The first minute, at or after this one, at which a turn begins or the match ends.
+pub fn Setup.next_turn(self, minute: Minute) -> Minute {
   require minute <= @length()
 
-  claim minute <= result <= @length()
-  claim every later in minute..@length() {
-    (later >= result) == (later - later % @period_minutes >= minute)
-  }
+  claim minute <= result <= @length() and (result == @length() or @starts_turn(result))
+  claim every earlier in minute..result { not @starts_turn(earlier) }
 
-  minute.round_up(@period_minutes)
+  var next = minute
+  while next < @length() and not @starts_turn(next) { next += 1 }
+  next
 }
 
 // The youngest teams play without a goalkeeper.

@@ -503,6 +503,18 @@ test "a child who has to miss the last period starts" {
   expect screen.figures("Min") == List.filled(8, 30) + [20, 20]
 }
 
+test "an arrival offers a new plan from the next turn, which with one turn is the next break" {
+  (turns, words, minute) = each((1, "break", 20), (2, "turn", 10))
+  var screen = Screen(halves(turns: turns))
+  _ = screen.press(last_leaves_at(0) + "f")
+  before = copy screen.app.sheet
+  expect screen.press("a4\r").contains("Jo arrives at minute 4; plan afresh from the next {words}")
+  _ = screen.press("\r")
+  lineups = screen.app.sheet.lineups
+  expect lineups[..minute].all(lineup => lineup.places == before.lineups[0].places)
+  expect lineups[minute].is_playing(9) and screen.figures("Min")[9] == 20
+}
+
 // Digits and Enter are listed more than once, so that dialogs are often answered.
 const any_key = [
   up,
