@@ -92,7 +92,7 @@ fn totals(sheet: Sheet, child: Child) -> List<Run> {
     figure("{bench_run}", stands_out: bench_run > 1),
     figure("{whole_minutes(tally.share_seconds(sheet, child))}"),
     figure("{whole_minutes(tally.shortfall_seconds(sheet, child))}"),
-    figure("{short}", stands_out: short >= sheet.setup.period_minutes),
+    figure("{short}", stands_out: short >= sheet.setup.shortest_turn()),
   ]
 }
 

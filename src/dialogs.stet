@@ -162,15 +162,14 @@ const legend = """
   Now    where the child is in the cursor's column
   Min    minutes on the grid, played and planned
   Goal   how many of those are in goal
-  Bench  most periods in a row spent on the bench
+  Bench  most turns in a row spent on the bench
   Share  an equal part of the minutes given out so far,
          while the child is there
   Owed   shortfall from earlier weeks
   Short  Share + Owed - Min. The highest is picked first
 
-  Owed counts for at most one period's minutes in a match,
-  in Short and in every pick. All of it goes into next
-  week's sum.
+  Owed counts for at most the shortest turn's minutes, in
+  Short and in every pick. All of it goes into next week.
 
   The arrows move around the grid, and Page Up and Page
   Down scroll the children. If a child is missing at

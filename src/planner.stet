@@ -38,7 +38,7 @@ spec fn below_share(sheet: Sheet, grid: [Lineup], child: Child) -> Int {
     grid,
     child,
     sheet.squad.get(child)?.carried else 0,
-    sheet.setup.period_minutes,
+    sheet.setup.shortest_turn(),
   )
 }
 

@@ -31,7 +31,8 @@ pub fn short_today(rows: [Row], child: Size) -> F64 {
 
 pub fn below_share(sheet: Sheet, rows: [Row], child: Size) -> F64 {
   owed = F64(sheet.squad[child].carried) / 60.0
-  short_today(rows, child) + owed.clamp(0.0, F64(sheet.setup.period_minutes))
+  shortest = turn_lengths(sheet)[sheet.setup.turns - 1]
+  short_today(rows, child) + owed.clamp(0.0, F64(shortest))
 }
 
 fn goal_of(sheet: Sheet) -> Size? { sheet.setup.positions.find("GK") }

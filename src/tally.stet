@@ -28,10 +28,10 @@ pub spec fn below_share_in(
   lineups: [Lineup],
   child: Child,
   carried: Int,
-  period_minutes: Int,
+  shortest_turn: Int,
 ) -> Int {
   share_in(lineups, child)
-    + min(max(carried, 0), 60 * period_minutes)
+    + min(max(carried, 0), 60 * shortest_turn)
     - 60 * minutes_in(lineups, child)
 }
 
@@ -51,13 +51,15 @@ pub fn goal_minutes(sheet: Sheet, child: Child) -> Size {
   sheet.lineups.count(lineup => lineup.places[goal] == some(child))
 }
 
-// The most periods in a row that the child is there for and doesn't play in. A period that nobody
-// has been picked for isn't counted.
+// The most turns in a row that the child is there for and doesn't play in. A turn that nobody has
+// been picked for isn't counted.
 pub fn bench_run(sheet: Sheet, child: Child) -> Size {
   var longest = 0, run = 0
-  for period in sheet.lineups.chunks(sheet.setup.period_minutes) {
-    sits_out = period.any(lineup => lineup.is_here[child] and lineup.playing_count() > 0)
-      and not period.any(lineup => lineup.is_playing(child))
+  for from in 0..sheet.lineups.size {
+    if not sheet.setup.starts_turn(from) { continue }
+    turn = sheet.lineups[from..sheet.setup.next_turn(from + 1)]
+    sits_out = turn.any(lineup => lineup.is_here[child] and lineup.playing_count() > 0)
+      and not turn.any(lineup => lineup.is_playing(child))
     run = if sits_out { run + 1 } else { 0 }
     longest = max(longest, run)
   }
@@ -91,12 +93,13 @@ fn share_ms(lineup: Lineup, child: Child) -> Int {
 pub fn shortfall_seconds(sheet: Sheet, child: Child) -> Int { max(sheet.squad[child].carried, 0) }
 
 // How far below their share the grid leaves a child. It's negative for one who is above it. A
-// shortfall counts for one period at most, so that it can't keep another child out of the match.
+// shortfall counts for the shortest turn at most, so that it can't keep another child out of the
+// match.
 pub fn seconds_below_share(sheet: Sheet, child: Child) -> Int {
   claim result
-    == below_share_in(sheet.lineups, child, sheet.squad[child].carried, sheet.setup.period_minutes)
+    == below_share_in(sheet.lineups, child, sheet.squad[child].carried, sheet.setup.shortest_turn())
 
-  counted = min(shortfall_seconds(sheet, child), 60 * sheet.setup.period_minutes)
+  counted = min(shortfall_seconds(sheet, child), 60 * sheet.setup.shortest_turn())
   share_seconds(sheet, child) + counted - 60 * minutes(sheet, child)
 }
 

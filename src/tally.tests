@@ -35,6 +35,20 @@ test "part of a period ends a run on the bench" {
   expect bench_run(sheet, 1) == 2
 }
 
+test "a run on the bench counts turns, across a break too, and part of one ends it" {
+  var sheet = filled(team(2, "D", turns: 3), ["Bo", "Ann", "Ann", "Ann", "Ann", "Ann", "Bo"])
+  expect [0, 1].map(child => bench_run(sheet, child)) == [1, 5]
+  sheet.set_played(16)
+  sheet.assign(16, 0, 1)
+  expect bench_run(sheet, 1) == 3
+}
+
+test "a shortfall counts for the shortest turn at most" {
+  var sheet = team(3, "D", turns: 3)
+  for child, minutes in [2, 3, 4] { sheet.set_carried(child, minutes) }
+  expect [0, 1, 2].map(child => seconds_below_share(sheet, child)) == [120, 180, 180]
+}
+
 test "exactly half of a share isn't being squeezed out" {
   var sheet = filled(team(2, "D"), ["Ann", "Ann", "Ann", "Bo"])
   expect not is_squeezed_out(sheet, 1)

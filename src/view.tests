@@ -270,6 +270,16 @@ test "two periods in a row on the bench stand out, and so does being a period sh
   expect screen.words_in(paint.warning) == ["2", "10"]
 }
 
+test "two turns in a row on the bench stand out, and so does being short by the shortest turn" {
+  var screen = Screen(filled(team(2, "D", turns: 3), ["Bo", "Ann", "Ann", "Bo", "Ann", "Ann"]))
+  expect screen.figures("Bench") == [1, 2] and screen.figures("Short") == [-2, 2]
+  expect screen.words_in(paint.warning) == ["2", "6", "open", "places"]
+
+  screen = Screen(filled(team(2, "D", turns: 3), ["Ann", "Bo", "Ann", "Ann", "Bo", "Bo", "Ann"]))
+  expect screen.figures("Short") == [-3, 3]
+  expect screen.words_in(paint.warning) == ["2", "2", "3", "5", "open", "places"]
+}
+
 test "r goes round the ways to revise, and the one on the screen is accepted" {
   var screen = Screen(match_day())
   expect screen.press("l17\rrrrr").contains("fill its gaps")
@@ -407,6 +417,16 @@ test "a large shortfall counts for one period, but is shown and carried in full"
   expect ["Share", "Owed", "Short"].map(title => screen.figures(title)[8]) == [28, 30, 18]
   _ = screen.press("n\r")
   expect screen.figures("Owed") == List.filled(8, 28) + [38, 8]
+}
+
+test "with turns, a large shortfall counts for one turn, and the turns stay for next week" {
+  var sheet = halves()
+  for child in 0..9 { sheet.set_carried(child, 30) }
+  var screen = Screen(sheet)
+  _ = screen.press("f")
+  expect screen.figures("Min") == List.filled(8, 30) + [20, 20]
+  expect ["Share", "Owed", "Short"].map(title => screen.figures(title)[8]) == [28, 30, 18]
+  expect screen.press("n\r").contains("2 turns each") and screen.figures("Owed")[8] == 38
 }
 
 test "a shortfall of less than a period counts in full" {
@@ -622,7 +642,7 @@ test "? explains the figures" {
   var screen = Screen(match_day())
   text = screen.press("?")
   expect text.contains("Owed shortfall from earlier weeks")
-  expect text.contains("Owed counts for at most one period's minutes in a match,")
+  expect text.contains("Owed counts for at most the shortest turn's minutes,")
   expect text.contains("All of it goes into next") and text.contains("Esc close")
   expect not screen.press("\r").contains("earlier weeks")
 }
