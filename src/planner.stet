@@ -192,8 +192,34 @@ fn fill_column(edit sheet: Sheet, column: Column, planned: Lineup) {
     sheet.lineups[minute] == sheet.lineups[column.from]
   }
 
-  choice = choice_at(sheet, column.from, planned)
-  sheet.set_lineup(column, picking.filled(sheet.lineups[column.from], choice))
+  sheet.set_lineup(column, picked(sheet, column.from, sheet.lineups[column.from], planned))
+}
+
+// Fills `start`, which is what's settled of this minute's lineup. If the last keeper is on its
+// bench, an open goal is hers.
+fn picked(sheet: Sheet, minute: Minute, take start: Lineup, planned: Lineup) -> Lineup {
+  choice = choice_at(sheet, minute, planned)
+  usual = picking.filled(start, choice)
+  goal = choice.goal else return usual
+  keeper = last_keeper(sheet, minute) else return usual
+  if start.places[goal] is not none or start.is_playing(keeper) { return usual }
+
+  // Placing her first can change where the others stand, which with one turn it mustn't do
+  // needlessly.
+  if sheet.setup.turns == 1 and usual.places[goal] == some(keeper) { return usual }
+  start.put(goal, keeper)
+  picking.filled(start, choice)
+}
+
+// Whoever kept goal in the minute before, if that was in this period and she's there and willing.
+pub fn last_keeper(sheet: Sheet, minute: Minute) -> Child? {
+  if sheet.setup.starts_period(minute) { return none }
+  keeper = try sheet.lineups[minute - 1].places[try sheet.setup.goal()]
+  if sheet.lineups[minute].is_here[keeper] and sheet.squad[keeper].keeps_goal {
+    keeper
+  } else {
+    none
+  }
 }
 
 fn choice_at(sheet: Sheet, minute: Minute, planned: Lineup) -> Choice {

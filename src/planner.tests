@@ -1,4 +1,4 @@
-import ./samples { filled, periods, team }
+import ./samples { filled, keepers, periods, team }
 import ./setup { Setup }
 import ./sheet { Player }
 
@@ -25,6 +25,23 @@ test "a shortfall from earlier weeks is made up first, by a period at most" {
 
 test "with too few children, the goal is filled and the last places stay open" {
   expect periods(planned(team(2, "L R GK")))[..2] == ["Bo - Ann", "Ann - Bo"]
+}
+
+test "the keeper stays for the period, however far below their share the others are" {
+  var sheet = filled(team(3, "GK", turns: 2), ["Ann"])
+  sheet.set_carried(1, 30)
+  expect keepers(planned(sheet)) == "Ann Ann Bo Bo Cy Cy Bo Bo"
+}
+
+test "a keeper who has left or is unwilling doesn't stay, and the one who takes over does" {
+  var sheet = filled(team(3, "GK", turns: 3), ["Ann"])
+  if each(true, false) { sheet.set_keeps_goal(0, false) } else { sheet = with_absence(sheet, 0, 4) }
+  expect keepers(planned(sheet)).starts_with("Ann Bo Bo Cy Cy Cy")
+}
+
+test "a change of keeper by hand stands, and the new one stays" {
+  sheet = filled(team(3, "GK", turns: 3), ["-", "Bo"])
+  expect keepers(planned(sheet)).starts_with("Ann Bo Bo Cy")
 }
 
 type Few = Int where 1 <= it <= 12

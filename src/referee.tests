@@ -66,6 +66,13 @@ pub fn check_fill(start: [Row], after: Sheet) {
   }
 }
 
+// The keeper of the minute before, unless a break has come or she can't carry on.
+fn carrying_on(sheet: Sheet, rows: [Row], minute: Size) -> Size? {
+  if minute % sheet.setup.period_minutes == 0 { return none }
+  keeper = try rows[minute - 1].places[try goal_of(sheet)]
+  if rows[minute].is_here[keeper] and sheet.squad[keeper].keeps_goal { keeper } else { none }
+}
+
 // `so_far` is the grid just before this minute's column was filled.
 fn check_picks(sheet: Sheet, so_far: [Row], minute: Size, row: Row) {
   was = so_far[minute]
@@ -77,6 +84,11 @@ fn check_picks(sheet: Sheet, so_far: [Row], minute: Size, row: Row) {
     }
 
     is_goal = goal_of(sheet) == some(place)
+    if is_goal and carrying_on(sheet, so_far, minute) is some(keeper) and was.has_on_bench(keeper) {
+      expect holder == some(keeper)
+      continue
+    }
+
     if holder is some(picked) { expect not is_goal or sheet.squad[picked].keeps_goal }
     for child, player in sheet.squad {
       if is_goal and not player.keeps_goal { continue }

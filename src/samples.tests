@@ -47,6 +47,9 @@ pub fn names_at(sheet: Sheet, minute: Size) -> Text {
   places.map(holder => if holder is some(child) { sheet.squad[child].name } else { "-" }).join(" ")
 }
 
+// Who holds the first position, in each column.
+pub fn keepers(sheet: Sheet) -> Text { periods(sheet).map(line => copy line.cut(' ').0).join(" ") }
+
 // A line for each column, in the form that `filled` takes.
 pub fn periods(sheet: Sheet) -> List<Text> {
   sheet.columns().map(column => names_at(sheet, column.from))

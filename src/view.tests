@@ -3,7 +3,7 @@ import extra/tui
 import ./card
 import ./planner
 import ./referee
-import ./samples { filled, halves, names_at, team, tigers }
+import ./samples { filled, halves, keepers, names_at, team, tigers }
 import ./setup { Setup }
 import ./sheet { Player }
 import ./touchline { fields_of }
@@ -533,6 +533,58 @@ test "an arrival offers a new plan from the next turn, which with one turn is th
   lineups = screen.app.sheet.lineups
   expect lineups[..minute].all(lineup => lineup.places == before.lineups[0].places)
   expect lineups[minute].is_playing(9) and screen.figures("Min")[9] == 20
+}
+
+test "two turns in each half even out the minutes, and the keeper stays for the half" {
+  var screen = Screen(halves(), (80, 50))
+  expect screen.press("f").contains("P1 0-10 10-20 P2 20-30 30-40\nGK Ava Ava Eli Eli\n")
+  expect screen.figures("Min") == List.filled(8, 30) + [20, 20]
+  expect screen.press("c").contains(
+    "Minute 10, during period 1\nCM Hana on for Eli\nRM Ivo on for Fay\nST Jo on for Gus\n\n"
+  )
+
+  screen = Screen(halves(turns: 1), (60, 30))
+  _ = screen.press("f")
+  expect screen.figures("Min") == List.filled(4, 40) + List.filled(6, 20)
+}
+
+test "twelve children share halves of 25 minutes in unequal turns" {
+  var screen = Screen(halves(25, 3, "Kai Lea"), (80, 30))
+  expect screen.press("f")
+    .contains("P1 0-9 9-17 17-25 P2 25-34 34-42 42-50\nGK Ava Ava Ava Dev Dev Dev\n")
+  expect screen.figures("Min") == [33, 25, 25, 34, 26, 26, 26, 33, 33, 25, 32, 32]
+  expect screen.figures("Bench")[0] == 2 and screen.figures("Bench")[2] == 1
+}
+
+test "an arrival doesn't take the goal from the keeper, from the next turn or from that minute" {
+  var screen = Screen(halves())
+  _ = screen.press(last_leaves_at(0) + "fa4\r{each("", "r")}\r")
+  expect screen.app.sheet.played == 4
+  expect screen.app.sheet.lineups[..20].all(lineup => lineup.places[0] == 0)
+}
+
+test "a keeper who is picked by hand stays, unless she's down for an outfield place" {
+  var screen = Screen(halves())
+  pick_jo = "\r{down.repeat(9)}\r"
+  expect screen.press("{pick_jo}f").contains("GK Jo Jo ")
+  expect screen.press("u{right}{down.repeat(6)}\r{down.repeat(9)}\r").contains("ST · Jo · ·")
+  expect screen.press("f").contains("GK Jo Gus ")
+  expect names_at(screen.app.sheet, 10).ends_with(" Jo")
+}
+
+test "with one turn too, a new plan from this minute leaves the keeper in goal" {
+  var screen = Screen(halves(turns: 1, others: "Kai Lea Max Nia"))
+  text = screen.press("fl{down}10\rrr")
+  expect text.contains("Ben leaves at minute 10; plan afresh from this minute")
+  _ = screen.press("\r")
+  expect keepers(screen.app.sheet).starts_with("Ava Ava ")
+}
+
+// This is the lineup that was picked before there were turns.
+test "with one turn, a keeper who would have stayed anyway changes nobody's position" {
+  var screen = Screen(halves(turns: 1))
+  _ = screen.press("fl{down}10\rrr\r")
+  expect names_at(screen.app.sheet, 10) == "Ava Ivo Cleo Dev Eli Hana Jo"
 }
 
 // Digits and Enter are listed more than once, so that dialogs are often answered.
