@@ -117,7 +117,10 @@ spec fn is_needed_in_goal(sheet: Sheet, child: Child) -> Bool {
 
 // Fills the open places in the minutes that haven't been played. `planned` is an earlier plan for
 // the same match, which is followed wherever fairness leaves a choice.
-pub fn fill(edit sheet: Sheet, planned: [Lineup]) {
+//
+// A repair also passes `gaps`, which is this sheet before any keeper was moved into an open goal.
+// Who carries on in goal may not be known until the column before is filled, so she's moved here.
+pub fn fill(edit sheet: Sheet, planned: [Lineup], gaps: Sheet? = none) {
   claim sheet.differs_only_in_lineups(old sheet)
   claim every minute in 0..sheet.played { sheet.lineups[minute] == (old sheet).lineups[minute] }
   claim every minute in sheet.played..sheet.lineups.size {
@@ -151,9 +154,15 @@ pub fn fill(edit sheet: Sheet, planned: [Lineup]) {
       }
     }
 
-    column = Column { from: next, to: sheet.column_at(next).to }
+    var column = Column { from: next, to: sheet.column_at(next).to }, start = sheet.lineups[next]
+    if gaps is some(unmoved)
+        and with_last_keeper(sheet, next, unmoved.lineups[next]) is some(moved) {
+      column.to = min(column.to, unmoved.column_at(next).to)
+      start = moved
+    }
+
     spec so_far = sheet
-    fill_column(edit sheet, column, planned[next])
+    sheet.set_lineup(column, picked(sheet, next, start, planned[next]))
     proof column_keeps_it_fair(old sheet, so_far, sheet, column)
     next = column.to
   }
@@ -161,38 +170,17 @@ pub fn fill(edit sheet: Sheet, planned: [Lineup]) {
   proof stays_even(old sheet, sheet.lineups)
 }
 
-fn fill_column(edit sheet: Sheet, column: Column, planned: Lineup) {
-  proved require sheet.played <= column.from < column.to <= sheet.lineups.size
-
-  claim sheet.differs_only_in_lineups(old sheet)
-  claim every minute in 0..sheet.lineups.size {
-    if column.from <= minute < column.to {
-      picking.is_fair_fill(
-        (old sheet).lineups[column.from],
-        sheet.lineups[minute],
-        choice_at(old sheet, column.from, planned),
-      )
-    } else {
-      sheet.lineups[minute] == (old sheet).lineups[minute]
-    }
+// If a repair left the goal open in `lineup`, and the sheet doesn't have the last keeper in it,
+// this is the lineup to fill. She's moved if she's in the outfield, and nobody else is.
+fn with_last_keeper(sheet: Sheet, minute: Minute, take lineup: Lineup) -> Lineup? {
+  goal = try sheet.setup.goal()
+  keeper = try last_keeper(sheet, minute)
+  if lineup.places[goal] is not none or sheet.lineups[minute].places[goal] == some(keeper) {
+    return none
   }
 
-  claim every minute in column.from..column.to {
-    only_adds((old sheet).lineups[column.from], sheet.lineups[minute])
-      and wastes_no_place(sheet, sheet.lineups[minute])
-  }
-
-  claim picks_fairly(
-    old sheet,
-    (old sheet).lineups,
-    (old sheet).lineups[column.from],
-    sheet.lineups[column.from],
-  )
-  claim every minute in column.from..column.to {
-    sheet.lineups[minute] == sheet.lineups[column.from]
-  }
-
-  sheet.set_lineup(column, picked(sheet, column.from, sheet.lineups[column.from], planned))
+  if lineup.is_playing(keeper) { lineup.put(goal, keeper) }
+  lineup
 }
 
 // Fills `start`, which is what's settled of this minute's lineup. If the last keeper is on its

@@ -53,13 +53,29 @@ fn begins_turn(sheet: Sheet, minute: Size) -> Bool {
   left == 0
 }
 
-// Checks that `after` is `start` with its open places given out fairly, from left to right.
-pub fn check_fill(start: [Row], after: Sheet) {
+// Checks that `after` is `start` with its open places given out fairly, from left to right. In a
+// repair, `start` is `gaps` with keepers moved into goal, and the last keeper's move overrules
+// those.
+pub fn check_fill(start: [Row], after: Sheet, gaps: [Row] = []) {
   filled = rows_of(after)
   expect filled[..after.played] == start[..after.played]
+  var settled = copy start
   for minute in after.played..start.size {
-    if begins_turn(after, minute) or minute == after.played or start[minute] != start[minute - 1] {
-      check_picks(after, filled[..minute] + start[minute..], minute, filled[minute])
+    if not gaps.is_empty()
+        and goal_of(after) is some(goal)
+        and gaps[minute].places[goal] is none
+        and carrying_on(after, filled, minute) is some(keeper) {
+      settled[minute] = gaps[minute]
+      if gaps[minute].places.find(some(keeper)) is some(place) {
+        settled[minute].places.swap(goal, place)
+      }
+    }
+
+    if begins_turn(after, minute)
+        or minute == after.played
+        or start[minute] != start[minute - 1]
+        or settled[minute] != settled[minute - 1] {
+      check_picks(after, filled[..minute] + settled[minute..], minute, filled[minute])
     } else {
       expect filled[minute] == filled[minute - 1]
     }
@@ -151,8 +167,9 @@ pub fn check_repair(before: Sheet, repair: Repair, take after: Sheet) {
     }
   }
 
+  gaps = copy rows
   if goal_of(before) is some(goal) { move_keepers(edit rows, goal, after) }
-  check_fill(rows, after)
+  check_fill(rows, after, gaps)
 }
 
 // The first minute after the repair at which its child is due to leave, or else the match's end.
@@ -181,8 +198,8 @@ fn record_event(edit rows: List<Row>, repair: Repair) {
   }
 }
 
-// With no keeper on the bench, an open goal goes to the one in the outfield who has had least of
-// it.
+// With no keeper on the bench, an open goal goes to the one in the outfield who is carrying on,
+// or else who has had least of it.
 fn move_keepers(edit rows: List<Row>, goal: Size, sheet: Sheet) {
   start = copy rows
   keepers = List
@@ -193,9 +210,10 @@ fn move_keepers(edit rows: List<Row>, goal: Size, sheet: Sheet) {
     if not begins_turn(sheet, minute) and minute > sheet.played and row == start[minute - 1] {
       rows[minute] = rows[minute - 1]
     } else if row.places[goal] is none and not keepers.any(child => row.has_on_bench(child)) {
-      keeper = keepers
+      least_used = keepers
         .filter(child => row.places.has(some(child)))
         .min_by(child => rows.count(other => other.places[goal] == some(child)))
+      keeper = carrying_on(sheet, rows, minute) else least_used
       if keeper is some(child) and row.places.find(some(child)) is some(place) {
         rows[minute].places.swap(goal, place)
       }

@@ -155,8 +155,13 @@ pub fn repaired(sheet: Sheet, repair: Repair) -> Sheet {
     }
   }
 
-  var revised = opened(sheet, repair)
-  if repair.scope is not :by_hand { planner.fill(edit revised, sheet.lineups) }
+  gaps = opened(sheet, repair)
+  var revised = gaps
+  if repair.scope is not :by_hand {
+    cover_goal(edit revised)
+    planner.fill(edit revised, sheet.lineups, gaps)
+  }
+
   if sheet.has_empty_grid() and revised.has_empty_grid() { revised.set_played(sheet.played) }
   revised
 }
@@ -227,13 +232,11 @@ fn opened(sheet: Sheet, repair: Repair) -> Sheet {
 
   revised.set_here(repair.child, repair.event is :arrives)
   match repair.scope {
-    :by_hand => return revised
-    :gaps => {}
+    :gaps | :by_hand => {}
     :from_turn => revised.open_places_from(sheet.setup.next_turn(repair.minute))
     :from_now => revised.open_places_from(repair.minute)
   }
 
-  cover_goal(edit revised)
   revised
 }
 
@@ -265,7 +268,8 @@ fn has_come_or_gone(sheet: Sheet, child: Child) -> Bool {
 }
 
 // If the goal is open and no keeper is on the bench, one moves there from the outfield. That opens
-// a place which anyone can take.
+// a place which anyone can take. The fill takes the move back if another keeper turns out to carry
+// on.
 fn cover_goal(edit sheet: Sheet) {
   claim sheet.differs_only_in_lineups(old sheet) and sheet.keeps_attendance(old sheet)
   claim sheet.keeps_places_before(sheet.played, old sheet)
@@ -281,7 +285,9 @@ fn cover_goal(edit sheet: Sheet) {
     if keepers.any(child => lineup.is_on_bench(child)) { continue }
 
     playing = keepers.filter(child => lineup.is_playing(child))
-    keeper = playing.min_by(child => tally.goal_minutes(sheet, child)) else continue
+    last = planner.last_keeper(sheet, column.from)
+    keeper =
+      playing.min_by(child => (last != some(child), tally.goal_minutes(sheet, child))) else continue
     spec so_far = sheet
     sheet.assign(column.from, goal, keeper) catch _ { panic("the column hasn't been played") }
 

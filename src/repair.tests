@@ -1,4 +1,4 @@
-import ./samples { filled, periods, team }
+import ./samples { filled, keepers, periods, team }
 import ./sheet { Player }
 
 fn plan() -> Sheet {
@@ -103,6 +103,29 @@ test "the keeper who moves in is the one who has had least time in goal" {
   var sheet = filled(team(4, "GK L R"), ["Bo Ann Cy", "Ann Bo Cy", "Ann Bo Cy", "Ann Bo Cy"])
   sheet.set_keeps_goal(3, false)
   expect periods(after(sheet, "Ann", :leaves, 35)).last() == "Cy Bo Dev"
+}
+
+test "the child who takes over in goal is moved there for the rest of the period" {
+  var sheet = filled(team(4, "GK L R", turns: 2), ["Ann Bo Dev", "Ann Bo Cy", "Cy Ann Dev"])
+
+  // If Dev won't keep goal, it's Bo who has had least of it, but Cy carries on all the same.
+  sheet.set_keeps_goal(3, each(true, false))
+  expect periods(after(sheet, "Ann", :leaves, 2))[..3] == ["Ann Bo Dev", "Cy Bo Dev", "Cy Bo Dev"]
+  expect periods(after(sheet, "Ann", :leaves, 2, :by_hand))[1..3] == ["- Bo Dev", "- Bo Cy"]
+}
+
+test "a repair keeps a later change of keeper that was made by hand" {
+  var sheet = filled(team(4, "GK L R", turns: 2), ["Ann Bo Dev", "Ann Bo Cy"])
+  sheet.set_keeps_goal(3, false)
+  sheet.set_played(8)
+  sheet.assign(8, 0, 1)
+  sheet.set_played(0)
+  expect periods(after(sheet, "Ann", :leaves, 2))[1..4] == ["Cy Bo Dev", "Cy Bo Dev", "Bo Dev Cy"]
+}
+
+test "a keeper who carries on from the outfield isn't also the one to move there after the break" {
+  sheet = filled(team(3, "GK L R", turns: 2), List.filled(4, "Ann Bo Cy"))
+  expect keepers(after(sheet, "Ann", :leaves, 2)).starts_with("Ann Bo Bo Cy Cy")
 }
 
 test "attendance can be taken on an empty grid, which stays empty" {

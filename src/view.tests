@@ -556,6 +556,18 @@ test "twelve children share halves of 25 minutes in unequal turns" {
   expect screen.figures("Bench")[0] == 2 and screen.figures("Bench")[2] == 1
 }
 
+test "the child who takes over from a hurt keeper stays in goal, and his later place is filled" {
+  var screen = Screen(halves())
+  _ = screen.press("f")
+  before = copy screen.app.sheet
+  expect screen.press("l5\r").contains("Ava leaves at minute 5; keep the plan")
+  _ = screen.press("\r")
+  sheet = screen.app.sheet
+  expect keepers(sheet) == "Ava Ivo Ivo Eli Eli" and sheet.lineups[..5] == before.lineups[..5]
+  expect names_at(before, 10) == "Ava Ben Cleo Dev Hana Ivo Jo"
+  expect sheet.column_at(10).to == 20 and names_at(sheet, 10) == "Ivo Ben Cleo Dev Hana Eli Jo"
+}
+
 test "an arrival doesn't take the goal from the keeper, from the next turn or from that minute" {
   var screen = Screen(halves())
   _ = screen.press(last_leaves_at(0) + "fa4\r{each("", "r")}\r")
