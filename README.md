@@ -1,5 +1,5 @@
 # Fair playing time sheet
-A lineup grid for a youth soccer coach, in the terminal. It turns positions by period into each child's minutes, repairs the rest of the plan when someone leaves or arrives, and writes a pocket card of substitutions.
+A lineup grid for a youth soccer coach, in the terminal. It turns positions by period or turn into each child's minutes, repairs the rest of the plan when someone leaves or arrives, and writes a pocket card of substitutions.
 
     stet build
     tmp/main tigers
@@ -10,7 +10,7 @@ If sheet.json is replaced while the team is open, by an editor or a backup, the 
 
 ## A first match
 1. Type each child's name and Enter. A blank name ends the list, and Esc goes to the grid.
-2. The match starts as seven a side, in four periods of ten minutes. `m` changes that.
+2. The match starts as seven a side, in four periods of ten minutes. `m` changes that, and can cut each period into turns.
 3. Pick children with the arrows and Enter, or press `f` to fill every open place.
 4. If a child is hurt after 17 minutes, press `l`, choose the child, and type `17` and Enter. The preview marks what would change. Enter accepts it, `r` tries another way to revise, and Esc cancels.
 5. `c` shows the card. After the match, `n` carries each child's shortfall into next week. Press it before you delete anyone for that week.
@@ -25,12 +25,17 @@ Among children who are equally far below their share and have no minutes yet, th
 | `f` | Fill the open places |
 | `l`, `a` | A child leaves, or arrives |
 | `t` | Set the match clock. The minutes before it are locked |
-| `c`, `s`, `m` | The card, the squad, and the match's periods and positions |
+| `c`, `s`, `m` | The card, the squad, and the match's periods, positions and turns |
 | `n`, `u`, `?`, `q` | Next week, undo, what the figures mean, and quit |
 
 On the squad page, `a` adds a child, `r` renames, `d` deletes, `g` says whether they keep goal, and `o` enters the minutes that they're owed from earlier weeks. If anyone is on the grid, you're asked whether a new child is in this match. `y` gives them a share of it, `n` adds them as away for all of it, though they can still arrive, and Esc adds nobody.
 
-The figures beside each name are their minutes, minutes in goal, longest run of periods on the bench, share, shortfall from earlier weeks, and how far short of those two the grid leaves them. A shortfall counts for at most one period's minutes in a match, in that last figure and in every pick, though all of it is shown and carried. So a large one is repaid slowly, and not at all in a match that divides evenly. NOTES.md says how a share is worked out.
+The figures beside each name are their minutes, minutes in goal, longest run of turns on the bench, share, shortfall from earlier weeks, and how far short of those two the grid leaves them. A shortfall counts for at most the shortest turn's minutes in a match, in that last figure and in every pick, though all of it is shown and carried. So a large one is repaid slowly, and not at all in a match that divides evenly. NOTES.md says how a share is worked out.
+
+## Turns and the keeper
+For rolling substitutions, set "Turns each" in the match setup, from 1 up to the minutes in a period. Turns last whole minutes, with the longer ones first, so 25 minutes in three turns is 9, 8 and 8. Every turn begins a column, and a late child is offered a new plan from the next turn. Changing the number empties the grid, and it stays for next week.
+
+The keeper stays for the period. Inside a period, an open goal goes to whoever kept it in the minute before, if she's there and willing, however far below their share the others are. That includes a child who took over from a hurt keeper. If she's down for an outfield place, a repair moves her into goal and fills her place, but `f` moves nobody, and picks another keeper. You can change the keeper by hand in any column.
 
 ## What's proved
 **The grid**

@@ -169,7 +169,11 @@ const legend = """
   Short  Share + Owed - Min. The highest is picked first
 
   Owed counts for at most the shortest turn's minutes, in
-  Short and in every pick. All of it goes into next week.
+  Short and every pick. All of it goes in next week's sum.
+
+  Press m to cut each period into turns. Each turn begins
+  a column. The keeper stays in goal until the break, if
+  there and willing, unless you change that by hand.
 
   The arrows move around the grid, and Page Up and Page
   Down scroll the children. If a child is missing at

@@ -702,11 +702,12 @@ test "only Enter accepts a preview, as it was drawn, and no key rewrites the pas
   }
 }
 
-test "? explains the figures" {
+test "? explains the figures, the turns and the keeper" {
   var screen = Screen(match_day())
   text = screen.press("?")
   expect text.contains("Owed shortfall from earlier weeks")
   expect text.contains("Owed counts for at most the shortest turn's minutes,")
-  expect text.contains("All of it goes into next") and text.contains("Esc close")
+  expect text.contains("cut each period into turns") and text.contains("The keeper stays in goal")
+  expect text.contains("All of it goes in next week's sum") and text.contains("Esc close")
   expect not screen.press("\r").contains("earlier weeks")
 }
