@@ -69,32 +69,77 @@ data Member { keeps_goal: Bool, owed_minutes: i8, odd_seconds: i8? }
 type Members = List<Member> where 1 <= it.size <= 14
 type Upto6 = Int where 1 <= it <= 6
 
-test "whatever they're owed, only a needed keeper gets more than a period ahead of anyone" (
+data Match {
   members: Members,
   all_keep_goal: Bool,
-  period_count: Upto6,
+  periods: Upto6,
   period_minutes: Upto6,
   places: Upto6,
   goal: Upto6?,
   periods_gone: u8,
-) {
-  positions = List.filled_by(places, place => if goal == place + 1 { "GK" } else { "P{place}" })
-  var empty = Sheet(Setup(period_count, period_minutes, positions))
-  for child, member in members {
+}
+
+// Everyone is there throughout, and the grid is filled from kick-off or a break.
+fn freshly_planned(day: Match, turns: Int) -> Sheet {
+  positions =
+    List.filled_by(day.places, place => if day.goal == place + 1 { "GK" } else { "P{place}" })
+  var empty = Sheet(Setup(day.periods, day.period_minutes, positions, turns))
+  for child, member in day.members {
     empty.add_player(Player {
       name: "C{child}",
-      keeps_goal: all_keep_goal or member.keeps_goal,
+      keeps_goal: day.all_keep_goal or member.keeps_goal,
       carried: i32(60 * Int(member.owed_minutes) + (member.odd_seconds else 0)),
     })
   }
 
-  empty.set_played(periods_gone % period_count * period_minutes)
-  sheet = planned(empty)
-  minutes = sheet.children().map(child => sheet.lineups.count(lineup => lineup.is_playing(child)))
-  has_few_keepers = positions.has("GK") and sheet.squad.any(player => not player.keeps_goal)
-  for child, player in sheet.squad {
-    if has_few_keepers and player.keeps_goal { continue }
-    expect minutes.all(other => minutes[child] - other <= period_minutes)
+  empty.set_played(day.periods_gone % day.periods * day.period_minutes)
+  planned(empty)
+}
+
+// How many more minutes the child has than whoever has fewest.
+fn lead_of(sheet: Sheet, child: Child) -> Int {
+  minutes = sheet.children().map(each => sheet.lineups.count(lineup => lineup.is_playing(each)))
+  minutes[child] - (minutes.min() else panic("the squad has this child"))
+}
+
+fn goes_in_goal(sheet: Sheet, child: Child) -> Bool {
+  goal = sheet.setup.positions.find("GK") else return false
+  sheet.lineups.any(lineup => lineup.places[goal] == some(child))
+}
+
+test "only a needed keeper, or one in unequal turns, gets more than a period ahead" (day: Match) {
+  set_time_limit(120s)
+  for turns in 1..=day.period_minutes {
+    sheet = freshly_planned(day, turns)
+    has_few_keepers =
+      sheet.setup.positions.has("GK") and sheet.squad.any(player => not player.keeps_goal)
+    for child, player in sheet.squad {
+      if has_few_keepers and player.keeps_goal { continue }
+      if day.period_minutes % turns > 0 and goes_in_goal(sheet, child) { continue }
+      expect lead_of(sheet, child) <= day.period_minutes
+    }
+  }
+}
+
+test "a child who stays out of goal leads by a turn at most, or under two if unequal and owed" (
+  day: Match,
+) {
+  set_time_limit(120s)
+  var unowed = day
+  for edit member in unowed.members {
+    member = Member { ..member, owed_minutes: 0, odd_seconds: none }
+  }
+
+  for turns in 1..=day.period_minutes {
+    longest = day.period_minutes.ceil_div(turns)
+    most = if day.period_minutes % turns > 0 { 2 * longest - 1 } else { longest }
+    for (sheet, limit) in [
+      (freshly_planned(day, turns), most),
+      (freshly_planned(unowed, turns), longest),
+    ] {
+      expect sheet.children()
+        .all(child => goes_in_goal(sheet, child) or lead_of(sheet, child) <= limit)
+    }
   }
 }
 
