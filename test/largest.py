@@ -93,3 +93,15 @@ assert not os.path.exists("team/sheet-found-2.json")
 # On an empty grid, the last child of the old squad is to leave after one minute, and so starts.
 early = press(b"t0\rXl" + b"\x1b[B" * 24 + b"1\r\rf")
 assert names[-1] in early[0] and all(None not in places for places in early)
+
+# Next week, the match has two halves with a turn for each minute, and each half has one keeper.
+HALF = MINUTES // 2
+turns = press(f"n\rm\x152\t\x15{HALF}\t\t\x15{HALF}\rf".encode())
+assert len(turns) == MINUTES and follow_card() == turns
+assert all(len({places[0] for places in half}) == 1 for half in (turns[:HALF], turns[HALF:]))
+
+# The first keeper leaves, and whoever takes over is moved into goal in each turn until the break.
+repaired = press(b"l100\r\r")
+assert repaired[:100] == turns[:100] and follow_card() == repaired
+assert len({places[0] for places in repaired[100:HALF]}) == 1
+assert all(turns[0][0] not in places and None not in places for places in repaired[100:])
