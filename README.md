@@ -46,14 +46,16 @@ The keeper stays for the period. Inside a period, an open goal goes to whoever k
 - When next week starts, each child carries what they came with, plus their share, less the minutes that they played. The squad's total moves by at most two seconds a child, from rounding. Next week is only refused if a figure is too large to keep.
 
 **Picking**
-- In every column that a fill or a repair fills, no eligible child left on the bench is further below their share than one who got an open place. That's by the figures as they stand when the earlier columns are filled and the later ones aren't yet, with a shortfall counted for one period at most. A tie goes to a child with fewer minutes. The other tie breaks, and who stands where, are only tested.
-- When everyone is there throughout, filling an empty grid from kick-off or a break leaves no child more than one period ahead of another, whatever they're owed. The only exception is a keeper, in a squad where not everyone keeps goal. If the clock has been set inside a period, this doesn't hold, and part of a period can come on top.
+- In every column that a fill or a repair fills, no eligible child left on the bench is further below their share than one who got an open place. That's by the figures as they stand when the earlier columns are filled and the later ones aren't yet, with a shortfall counted for the shortest turn at most. A tie goes to a child with fewer minutes. The other tie breaks, and who stands where, are only tested.
+- Inside a period, an open goal goes to whoever kept it in the minute before, if she's there and willing, and nobody else is eligible for it. That holds in every repair that fills places, and in every fill unless she's down for an outfield place.
+- When everyone is there throughout, filling an empty grid from kick-off or a break leaves no child more than one period ahead of another, whatever they're owed. The exceptions are a keeper, in a squad where not everyone keeps goal, and a child who goes in goal when the turns are unequal. If the clock has been set inside a period, this doesn't hold, and part of a period can come on top.
+- Such a fill leaves no child who stays out of goal more than the longest turn ahead of another. If the turns are unequal and anyone is owed minutes, the lead is still under two such turns.
 - Filling moves nobody who was already placed, and puts no unwilling child in goal. After a fill, or a repair that fills its gaps, no place in the rest of the match is open while an eligible child is on the bench.
 
 **Repairs**
 - A repair changes nobody's position in any minute before it, and can't be dated before the match clock. The child who left doesn't play in the rest of the revised grid, and nobody else comes or goes. An arrival never cancels a later departure, though an earlier departure replaces one.
 - It doesn't change who was there before it either, with one exception. A child who arrives while the sheet has them there, and who hasn't played, is marked away until then. No other child loses any of the share that they've earned.
-- It opens only the places of the child who left, and those that the chosen way of revising plans afresh. The one other move is of a keeper from the outfield into an open goal. When that happens, and which keeper moves, are only tested.
+- It opens only the places of the child who left, and those that the chosen way of revising plans afresh. The one other move is of a keeper from the outfield into an open goal. Unless she's carrying on, when that happens and which keeper moves are only tested.
 - It moves the clock to its minute, unless the grid is empty both before and after. Then the clock stays where it was.
 - From the clock on, a child who is there can always leave, and one who is away can always arrive. The other reasons to refuse or allow a repair are only tested.
 
@@ -69,15 +71,17 @@ The keeper stays for the period. Inside a period, an open goal goes to whoever k
 **The card**
 - Following the card's list of changes gives exactly the grid, in every minute, and each change takes off the child who is really in that place. Putting the list into words is only tested.
 
-The proofs are about calls that return. Indexes and sums that aren't proved safe are checked as the program runs. The proofs take it from the code that the goal is the position called GK, which is only tested.
+The proofs are about calls that return. Indexes and sums that aren't proved safe are checked as the program runs. The proofs take it from the code that the goal is the position called GK, and that a period is cut into the right turns, which are only tested.
 
 ## What's only tested
-- Random match days, and pairs of repairs in a short match, are judged by a plain referee (src/referee.tests). It checks every pick against unrounded shares, that the next to leave wins a tie among children with no minutes, which repairs are refused, and the keeper's move.
+- Every way to cut a period of up to an hour has the right number of turns, as equal as possible and with the longer ones first.
+- Random match days with up to four turns, and pairs of repairs in a short match, are judged by a plain referee (src/referee.tests). It checks every pick against unrounded shares, that the next to leave wins a tie among children with no minutes, which repairs are refused, and the keeper's move.
 - The printed card is followed by a strict reader (src/touchline.tests), on those match days and with names built from the card's own words, such as "nobody" and "Al for Cy". The saved file is read back each time.
 - Typed names with odd spaces and unseen characters are checked as they look on paper. Letters of different alphabets that look alike aren't caught.
 - Random keys check that the grid on a preview's screen is the one that Enter accepts, and that the played minutes stay as they are.
 - On random squads, the screen warns of exactly the children who get less than half of their share.
+- With one turn, the answers are the ones from before there were turns, apart from the keeper staying. Examples check that, and that an older sheet opens with one turn.
 - Examples cover ties, passing the goal around, time in goal, runs on the bench, the warnings, the setup, and the screens and keys.
 - Saving is tried with kills, power cuts and disk faults in the middle of a save, a full disk, a damaged or unreadable file, and two copies at once. Even after a panic, a clean exit leaves a card that matches the saved sheet.
 - Between saves, sheet.json is replaced, restored and removed at random, and exactly the right copies have to be kept. A replaced file also has to survive those faults.
-- The scripts in test/ type into the built program, and one fills and repairs a match of 1,440 periods, adds a child to it and replaces its file.
+- The scripts in test/ type into the built program, and one fills and repairs a match of 1,440 periods, adds a child to it and replaces its file. It also fills and repairs two halves of 720 turns.

@@ -249,7 +249,7 @@ fn App.assign(edit self, holder: Child?) -> Bool {
 }
 
 pub fn App.fill_grid(edit self) {
-  claim planner.fills_fairly(old @sheet, @sheet)
+  claim planner.fills_fairly(old @sheet, @sheet, none)
   claim every minute in @sheet.played..@sheet.lineups.size {
     planner.wastes_no_place(@sheet, @sheet.lineups[minute])
   }

@@ -48,15 +48,62 @@ spec fn is_as_needy(sheet: Sheet, grid: [Lineup], child: Child, other: Child) ->
   gap > 0 or (gap == 0 and tally.minutes_in(grid, child) <= tally.minutes_in(grid, other))
 }
 
-// Whoever got an open place may take it, and by the figures of the grid `so_far`, is as needy as
-// anyone who may take it and was left on the bench.
-spec fn picks_fairly(sheet: Sheet, so_far: [Lineup], before: Lineup, after: Lineup) -> Bool {
+// Whoever kept goal in the minute before, if no break has come and she's there and willing.
+pub spec fn carrying_on(sheet: Sheet, grid: [Lineup], minute: Int) -> Child? {
+  if not 0 < minute < grid.size or minute % sheet.setup.period_minutes == 0 { return none }
+  goal = sheet.setup.goal() else return none
+  some(some(keeper)) = grid[minute - 1].places.get(goal) else return none
+  is_willing = sheet.squad.get(keeper)?.keeps_goal == some(true)
+  if is_willing and grid[minute].is_here.get(keeper) == some(true) { keeper } else { none }
+}
+
+spec fn with_keeper(places: [Child?], goal: Int, keeper: Child) -> [Child?] {
+  if not 0 <= goal < places.size { return places }
+  places
+    .map(holder => if holder == some(keeper) { none } else { holder })
+    .with_item_at(goal, keeper)
+}
+
+// An open goal is the last keeper's, if she has no other place.
+spec fn with_benched_keeper(
+  sheet: Sheet,
+  grid: [Lineup],
+  minute: Int,
+  places: [Child?],
+) -> [Child?] {
+  goal = sheet.setup.goal() else return places
+  keeper = carrying_on(sheet, grid, minute) else return places
+  if places.get(goal) is not some(none) or places.has(some(keeper)) { return places }
+  places.with_item_at(goal, keeper)
+}
+
+// The places that are held before anyone is picked, which include the last keeper's.
+spec fn settled(sheet: Sheet, so_far: [Lineup], minute: Int, gaps: Sheet?) -> [Child?] {
   opaque
-  only_adds(before, after)
+  lineup = so_far.get(minute) else return []
+  goal = sheet.setup.goal() else return lineup.places
+  keeper = carrying_on(sheet, so_far, minute) else return lineup.places
+  if gaps is some(unmoved)
+      and unmoved.lineups.get(minute) is some(gapped)
+      and gapped.places.get(goal) is some(none)
+      and lineup.places.get(goal) != some(some(keeper)) {
+    with_keeper(gapped.places, goal, keeper)
+  } else {
+    with_benched_keeper(sheet, so_far, minute, lineup.places)
+  }
+}
+
+// The places that were `held` still are. Whoever got another may take it, and by the figures of the
+// grid `so_far`, is as needy as anyone who may take it and was left on the bench.
+spec fn picks_fairly(sheet: Sheet, so_far: [Lineup], held: [Child?], after: Lineup) -> Bool {
+  opaque
+  after.places.size == held.size
     and after.is_here.size == sheet.squad.size
-    and fills_goal_first(sheet, before, after)
-    and every place in 0..before.places.size {
-      if before.places[place] is none and after.places[place] is some(picked) {
+    and fills_goal_first(sheet, held, after)
+    and every place in 0..held.size {
+      if held[place] is not none {
+        after.places[place] == held[place]
+      } else if after.places[place] is some(picked) {
         may_take(sheet, place, picked) and every child in 0..sheet.squad.size {
           if picking.sits_out(after, child) and may_take(sheet, place, child) {
             is_as_needy(sheet, so_far, picked, child)
@@ -67,36 +114,62 @@ spec fn picks_fairly(sheet: Sheet, so_far: [Lineup], before: Lineup, after: Line
 }
 
 // The goal isn't left open because the keepers on the bench were sent on elsewhere.
-spec fn fills_goal_first(sheet: Sheet, before: Lineup, after: Lineup) -> Bool {
-  before.is_here.size == sheet.squad.size
+spec fn fills_goal_first(sheet: Sheet, held: [Child?], after: Lineup) -> Bool {
+  after.is_here.size == sheet.squad.size
     and if sheet.setup.goal() is some(goal) and after.places.get(goal) is some(none) {
       every child in 0..sheet.squad.size {
-        not (picking.sits_out(before, child) and sheet.squad[child].keeps_goal)
+        held.has(some(child)) or not (after.is_here[child] and sheet.squad[child].keeps_goal)
       }
     }
 }
 
+// A repair's moves into goal can join two columns of its gaps, and the last keeper's can part them
+// again.
+spec fn may_part(gaps: Sheet?, minute: Int) -> Bool {
+  gaps is some(unmoved) and not unmoved.continues_column(minute)
+}
+
 // A column is picked when those before it are filled and the rest are as they were, and it's picked
 // for all of its minutes.
-spec fn is_fair_at(before: Sheet, after: [Lineup], minute: Int) -> Bool {
+spec fn is_fair_at(before: Sheet, after: [Lineup], minute: Int, gaps: Sheet?) -> Bool {
   opaque
-  0 <= minute < after.size
-    and after.size == before.lineups.size
-    and if before.continues_column(minute) {
-      after[minute] == after[minute - 1]
-    } else {
-      picks_fairly(
-        before,
-        after[..minute] + before.lineups[minute..],
-        before.lineups[minute],
-        after[minute],
-      )
-    }
+  if not 0 <= minute < after.size or after.size != before.lineups.size { return false }
+  if before.continues_column(minute) {
+    if after[minute] == after[minute - 1] { return true }
+    if not may_part(gaps, minute) { return false }
+  }
+
+  so_far = after[..minute] + before.lineups[minute..]
+  picks_fairly(before, so_far, settled(before, so_far, minute, gaps), after[minute])
 }
 
 // **Furthest below first,** in every column that hasn't been played.
-pub spec fn fills_fairly(before: Sheet, after: Sheet) -> Bool {
-  every minute in before.played..before.lineups.size { is_fair_at(before, after.lineups, minute) }
+pub spec fn fills_fairly(before: Sheet, after: Sheet, gaps: Sheet?) -> Bool {
+  every minute in before.played..before.lineups.size {
+    is_fair_at(before, after.lineups, minute, gaps)
+  }
+}
+
+// Everyone who held a place still does, except that a keeper may have moved into an open goal.
+pub spec fn only_moves_keeper(sheet: Sheet, before: [Child?], after: [Child?]) -> Bool {
+  after.size == before.size and every place in 0..before.size {
+    if before[place] is some(child) and after[place] != some(child) {
+      sheet.setup.goal() is some(goal)
+        and before.get(goal) is some(none)
+        and after[goal] == some(child)
+        and may_take(sheet, goal, child)
+    }
+  }
+}
+
+// Nobody has come or gone, and nobody has moved except a keeper in a repair.
+pub spec fn keeps_plan(before: Sheet, after: Lineup, minute: Int, gaps: Sheet?) -> Bool {
+  was = before.lineups.get(minute) else return false
+  only_adds(was, after)
+    or (after.is_here == was.is_here
+      and gaps is some(unmoved)
+      and unmoved.lineups.get(minute) is some(gapped)
+      and only_moves_keeper(before, gapped.places, after.places))
 }
 
 // The grid is empty, everyone is there throughout, and the clock is at kick-off or a break.
@@ -115,27 +188,76 @@ spec fn is_needed_in_goal(sheet: Sheet, child: Child) -> Bool {
     and not every player in sheet.squad { player.keeps_goal }
 }
 
+spec fn stays_out_of_goal(sheet: Sheet, grid: [Lineup], child: Child) -> Bool {
+  goal = sheet.setup.goal() else return true
+  every lineup in grid { lineup.places.get(goal) != some(some(child)) }
+}
+
+spec fn has_equal_turns(sheet: Sheet) -> Bool {
+  sheet.setup.period_minutes % sheet.setup.turns == 0
+}
+
+spec fn owes_nobody(sheet: Sheet) -> Bool {
+  every player in sheet.squad { player.carried <= 0 }
+}
+
 // Fills the open places in the minutes that haven't been played. `planned` is an earlier plan for
 // the same match, which is followed wherever fairness leaves a choice.
 //
 // A repair also passes `gaps`, which is this sheet before any keeper was moved into an open goal.
 // Who carries on in goal may not be known until the column before is filled, so she's moved here.
 pub fn fill(edit sheet: Sheet, planned: [Lineup], gaps: Sheet? = none) {
+  proved require if gaps is some(unmoved) {
+    unmoved.differs_only_in_lineups(sheet) and unmoved.keeps_attendance(sheet)
+  }
+
   claim sheet.differs_only_in_lineups(old sheet)
   claim every minute in 0..sheet.played { sheet.lineups[minute] == (old sheet).lineups[minute] }
   claim every minute in sheet.played..sheet.lineups.size {
-    only_adds((old sheet).lineups[minute], sheet.lineups[minute])
+    keeps_plan(old sheet, sheet.lineups[minute], minute, gaps)
       and wastes_no_place(sheet, sheet.lineups[minute])
   }
 
-  claim fills_fairly(old sheet, sheet)
+  claim fills_fairly(old sheet, sheet, gaps)
+
+  // **The keeper stays.** Only a repair moves her from the outfield.
+  claim every minute in sheet.played..sheet.lineups.size {
+    was = (gaps else old sheet).lineups[minute].places
+    if sheet.setup.goal() is some(goal)
+        and was[goal] is none
+        and carrying_on(sheet, sheet.lineups, minute) is some(keeper)
+        and (gaps is not none or not was.has(some(keeper))) {
+      sheet.lineups[minute].places[goal] == some(keeper)
+    }
+  } by {
+    keeper_stays(old sheet, sheet.lineups, minute, gaps)
+  }
 
   // **Nobody is squeezed out by what others are owed.**
   claim every child in 0..sheet.squad.size {
     every other in 0..sheet.squad.size {
-      if is_fresh(old sheet) and not is_needed_in_goal(old sheet, child) {
+      if gaps is none
+          and is_fresh(old sheet)
+          and not is_needed_in_goal(old sheet, child)
+          and (has_equal_turns(old sheet) or stays_out_of_goal(old sheet, sheet.lineups, child)) {
         tally.minutes_in(sheet.lineups, child)
           <= tally.minutes_in(sheet.lineups, other) + sheet.setup.period_minutes
+      }
+    }
+  }
+
+  // **Turns even out the outfield.**
+  claim every child in 0..sheet.squad.size {
+    every other in 0..sheet.squad.size {
+      if gaps is none
+          and is_fresh(old sheet)
+          and stays_out_of_goal(old sheet, sheet.lineups, child) {
+        ahead = tally.minutes_in(sheet.lineups, child) - tally.minutes_in(sheet.lineups, other)
+        if has_equal_turns(old sheet) or owes_nobody(old sheet) {
+          ahead <= sheet.setup.longest_turn()
+        } else {
+          ahead < 2 * sheet.setup.longest_turn()
+        }
       }
     }
   }
@@ -143,31 +265,60 @@ pub fn fill(edit sheet: Sheet, planned: [Lineup], gaps: Sheet? = none) {
   var next = sheet.played
   while next < sheet.lineups.size {
     // The columns so far are fair, and `next` begins another.
-    invariant not (old sheet).continues_column(next)
-      and every minute in sheet.played..next { is_fair_at(old sheet, sheet.lineups, minute) }
+    invariant (not (old sheet).continues_column(next) or may_part(gaps, next))
+      and every minute in sheet.played..next { is_fair_at(old sheet, sheet.lineups, minute, gaps) }
     invariant every minute in 0..sheet.lineups.size {
       if sheet.played <= minute < next {
-        only_adds((old sheet).lineups[minute], sheet.lineups[minute])
+        keeps_plan(old sheet, sheet.lineups[minute], minute, gaps)
           and wastes_no_place(sheet, sheet.lineups[minute])
       } else {
         sheet.lineups[minute] == (old sheet).lineups[minute]
       }
     }
 
-    var column = Column { from: next, to: sheet.column_at(next).to }, start = sheet.lineups[next]
-    if gaps is some(unmoved)
-        and with_last_keeper(sheet, next, unmoved.lineups[next]) is some(moved) {
-      column.to = min(column.to, unmoved.column_at(next).to)
-      start = moved
-    }
-
     spec so_far = sheet
-    sheet.set_lineup(column, picked(sheet, next, start, planned[next]))
-    proof column_keeps_it_fair(old sheet, so_far, sheet, column)
+    column = fill_column(edit sheet, next, planned[next], gaps)
+    proof column_keeps_it_fair(old sheet, so_far, sheet, column, gaps)
     next = column.to
   }
 
   proof stays_even(old sheet, sheet.lineups)
+}
+
+// Fills the column that begins at this minute, and returns it.
+fn fill_column(edit sheet: Sheet, from: Minute, planned: Lineup, gaps: Sheet?) -> Column {
+  proved require sheet.played <= from < sheet.lineups.size
+  proved require if gaps is some(unmoved) {
+    unmoved.differs_only_in_lineups(sheet)
+      and unmoved.lineups[from].is_here == sheet.lineups[from].is_here
+  }
+
+  claim sheet.differs_only_in_lineups(old sheet)
+  claim result.from == from and from < result.to <= sheet.lineups.size
+  claim every minute in from + 1..result.to { (old sheet).continues_column(minute) }
+  claim not (old sheet).continues_column(result.to) or may_part(gaps, result.to)
+  claim every minute in 0..sheet.lineups.size {
+    sheet.lineups[minute]
+      == if from <= minute < result.to { sheet.lineups[from] } else { (old sheet).lineups[minute] }
+  }
+
+  claim every minute in from..result.to { keeps_plan(old sheet, sheet.lineups[from], minute, gaps) }
+  claim wastes_no_place(sheet, sheet.lineups[from])
+  claim picks_fairly(
+    old sheet,
+    (old sheet).lineups,
+    settled(old sheet, (old sheet).lineups, from, gaps),
+    sheet.lineups[from],
+  )
+
+  var column = Column { from, to: sheet.column_at(from).to }, start = sheet.lineups[from]
+  if gaps is some(unmoved) and with_last_keeper(sheet, from, unmoved.lineups[from]) is some(moved) {
+    column.to = min(column.to, unmoved.column_at(from).to)
+    start = moved
+  }
+
+  sheet.set_lineup(column, picked(sheet, from, start, planned))
+  column
 }
 
 // If a repair left the goal open in `lineup`, and the sheet doesn't have the last keeper in it,
@@ -186,6 +337,17 @@ fn with_last_keeper(sheet: Sheet, minute: Minute, take lineup: Lineup) -> Lineup
 // Fills `start`, which is what's settled of this minute's lineup. If the last keeper is on its
 // bench, an open goal is hers.
 fn picked(sheet: Sheet, minute: Minute, take start: Lineup, planned: Lineup) -> Lineup {
+  proved require minute < sheet.lineups.size, start.places.size == sheet.setup.positions.size
+  proved require start.is_here == sheet.lineups[minute].is_here
+
+  claim only_adds(old start, result) and wastes_no_place(sheet, result)
+  claim picks_fairly(
+    sheet,
+    sheet.lineups,
+    with_benched_keeper(sheet, sheet.lineups, minute, old start.places),
+    result,
+  )
+
   choice = choice_at(sheet, minute, planned)
   usual = picking.filled(start, choice)
   goal = choice.goal else return usual
@@ -201,6 +363,10 @@ fn picked(sheet: Sheet, minute: Minute, take start: Lineup, planned: Lineup) -> 
 
 // Whoever kept goal in the minute before, if that was in this period and she's there and willing.
 pub fn last_keeper(sheet: Sheet, minute: Minute) -> Child? {
+  require minute < sheet.lineups.size
+
+  claim result == carrying_on(sheet, sheet.lineups, minute)
+
   if sheet.setup.starts_period(minute) { return none }
   keeper = try sheet.lineups[minute - 1].places[try sheet.setup.goal()]
   if sheet.lineups[minute].is_here[keeper] and sheet.squad[keeper].keeps_goal {

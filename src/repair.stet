@@ -151,14 +151,31 @@ pub fn repaired(sheet: Sheet, repair: Repair) -> Sheet {
     if repair.scope is :by_hand {
       result.lineups == opened(sheet, repair).lineups
     } else {
-      planner.fills_fairly(opened(sheet, repair), result)
+      planner.fills_fairly(with_goal_covered(opened(sheet, repair)), result, opened(sheet, repair))
+    }
+  }
+
+  // It keeps all of the plan that its scope says, apart from a keeper's move into an open goal.
+  claim if succeeds {
+    every minute in repair.minute..sheet.lineups.size {
+      planner.only_moves_keeper(sheet, kept(sheet, repair, minute), result.lineups[minute].places)
+    }
+  }
+
+  // **The keeper stays,** even if she was down for an outfield place.
+  claim if succeeds and repair.scope is not :by_hand and sheet.setup.goal() is some(goal) {
+    every minute in repair.minute..sheet.lineups.size {
+      if kept(sheet, repair, minute)[goal] is none
+          and planner.carrying_on(sheet, result.lineups, minute) is some(keeper) {
+        result.lineups[minute].places[goal] == some(keeper)
+      }
     }
   }
 
   gaps = opened(sheet, repair)
   var revised = gaps
   if repair.scope is not :by_hand {
-    cover_goal(edit revised)
+    revised = with_goal_covered(gaps)
     planner.fill(edit revised, sheet.lineups, gaps)
   }
 
@@ -218,7 +235,7 @@ fn opened(sheet: Sheet, repair: Repair) -> Sheet {
   // It sends nobody on, and keeps all of the plan that its scope says.
   claim if succeeds {
     every minute in repair.minute..sheet.lineups.size {
-      at_most_covers_goal(sheet, kept(sheet, repair, minute), result.lineups[minute].places)
+      result.lineups[minute].places == kept(sheet, repair, minute)
     }
   }
 
@@ -270,14 +287,15 @@ fn has_come_or_gone(sheet: Sheet, child: Child) -> Bool {
 // If the goal is open and no keeper is on the bench, one moves there from the outfield. That opens
 // a place which anyone can take. The fill takes the move back if another keeper turns out to carry
 // on.
-fn cover_goal(edit sheet: Sheet) {
-  claim sheet.differs_only_in_lineups(old sheet) and sheet.keeps_attendance(old sheet)
-  claim sheet.keeps_places_before(sheet.played, old sheet)
-  claim every minute in 0..sheet.lineups.size {
-    at_most_covers_goal(old sheet, (old sheet).lineups[minute].places, sheet.lineups[minute].places)
+fn with_goal_covered(gaps: Sheet) -> Sheet {
+  claim result.differs_only_in_lineups(gaps) and result.keeps_attendance(gaps)
+  claim result.keeps_places_before(gaps.played, gaps)
+  claim every minute in 0..gaps.lineups.size {
+    at_most_covers_goal(gaps, gaps.lineups[minute].places, result.lineups[minute].places)
   }
 
-  goal = sheet.setup.goal() else return
+  var sheet = gaps
+  goal = sheet.setup.goal() else return sheet
   keepers = sheet.children().filter(child => sheet.squad[child].keeps_goal)
   for column in sheet.columns() {
     lineup = sheet.lineups[column.from]
@@ -292,13 +310,15 @@ fn cover_goal(edit sheet: Sheet) {
     sheet.assign(column.from, goal, keeper) catch _ { panic("the column hasn't been played") }
 
     // The goal was open, so no earlier move has touched this column.
-    prove so_far.lineups[column.from].places == (old sheet).lineups[column.from].places
+    prove so_far.lineups[column.from].places == gaps.lineups[column.from].places
 
     // So this move is all that has changed in it.
     prove at_most_covers_goal(
-      old sheet,
+      gaps,
       so_far.lineups[column.from].places,
       sheet.lineups[column.from].places,
     )
   }
+
+  sheet
 }

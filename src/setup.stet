@@ -1,4 +1,6 @@
 // The shape of a match: its periods, the turns that each is cut into, and its positions.
+part proofs/turns
+
 import unicode
 import ./names
 import ./refusal { Refusal }
@@ -49,8 +51,12 @@ pub fn Setup.starts_period(self, minute: Minute) -> Bool { minute % @period_minu
 
 pub fn Setup.shortest_turn(self) -> Count { @period_minutes / @turns }
 
+pub spec fn Setup.longest_turn(self) -> Int { @period_minutes.ceil_div(@turns) }
+
 // A period's spare minutes go to its first turns, one each.
 pub fn Setup.minutes_into_turn(self, minute: Minute) -> Minute {
+  claim result < @longest_turn() and result <= minute % @period_minutes
+
   short = @shortest_turn()
   in_long_turns = @period_minutes % @turns * (short + 1)
   into_period = minute % @period_minutes

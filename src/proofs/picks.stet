@@ -2,12 +2,21 @@
 part of planner
 
 // `so_far` is `start` filled up to the column, and `filled` has that column too.
-proof fn column_keeps_it_fair(start: Sheet, so_far: Sheet, filled: Sheet, column: Column) {
+proof fn column_keeps_it_fair(
+  start: Sheet,
+  so_far: Sheet,
+  filled: Sheet,
+  column: Column,
+  gaps: Sheet?,
+) {
   require so_far.differs_only_in_lineups(start), filled.differs_only_in_lineups(start)
   require start.played <= column.from < column.to <= start.lineups.size
-  require not start.continues_column(column.from)
+  require not start.continues_column(column.from) or may_part(gaps, column.from)
   require every minute in column.from + 1..column.to { start.continues_column(minute) }
-  require every minute in start.played..column.from { is_fair_at(start, so_far.lineups, minute) }
+  require every minute in start.played..column.from {
+    is_fair_at(start, so_far.lineups, minute, gaps)
+  }
+
   require every minute in column.from..start.lineups.size {
     so_far.lineups[minute] == start.lineups[minute]
   }
@@ -20,18 +29,48 @@ proof fn column_keeps_it_fair(start: Sheet, so_far: Sheet, filled: Sheet, column
   require picks_fairly(
     so_far,
     so_far.lineups,
-    so_far.lineups[column.from],
+    settled(so_far, so_far.lineups, column.from, gaps),
     filled.lineups[column.from],
   )
 
-  claim every minute in start.played..column.to { is_fair_at(start, filled.lineups, minute) }
+  claim every minute in start.played..column.to { is_fair_at(start, filled.lineups, minute, gaps) }
 
-  prove every minute in start.played..column.from { is_fair_at(start, filled.lineups, minute) } by {
+  prove every minute in start.played..column.from {
+    is_fair_at(start, filled.lineups, minute, gaps)
+  } by {
     prove filled.lineups[..minute] == so_far.lineups[..minute]
   }
 
   prove so_far.lineups == filled.lineups[..column.from] + start.lineups[column.from..]
-  prove picks_fairly(start, so_far.lineups, start.lineups[column.from], filled.lineups[column.from])
-  prove is_fair_at(start, filled.lineups, column.from)
-  prove every minute in column.from + 1..column.to { is_fair_at(start, filled.lineups, minute) }
+  prove settled(start, so_far.lineups, column.from, gaps)
+    == settled(so_far, so_far.lineups, column.from, gaps)
+  prove picks_fairly(
+    start,
+    so_far.lineups,
+    settled(start, so_far.lineups, column.from, gaps),
+    filled.lineups[column.from],
+  )
+  prove is_fair_at(start, filled.lineups, column.from, gaps)
+  prove every minute in column.from + 1..column.to {
+    is_fair_at(start, filled.lineups, minute, gaps)
+  }
+}
+
+// A fair column has the last keeper in any goal that was open for her.
+proof fn keeper_stays(before: Sheet, after: [Lineup], minute: Size, gaps: Sheet?) {
+  require minute < after.size, after.size == before.lineups.size
+  require is_fair_at(before, after, minute, gaps)
+  require after[minute].is_here == before.lineups[minute].is_here
+  require if gaps is some(unmoved) { unmoved.differs_only_in_lineups(before) }
+
+  spec was = (gaps else before).lineups[minute].places
+  claim if before.setup.goal() is some(goal)
+      and was[goal] is none
+      and carrying_on(before, after, minute) is some(keeper)
+      and (gaps is not none or not was.has(some(keeper))) {
+    after[minute].places.get(goal) == some(some(keeper))
+  }
+
+  so_far = after[..minute] + before.lineups[minute..]
+  prove carrying_on(before, so_far, minute) == carrying_on(before, after, minute)
 }
