@@ -49,8 +49,6 @@ proof fn stays_even(before: Sheet, after: [Lineup]) {
 
   claim leeway(before) < before.setup.longest_turn()
   claim leeway(before) + before.setup.longest_turn() <= before.setup.period_minutes
-
-  setup.turns_fit(before.setup)
 }
 
 // A lead only grows in a turn that the child plays and the other doesn't.
@@ -61,7 +59,6 @@ proof fn is_even_so_far(before: Sheet, after: [Lineup], child: Child, other: Chi
 
   claim is_even(before, after, child, other, until)
 
-  setup.turns_fit(before.setup)
   if until == 0 { return }
   last = until - 1
   start = last - before.setup.minutes_into_turn(last)
@@ -73,7 +70,6 @@ proof fn is_even_so_far(before: Sheet, after: [Lineup], child: Child, other: Chi
     leader_waits(before, after, child, other, start)
   } else if has_equal_turns(before) and not is_needed_in_goal(before, child) {
     turn_is_picked(before, after, start)
-    prove every player in before.squad { player.keeps_goal }
     keeper_leads_by_this_period(before, after, child, other, start)
   }
 }
@@ -94,9 +90,6 @@ proof fn turn_has_one_lineup(before: Sheet, after: [Lineup], child: Child, minut
   if gone == 0 { return }
   setup.turn_goes_on(before.setup, minute)
   turn_has_one_lineup(before, after, child, minute - 1)
-  prove before.lineups[minute] == before.lineups[minute - 1]
-  prove before.continues_column(minute)
-  prove after[minute] == after[minute - 1]
 }
 
 proof fn plays_whole_turns(before: Sheet, after: [Lineup], child: Child, start: Minute) {
@@ -130,7 +123,6 @@ proof fn turn_is_picked(before: Sheet, after: [Lineup], start: Minute) {
     }
   }
 
-  prove not before.continues_column(start)
   held = settled(before, so_far, start, none)
   prove picks_fairly(before, so_far, held, after[start])
   prove held == with_benched_keeper(before, so_far, start, before.lineups[start].places)
@@ -199,24 +191,18 @@ proof fn keeper_leads_by_this_period(
   setup.equal_turn_ends(before.setup, start)
   turn_has_one_lineup(before, after, keeper, start - 1)
   kept_goal_before(before, after, keeper, start)
-  prove earlier % before.setup.period_minutes == gone - before.setup.shortest_turn()
 
   // Then everyone who plays now played the turn before, and so did `other`, which is one too many.
   crowd = after[start].places + [some(other)]
   prove picking.sits_out(after[start], other) and before.squad[other].keeps_goal
-  prove wastes_no_place(before, after[start])
-  prove every place in 0..after[start].places.size { after[start].places[place] is not none }
   prove every at in 0..crowd.size { after[earlier].places.has(crowd[at]) } by {
-    prove crowd[at] is not none
     if crowd[at] is some(child) and child != keeper and not after[earlier].places.has(some(child)) {
       if child != other { leader_waits(before, after, child, other, start) }
       turn_has_one_lineup(before, after, child, start - 1)
-      turn_has_one_lineup(before, after, other, start - 1)
       keeper_leads_by_this_period(before, after, keeper, child, earlier)
     }
   }
 
-  prove crowd.all_distinct(holder => holder)
   pigeonhole(crowd, holder => holder, after[earlier].places)
 }
 
@@ -228,10 +214,7 @@ proof fn kept_goal_before(before: Sheet, after: [Lineup], keeper: Child, minute:
 
   claim is_in_goal(before, after[minute - 1], keeper)
 
-  prove before.played < minute
-
   goal_is_filled(before, after, minute - 1)
-  keeper_stays(before, after, minute, none)
 }
 
 proof fn goal_is_filled(before: Sheet, after: [Lineup], minute: Minute) {
@@ -241,14 +224,5 @@ proof fn goal_is_filled(before: Sheet, after: [Lineup], minute: Minute) {
 
   claim if before.setup.goal() is some(goal) { after[minute].places[goal] is not none }
 
-  if before.continues_column(minute) {
-    goal_is_filled(before, after, minute - 1)
-    return
-  }
-
-  so_far = after[..minute] + before.lineups[minute..]
-  held = settled(before, so_far, minute, none)
-  prove picks_fairly(before, so_far, held, after[minute])
-  prove held == with_benched_keeper(before, so_far, minute, before.lineups[minute].places)
-  prove after[minute].is_here[0]
+  if before.continues_column(minute) { goal_is_filled(before, after, minute - 1) }
 }

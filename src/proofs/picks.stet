@@ -70,7 +70,4 @@ proof fn keeper_stays(before: Sheet, after: [Lineup], minute: Size, gaps: Sheet?
       and (gaps is not none or not was.has(some(keeper))) {
     after[minute].places.get(goal) == some(some(keeper))
   }
-
-  so_far = after[..minute] + before.lineups[minute..]
-  prove carrying_on(before, so_far, minute) == carrying_on(before, after, minute)
 }

@@ -14,12 +14,3 @@ pub proof fn equal_turn_ends(setup: Setup, minute: Minute) {
 
   claim setup.minutes_into_turn(minute - 1) == setup.shortest_turn() - 1
 }
-
-pub proof fn turns_fit(setup: Setup) {
-  claim if setup.period_minutes % setup.turns == 0 {
-    setup.longest_turn() == setup.shortest_turn() and setup.shortest_turn() <= setup.period_minutes
-  } else {
-    setup.longest_turn() == setup.shortest_turn() + 1
-      and setup.longest_turn() + setup.shortest_turn() <= setup.period_minutes
-  }
-}
