@@ -49,7 +49,7 @@ The keeper stays for the period. Inside a period, an open goal goes to whoever k
 - In every column that a fill or a repair fills, no eligible child left on the bench is further below their share than one who got an open place. That's by the figures as they stand when the earlier columns are filled and the later ones aren't yet, with a shortfall counted for the shortest turn at most. A tie goes to a child with fewer minutes. The other tie breaks, and who stands where, are only tested.
 - Inside a period, an open goal goes to whoever kept it in the minute before, if she's there and willing, and nobody else is eligible for it. That holds in every repair that fills places, and in every fill unless she's down for an outfield place.
 - When everyone is there throughout, filling an empty grid from kick-off or a break leaves no child more than one period ahead of another, whatever they're owed. The exceptions are a keeper, in a squad where not everyone keeps goal, and a child who goes in goal when the turns are unequal. If the clock has been set inside a period, this doesn't hold, and part of a period can come on top.
-- Such a fill leaves no child who stays out of goal more than the longest turn ahead of another. If the turns are unequal and anyone is owed minutes, the lead is still under two such turns.
+- The same fill from kick-off or a break leaves no child who stays out of goal more than the longest turn ahead of another. If the turns are unequal and anyone is owed minutes, the lead is still under two such turns.
 - Filling moves nobody who was already placed, and puts no unwilling child in goal. After a fill, or a repair that fills its gaps, no place in the rest of the match is open while an eligible child is on the bench.
 
 **Repairs**
