@@ -1,7 +1,10 @@
 # Notes
 
 ## Open questions about the spec
-None.
+- What should the card call two children who have the same first name? The ticket on first names
+  doesn't say, and "Ava on for Ava" can't be followed, which breaks rule 5. So those children keep
+  their full names, on the card, in the grid and in "Right now". That keeps the columns wide for
+  such a squad. Would something shorter do, such as "Ava L"?
 
 ## Rules that must always hold
 1. No child holds two positions at once.
@@ -31,6 +34,8 @@ None.
     owed minutes, the lead is still under two such turns.
 13. With one turn, every answer is what it was before there were turns, apart from the keeper
     staying.
+14. Going by first names changes only what's shown, and no pick, figure or saved sheet.
+15. A squad whose names are all one word has the card and screens that it had before first names.
 
 ## Other rules
 - A period has from 1 turn up to one for each of its minutes. Turns last whole minutes, and are as
@@ -90,8 +95,15 @@ None.
 - Undo goes back as far as the start of the session.
 - Two children, or two positions, can't have names that differ only in case. A name that's typed is
   also refused if it differs only in spacing or in characters that can't be seen.
-- On the card, a name is put in quotes if it could be misread: it has the word "nobody", "on" or
-  "for", a parenthesis, a semicolon, a quote, or unusual spacing. Its own quotes are doubled.
+- Any kind of space ends a first name, even a no-break one. A word with nothing that can be seen
+  isn't a first name, so the next is taken.
+- Two first names are the same if they differ only in case or in characters that can't be seen. The
+  whole squad counts, even a child who is away, since she may still arrive.
+- The grid's columns are all as wide as the longest heading, or the longest name that anyone in the
+  squad goes by there.
+- On the card, a name is put in quotes if what's printed of it could be misread: it has the word
+  "nobody", "on" or "for", a parenthesis, a semicolon, a quote, or unusual spacing. Its own quotes
+  are doubled.
 - A match has to fit in a day (1,440 minutes), because a lineup is kept for each minute.
 - A team can be open in only one window. A damaged sheet.json is refused and left as it is. If a
   save fails, the screen says so and it's tried again. If it still fails at the end, the sheet is
