@@ -1,18 +1,6 @@
-import unicode
 import ./card
 import ./samples { filled, team }
-import ./touchline { fields_of, follow }
-
-// What a person sees on paper, where every kind of space looks the same.
-fn printed(text: Str) -> Text {
-  var seen = ""
-  for char in text.chars {
-    if unicode.is_default_ignorable(char) { continue }
-    seen.push_char(if char.is_space() and char != '\n' { ' ' } else { char })
-  }
-
-  seen
-}
+import ./touchline { fields_of, follow, printed }
 
 fn check_typed_name(name: Str) {
   var app = App(team(1, "D"))
@@ -29,7 +17,8 @@ fn check_typed_name(name: Str) {
   var sheet = filled(app.sheet, ["-", "Ann"])
   for minute in [0, 20] { sheet.assign(minute, 0, 2) }
   grid = fields_of(sheet).map(field => field.map(holder => holder.map(held => printed(held))))
-  expect follow(printed(card.text(sheet)), ["D"], 40) == grid
+  squad = sheet.names().map(full_name => printed(full_name))
+  expect follow(printed(card.text(sheet)), squad, ["D"], 40) == grid
 }
 
 test "a name is accepted just if it looks new, and the card can then be followed on paper" {

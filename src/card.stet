@@ -76,13 +76,14 @@ pub fn text(sheet: Sheet) -> Text {
   var card = "SUBSTITUTION CARD, {sheet.setup.periods} x {sheet.setup.period_minutes} min\n"
   positions = sheet.setup.positions.map(position => spelled(position))
   width = paint.widest(positions)
+  short_names = sheet.short_names()
   all = changes(sheet)
   if all.is_empty() { card.add("\nNobody has been picked yet.\n") }
   for together in all.chunks_by(change => change.minute) {
     card.add("\n{heading(sheet, together[0].minute)}\n")
     for change in together {
       position = paint.padded(positions[change.place], width)
-      card.add("  {position}  {instruction(sheet, change)}\n")
+      card.add("  {position}  {instruction(sheet, short_names, change)}\n")
     }
   }
 
@@ -96,9 +97,9 @@ fn heading(sheet: Sheet, minute: Size) -> Text {
 }
 
 // A child who only changes position is never said to come on or go off.
-pub fn instruction(sheet: Sheet, change: Change) -> Text {
-  incoming = change.on.map(child => coming(sheet, change.minute, child))
-  outgoing = change.off.map(child => going(sheet, change.minute, child))
+pub fn instruction(sheet: Sheet, short_names: [Text], change: Change) -> Text {
+  incoming = change.on.map(child => coming(sheet, short_names, change.minute, child))
+  outgoing = change.off.map(child => going(sheet, short_names, change.minute, child))
   match (incoming, outgoing) {
     (some(on), some(off)) => "{on} for {off}"
     (some(on), none) => on
@@ -107,15 +108,15 @@ pub fn instruction(sheet: Sheet, change: Change) -> Text {
   }
 }
 
-fn coming(sheet: Sheet, minute: Size, child: Child) -> Text {
-  name = spelled(sheet.squad[child].name)
+fn coming(sheet: Sheet, short_names: [Text], minute: Size, child: Child) -> Text {
+  name = spelled(short_names[child])
   if minute == 0 { return name }
   from = sheet.lineups[minute - 1].place_of(child) else return "{name} on"
   "{name} (from {spelled(sheet.setup.positions[from])})"
 }
 
-fn going(sheet: Sheet, minute: Size, child: Child) -> Text {
-  name = spelled(sheet.squad[child].name)
+fn going(sheet: Sheet, short_names: [Text], minute: Size, child: Child) -> Text {
+  name = spelled(short_names[child])
   to = sheet.lineups[minute].place_of(child) else return name
   "{name} (to {spelled(sheet.setup.positions[to])})"
 }

@@ -1,4 +1,5 @@
-import ./samples { filled, team }
+import ./planner
+import ./samples { filled, halves, team, with_surnames }
 import ./saved
 import ./setup { Setup }
 import ./sheet { Player }
@@ -53,7 +54,8 @@ fn busy_match(names: [Text], positions: [Text]) -> Sheet {
 }
 
 fn check_reads_back(sheet: Sheet) {
-  expect follow(text(sheet), sheet.setup.positions, sheet.lineups.size) == fields_of(sheet)
+  expect follow(text(sheet), sheet.names(), sheet.setup.positions, sheet.lineups.size)
+    == fields_of(sheet)
   expect saved.decode(saved.encode(sheet)) == sheet
 }
 
@@ -64,6 +66,20 @@ test "a child called nobody isn't taken for an open place" {
 }
 
 test instruction_for {
+  "Ann Lee"        => "Ann on for Bo"
+  "Ji On"          => "Ji on for Bo"
+  "Fay (Fei) Chen" => "Fay on for Bo"
+  `Jo "Ace" Lee`   => "Jo on for Bo"
+  "Ann  Lee"       => "Ann on for Bo"
+  "On Ji"          => `"On" on for Bo`
+  "Nobody Else"    => `"Nobody" on for Bo`
+  "Sam(big) Lee"   => `"Sam(big)" on for Bo`
+  `"Ace" Lee`      => `"""Ace""" on for Bo`
+}
+
+fn instruction_for(name: Str) -> Text { first_comes_on([name, "Bo Li"]) }
+
+test instruction_with_namesake {
   "Ann Lee"        => "Ann Lee on for Bo"
   "Ron Ford"       => "Ron Ford on for Bo"
   "D'Arcy-Zoë"     => "D'Arcy-Zoë on for Bo"
@@ -78,9 +94,38 @@ test instruction_for {
   `Jo "Ace" Lee`   => `"Jo ""Ace"" Lee" on for Bo`
 }
 
-fn instruction_for(name: Str) -> Text {
-  sheet = busy_match([name, "Bo"], ["GK", "D"])
-  instruction(sheet, Change { minute: 7, place: 0, on: 0, off: 1 })
+fn instruction_with_namesake(name: Str) -> Text { first_comes_on([name, "Bo Li", namesake(name)]) }
+
+// A child with the same first name, who has the other printed in full.
+fn namesake(name: Str) -> Text { "{name} Jr" }
+
+fn first_comes_on(squad: [Text]) -> Text {
+  sheet = busy_match(squad, ["GK", "D"])
+  instruction(sheet, sheet.short_names(), Change { minute: 7, place: 0, on: 0, off: 1 })
+}
+
+test "two children with the same first name aren't taken for each other" {
+  other = each("Ava Smith", "ava Smith", "Ava", "Ava\u{200b} Smith", "Ava\u{a0}Smith")
+  sheet = busy_match(["Ava Lindqvist", other], ["GK", "D"])
+  check_reads_back(sheet)
+  expect text(sheet).contains("Kick-off\n  GK  Ava Lindqvist\n")
+}
+
+test "the card is the same as for a squad that was entered by first names alone" {
+  var full = with_surnames(halves()), short = halves()
+  planner.fill(edit full, copy full.lineups)
+  planner.fill(edit short, copy short.lineups)
+  expect text(full) == text(short)
+  expect text(full).contains(
+    "Minute 10, during period 1\n  CM  Hana on for Eli\n  RM  Ivo on for Fay\n  ST  Jo on for Gus\n"
+  )
+  expect text(full).contains("start of period 2\n  GK  Eli on for Ava (to LM)\n")
+  expect text(full).contains("\n  LM  Ava (from GK) for Dev\n")
+}
+
+test "a position isn't shortened" {
+  expect text(busy_match(["Ann Lee", "Bo Li"], ["GK", "Left back"]))
+    .contains("  GK         Bo (from Left back) for Ann (to Left back)\n")
 }
 
 // Everything that means something on the card, and an ordinary name.
@@ -105,7 +150,9 @@ test "the card can be followed with any name of up to three pieces, for a child 
     for second in endings {
       for third in endings {
         name = first + second + third
-        if not name.is_blank() { check_reads_back(busy_match([name, "Cy"], [name, "D"])) }
+        if name.is_blank() { continue }
+        check_reads_back(busy_match([name, "Cy"], [name, "D"]))
+        check_reads_back(busy_match([name, namesake(name)], [name, "D"]))
       }
     }
   }
@@ -113,4 +160,5 @@ test "the card can be followed with any name of up to three pieces, for a child 
 
 test "the card can be followed with any names that are accepted" (a: Text, b: Text, c: Text) {
   check_reads_back(busy_match([a, b], [c, "GK"]) catch _ { return })
+  check_reads_back(busy_match([a, "{a} {b}"], [c, "GK"]) catch _ { return })
 }

@@ -4,7 +4,7 @@ import server/scenarios {
   HostProcess, becomes_true, main_host, read_file, read_file_bytes, remove_file, run_command,
   start_command, write_file,
 }
-import ./samples { periods, team }
+import ./samples { filled, periods, team, tigers, with_surnames }
 
 fn screen(program: HostProcess) -> Text {
   var pane = tui.Pane.new(80, 24, 0)
@@ -69,6 +69,19 @@ test "a card that's out of date is written again at the start" with scenarios {
     write_file("team/card.txt", "last week's")
     press(open_team(), "", "Ann")
     expect read_file("team/card.txt") == card.text(on_disk())
+  })
+}
+
+test "a team that was saved with full names gets a card of first names, and keeps its sheet"
+    with scenarios {
+  with_team(() => {
+    sheet = with_surnames(filled(tigers(), ["Ava Hana", "Eli Hana"]))
+    write_file("team/sheet.json", saved.encode(sheet))
+    write_file("team/card.txt", "  GK  Eli van der Berg on for Ava Lindqvist\n")
+    program = open_team()
+    press(program, "", "Ava Lindqvist")
+    expect quit(program) == 0 and read_file("team/sheet.json") == saved.encode(sheet)
+    expect read_file("team/card.txt") is some(text) and text.contains("  GK  Eli on for Ava\n")
   })
 }
 

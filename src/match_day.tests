@@ -101,13 +101,16 @@ test "the rules hold after each step of any match day" (
 ) {
   set_time_limit(120s)
   var sheet = team(5, "GK L R", turns)
-  for child, name in ["nobody", "Ann on", "Al for Cy"] { sheet.rename(child, name) }
+  for child, name in ["nobody else", "Ann on", "Al for Cy", "Ann Lee", "Al"] {
+    sheet.rename(child, name)
+  }
+
   if starts_filled { apply(edit sheet, :fill) }
   for step in steps {
     before = copy sheet
     apply(edit sheet, step) catch _ { expect sheet == before }
 
-    expect follow(card.text(sheet), sheet.setup.positions, 40) == fields_of(sheet)
+    expect follow(card.text(sheet), sheet.names(), sheet.setup.positions, 40) == fields_of(sheet)
     expect saved.decode(saved.encode(sheet)) == sheet
     for child in 0..sheet.squad.size {
       below = F64(tally.seconds_below_share(sheet, child)) / 60.0

@@ -33,7 +33,35 @@ pub fn check_looks_new(typed: Str, others: [Text]) {
   if others.any(other => visible_key(other) == key) { fail Refusal.name_taken(unicode.trim(typed)) }
 }
 
+// What each child goes by on the card and in the grid. That's their first name, unless it could be
+// taken for another child's. Then it's their full name, or the card couldn't be followed.
+pub fn shortened(full_names: [Text]) -> List<Text> {
+  keys = full_names.map(name => visible_key(first_name(name)))
+  List.filled_by(full_names.size, child => {
+    is_shared = keys.count(key => key == keys[child]) > 1
+    if is_shared { copy full_names[child] } else { first_name(full_names[child]) }
+  })
+}
+
+// A pasted name may begin with a word that can't be seen, and one from a file may have no other.
+fn first_name(name: Str) -> Text {
+  unicode.words(name).first_where(word => not visible_key(word).is_empty()) else name
+}
+
 expect checked(" Ann Lee ", ["Ann"]) == "Ann Lee"
 expect checked("ZOË", ["Zoë"]) fails :name_taken("ZOË")
 expect checked("  ", []) fails :bad_name
 expect checked("Ann\nBo", []) fails :bad_name
+
+test shortened {
+  []                                  => []
+  ["Jo", "Eli van der Berg"]          => ["Jo", "Eli"]
+  ["Mary Ann Baker", "Mary-Ann Cole"] => ["Mary", "Mary-Ann"]
+  ["Al\u{a0}Lee", "Bo\u{3000}Li"]     => ["Al", "Bo"]
+  ["\u{200b} Al Lee", "\u{200b}"]     => ["Al", "\u{200b}"]
+  ["Al Lee", "Bo Lee", "Al Li"]       => ["Al Lee", "Bo", "Al Li"]
+  ["Al", "Al Lee", "Ali Lee"]         => ["Al", "Al Lee", "Ali"]
+  ["Zoë Lee", "ZOE\u{308} Li"]        => ["Zoë Lee", "ZOE\u{308} Li"]
+  ["Al Lee", "Al\u{200b} Li"]         => ["Al Lee", "Al\u{200b} Li"]
+  ["Al Lee", "\u{200b} Al"]           => ["Al Lee", "\u{200b} Al"]
+}

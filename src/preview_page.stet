@@ -28,8 +28,10 @@ fn changes_now(preview: Preview) -> Text {
   sheet = preview.revised
   now = card.changes(sheet).filter(change => change.minute == preview.repair.minute)
   if now.is_empty() { return "No change on the field right now." }
+  short_names = sheet.short_names()
   calls = now.map(change => {
-    "{card.spelled(sheet.setup.positions[change.place])} {card.instruction(sheet, change)}"
+    position = card.spelled(sheet.setup.positions[change.place])
+    "{position} {card.instruction(sheet, short_names, change)}"
   })
 
   "Right now: " + calls.join("; ")

@@ -29,6 +29,17 @@ pub fn halves(minutes: Int = 20, turns: Int = 2, others: Str = "") -> Sheet {
   sheet
 }
 
+const surnames: List<Text> = [
+  "Lindqvist", "Okafor", "Papadopoulos", "Ramaswamy", "van der Berg", "Chen", "O'Neill",
+  "Kowalczyk-Smith", "Petrov", "Baker",
+]
+
+// Names the owner's squad as the association lists them.
+pub fn with_surnames(take sheet: Sheet) -> Sheet {
+  for child, surname in surnames { sheet.rename(child, "{sheet.squad[child].name} {surname}") }
+  sheet
+}
+
 // Fills a column from each line of names, in which "-" leaves a place open.
 pub fn filled(take sheet: Sheet, lines: [Str]) -> Sheet {
   columns = sheet.columns()

@@ -322,6 +322,8 @@ pub fn Sheet.children(self) -> List<Child> { List.filled_by(@squad.size, child =
 
 pub fn Sheet.names(self) -> List<Text> { @squad.map(player => player.name) }
 
+pub fn Sheet.short_names(self) -> List<Text> { names.shortened(@names()) }
+
 pub fn Sheet.names_except(self, child: Child) -> List<Text> {
   var others = @names()
   others.remove(child)

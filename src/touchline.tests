@@ -1,9 +1,21 @@
 // Does what the printed card says, as a helper on the touchline would. The helper has only the card
-// and the names of the positions, and calls none of the code that wrote it.
+// and the full names of the children and the positions, and calls none of the code that wrote it.
+import unicode
 import ./sheet { Sheet }
 
-// The name of the child in each position.
+// The full name of the child in each position.
 pub type Field = List<Text?>
+
+// What a person sees on paper, where every kind of space looks the same.
+pub fn printed(text: Str) -> Text {
+  var seen = ""
+  for char in text.chars {
+    if unicode.is_default_ignorable(char) { continue }
+    seen.push_char(if char.is_space() and char != '\n' { ' ' } else { char })
+  }
+
+  seen
+}
 
 // What's left to read of a line.
 type Line { rest: Text }
@@ -43,6 +55,16 @@ fn Line.place(edit self, positions: [Text]) -> Size {
   positions.find(position) else panic("there's no position {position}")
 }
 
+// Anything but a full name has to be a first name that only one child would answer to.
+fn Line.child(edit self, squad: [Text]) -> Text {
+  said = @name()
+  if squad.has(said) { return said }
+  heard = unicode.name_key(printed(said))
+  answering = squad.filter(name => unicode.name_key(printed(name).words().first() else "") == heard)
+  [child] = answering else panic("{answering} answer to {said}")
+  child
+}
+
 // Reads a note such as " (from GK)", if there is one.
 fn Line.note(edit self, opening: Str, positions: [Text]) -> Size? {
   if not @skip(opening) { return none }
@@ -53,16 +75,16 @@ fn Line.note(edit self, opening: Str, positions: [Text]) -> Size? {
 
 data Instruction { place: Size, on: Text?, from: Size?, off: Text?, to: Size? }
 
-fn read(text: Str, positions: [Text], is_kick_off: Bool) -> Instruction {
+fn read(text: Str, squad: [Text], positions: [Text], is_kick_off: Bool) -> Instruction {
   var line = Line { rest: text.trim_start() }
   place = line.place(positions)
   while line.skip(" ") {}
 
-  on: Text? = if line.skip_word("nobody") { none } else { line.name() }
+  on: Text? = if line.skip_word("nobody") { none } else { line.child(squad) }
   from = line.note(" (from ", positions)
   expect line.skip_word(" on") == (on is not none and from is none and not is_kick_off)
 
-  off: Text? = if line.skip(" for ") { line.name() } else { none }
+  off: Text? = if line.skip(" for ") { line.child(squad) } else { none }
   to = line.note(" (to ", positions)
   expect line.rest == ""
   Instruction { place, on, from, off, to }
@@ -70,7 +92,7 @@ fn read(text: Str, positions: [Text], is_kick_off: Bool) -> Instruction {
 
 // Returns each minute's field. It also checks each child's way on to the field, off it or across
 // it.
-pub fn follow(card: Str, positions: [Text], length: Size) -> List<Field> {
+pub fn follow(card: Str, squad: [Text], positions: [Text], length: Size) -> List<Field> {
   var field: Field = List.filled<Text?>(positions.size, none), minutes = List<Field>()
   for section in card.split_text("\n\n").list()[1..] {
     lines = section.lines()
@@ -80,7 +102,7 @@ pub fn follow(card: Str, positions: [Text], length: Size) -> List<Field> {
       minutes.grow_to(due, field)
     }
 
-    instructions = lines[1..].map(line => read(line, positions, minutes.is_empty()))
+    instructions = lines[1..].map(line => read(line, squad, positions, minutes.is_empty()))
     at_whistle = copy field
     for said in instructions { field[said.place] = said.on }
     for said in instructions {

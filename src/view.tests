@@ -3,7 +3,7 @@ import extra/tui
 import ./card
 import ./planner
 import ./referee
-import ./samples { filled, halves, keepers, names_at, team, tigers }
+import ./samples { filled, halves, keepers, names_at, team, tigers, with_surnames }
 import ./setup { Setup }
 import ./sheet { Player }
 import ./touchline { fields_of }
@@ -597,6 +597,30 @@ test "with one turn, a keeper who would have stayed anyway changes nobody's posi
   var screen = Screen(halves(turns: 1))
   _ = screen.press("fl{down}10\rrr\r")
   expect names_at(screen.app.sheet, 10) == "Ava Ivo Cleo Dev Eli Hana Jo"
+}
+
+// The owner's squad under their full names, on a grid that has just been filled.
+fn full_names_filled() -> Screen {
+  var screen = Screen(with_surnames(halves()))
+  _ = screen.press("f")
+  screen
+}
+
+// The keys that rename the child in this row of the squad page, and stay on that page.
+fn rename(row: Size, name: Str) -> Text { "s{up.repeat(9)}{down.repeat(row)}r{erase}{name}\r" }
+
+test "the card follows a rename and an undo" {
+  var screen = full_names_filled()
+  expect screen.press(rename(9, "Mary-Ann Baker") + "{escape}c").contains("ST Mary-Ann on for Gus")
+  expect screen.press(escape + rename(9, "Mary Ann Baker") + "{escape}c")
+    .contains("ST Mary on for Gus")
+  expect screen.press("uu").contains("ST Jo on for Gus")
+}
+
+test "the part of a name that the card leaves out doesn't put it in quotes" {
+  var screen = full_names_filled()
+  expect screen.press(rename(5, "Fay (Fei) Chen")).contains("Fay (Fei) Chen yes even")
+  expect screen.press("{escape}c").contains("RM Ivo on for Fay ┃\n")
 }
 
 // Digits and Enter are listed more than once, so that dialogs are often answered.
