@@ -37,6 +37,11 @@ For rolling substitutions, set "Turns each" in the match setup, from 1 up to the
 
 The keeper stays for the period. Inside a period, an open goal goes to whoever kept it in the minute before, if she's there and willing, however far below their share the others are. That includes a child who took over from a hurt keeper. If she's down for an outfield place, a repair moves her into goal and fills her place, but `f` moves nobody, and picks another keeper. You can change the keeper by hand in any column.
 
+## First names
+Enter full names. The card, the cells of the grid and a preview's "Right now" line go by first names, and everything else has the full name. A first name is what comes before the first space, so a name of one word stays whole. "Mary Ann Baker" is Mary, so type "Mary-Ann Baker" if you want both.
+
+Children who have the same first name are shown in full in those places too, so that the card can't send on the wrong one. To shorten them, rename one, as in "Ava-L Lindqvist".
+
 ## What's proved
 **The grid**
 - No child holds two positions at once, a child who is away is never on the field, and no two children have exactly the same name. That holds for every sheet, even one from an edited file.
@@ -77,6 +82,7 @@ The proofs are about calls that return. Indexes and sums that aren't proved safe
 - Every way to cut a period of up to an hour has the right number of turns, as equal as possible and with the longer ones first.
 - Random match days with up to four turns, and pairs of repairs in a short match, are judged by a plain referee (src/referee.tests). It checks every pick against unrounded shares, that the next to leave wins a tie among children with no minutes, which repairs are refused, and the keeper's move.
 - The printed card is followed by a strict reader (src/touchline.tests), on those match days and with names built from the card's own words, such as "nobody" and "Al for Cy". The saved file is read back each time.
+- That reader has the squad list, and only takes a first name that one child would answer to. Examples cover where a first name ends, which ones count as the same, and which screens show them.
 - Typed names with odd spaces and unseen characters are checked as they look on paper. Letters of different alphabets that look alike aren't caught.
 - Random keys check that the grid on a preview's screen is the one that Enter accepts, and that the played minutes stay as they are.
 - On random squads, the screen warns of exactly the children who get less than half of their share.

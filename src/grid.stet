@@ -17,7 +17,7 @@ pub fn width(sheet: Sheet) -> Size {
 fn label_width(sheet: Sheet) -> Size { widest(sheet.setup.positions) + gap }
 
 fn column_width(sheet: Sheet) -> Size {
-  widest(sheet.columns().map(column => heading(sheet, column)) + sheet.names()) + gap
+  widest(sheet.columns().map(column => heading(sheet, column)) + sheet.short_names()) + gap
 }
 
 fn heading(sheet: Sheet, column: Column) -> Text {
@@ -31,6 +31,7 @@ fn heading(sheet: Sheet, column: Column) -> Text {
 pub fn draw(edit frame: Frame, sheet: Sheet, cursor: Cursor, was: [Lineup]) {
   columns = sheet.columns()
   positions = sheet.setup.positions
+  short_names = sheet.short_names()
   left = label_width(sheet)
   step = column_width(sheet)
 
@@ -47,7 +48,7 @@ pub fn draw(edit frame: Frame, sheet: Sheet, cursor: Cursor, was: [Lineup]) {
     frame.put(x, 0, heading(sheet, columns[index]), paint.heading)
     for place in top..bottom {
       holder = sheet.lineups[columns[index].from].places[place]
-      name: Str = if holder is some(child) { sheet.squad[child].name } else { "·" }
+      name: Str = if holder is some(child) { short_names[child] } else { "·" }
       is_changed = not was.is_empty()
         and was[columns[index].from..columns[index].to].any(
           lineup => lineup.places[place] != holder

@@ -609,6 +609,45 @@ fn full_names_filled() -> Screen {
 // The keys that rename the child in this row of the squad page, and stay on that page.
 fn rename(row: Size, name: Str) -> Text { "s{up.repeat(9)}{down.repeat(row)}r{erase}{name}\r" }
 
+test "first names leave room for the whole match, and the figures have full names" {
+  var screen = full_names_filled()
+  expect screen.press("").contains("\nEli van der Berg CM 30 20 ")
+  expect screen.frame().text().lines()[1..3].map(line => line.trim_end())
+    == ["     P1 0-10   10-20     P2 20-30  30-40", " GK  Ava       Ava       Eli       Eli"]
+}
+
+test "a preview has first names in its grid and its calls, and the full name in its heading" {
+  var screen = full_names_filled()
+  text = screen.press("l5\r")
+  expect text.contains("\nPreview: Ava Lindqvist leaves at minute 5")
+  expect text.contains("\nP1 0-5 5-10 10-20 P2 20-30 30-40\nGK Ava Ivo Ivo Eli Eli\n")
+  expect text.contains("\nRight now: GK Ivo on for Ava\nenter accept")
+}
+
+test "the lists to pick from and the messages have full names" {
+  var screen = full_names_filled()
+  text = screen.press("\r")
+  expect text.contains("Ivo Petrov bench") and text.contains("Jo Baker bench")
+  expect screen.press("{escape}a").contains("│ Hana Kowalczyk-Smith ")
+  expect screen.press("0\r").contains("Ava Lindqvist is already here.")
+}
+
+test "two children with the same first name are shown in full, until one is renamed" {
+  var screen = full_names_filled()
+  _ = screen.press(rename(8, "Ava Petrov") + escape)
+  text = screen.press("l5\r")
+  expect text.contains("\nGK Ava Lindqvist Ava Petrov Ava Petrov Eli\n")
+  expect text.contains("Right now: GK Ava Petrov on for Ava Lindqvist")
+  expect screen.press("{escape}c").contains("RM Ava Petrov on for Fay")
+  expect screen.press(escape + rename(8, "Ava-P Petrov") + escape).contains("GK Ava Ava Eli Eli\n")
+  expect screen.press("u").contains("GK Ava Lindqvist Ava Lindqvist Eli Eli\n")
+}
+
+test "a child who isn't in this match isn't taken for one who has her first name" {
+  var screen = full_names_filled()
+  expect screen.press("saEli Cohen\rn\r{escape}").contains("GK Ava Ava Eli van der Berg ")
+}
+
 test "the card follows a rename and an undo" {
   var screen = full_names_filled()
   expect screen.press(rename(9, "Mary-Ann Baker") + "{escape}c").contains("ST Mary-Ann on for Gus")
