@@ -75,6 +75,7 @@ Children who have the same first name are shown in full in those places too, so 
 
 **The card**
 - Following the card's list of changes gives exactly the grid, in every minute, and each change takes off the child who is really in that place. Putting the list into words is only tested.
+- A child's name is cut to their first name exactly when no other child in the squad has the same one, and is otherwise left whole. Where a first name ends, which ones count as the same, and where they're shown are only tested.
 
 The proofs are about calls that return. Indexes and sums that aren't proved safe are checked as the program runs. The proofs take it from the code that the goal is the position called GK, and that a period is cut into the right turns, which are only tested.
 
@@ -82,7 +83,7 @@ The proofs are about calls that return. Indexes and sums that aren't proved safe
 - Every way to cut a period of up to an hour has the right number of turns, as equal as possible and with the longer ones first.
 - Random match days with up to four turns, and pairs of repairs in a short match, are judged by a plain referee (src/referee.tests). It checks every pick against unrounded shares, that the next to leave wins a tie among children with no minutes, which repairs are refused, and the keeper's move.
 - The printed card is followed by a strict reader (src/touchline.tests), on those match days and with names built from the card's own words, such as "nobody" and "Al for Cy". The saved file is read back each time.
-- That reader has the squad list, and only takes a first name that one child would answer to. Examples cover where a first name ends, which ones count as the same, and which screens show them.
+- That reader has the squad list, and only takes a first name that one child would answer to. In squads typed with odd spaces, case and unseen characters, no two children may go by names that look alike.
 - Typed names with odd spaces and unseen characters are checked as they look on paper. Letters of different alphabets that look alike aren't caught.
 - Random keys check that the grid on a preview's screen is the one that Enter accepts, and that the played minutes stay as they are.
 - On random squads, the screen warns of exactly the children who get less than half of their share.

@@ -36,6 +36,15 @@ pub fn check_looks_new(typed: Str, others: [Text]) {
 // What each child goes by on the card and in the grid. That's their first name, unless it could be
 // taken for another child's. Then it's their full name, or the card couldn't be followed.
 pub fn shortened(full_names: [Text]) -> List<Text> {
+  claim result.size == full_names.size
+  claim every child, name in full_names {
+    has_namesake = any other in 0..full_names.size {
+      other != child and visible_key(first_name(full_names[other])) == visible_key(first_name(name))
+    }
+
+    result[child] == if has_namesake { name } else { first_name(name) }
+  }
+
   keys = full_names.map(name => visible_key(first_name(name)))
   List.filled_by(full_names.size, child => {
     is_shared = keys.count(key => key == keys[child]) > 1
