@@ -4,6 +4,7 @@ import fcntl
 import json
 import os
 import pty
+import re
 import struct
 import subprocess
 import termios
@@ -11,7 +12,10 @@ import time
 
 MINUTES = 24 * 60
 positions = ["GK"] + [f"P{number}" for number in range(10)]
-names = [f"Child{number}" for number in range(25)]
+# The card has first names, except for the two children who share one.
+full_names = {f"Child{number}": f"Child{number} van der Berg" for number in range(23)}
+full_names |= {name: name for name in ["Ava Lindqvist", "Ava Petrov"]}
+names = list(full_names.values())
 
 os.mkdir("team")
 with open("team/sheet.json", "w") as file:
@@ -66,7 +70,8 @@ def follow_card():
             if line.startswith("Minute"):
                 grid += [[field[position] for position in positions]] * (int(words[1]) - len(grid))
             elif line.startswith(" "):
-                field[words[0]] = words[1]
+                incoming = re.split(r" on for | \(from ", " ".join(words[1:]))[0]
+                field[words[0]] = full_names[incoming]
     return grid + [[field[position] for position in positions]] * (MINUTES - len(grid))
 
 
@@ -89,6 +94,7 @@ with open("team/sheet.json") as file:
 with open("team/sheet-found-1.json", "rb") as file:
     assert file.read() == backup
 assert not os.path.exists("team/sheet-found-2.json")
+full_names["Kai"] = "Kai"
 
 # On an empty grid, the last child of the old squad is to leave after one minute, and so starts.
 early = press(b"t0\rXl" + b"\x1b[B" * 24 + b"1\r\rf")
