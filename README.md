@@ -48,30 +48,30 @@ Children who have the same first name are shown in full in those places too, so 
 
 **Shares**
 - A share is an equal part of the filled places in each minute that the child is there for, rounded down to the millisecond in each minute, and then to the nearest second. Children who are there for the same minutes have the same share, and it's never more than their time there.
-- When next week starts, each child carries what they came with, plus their share, less the minutes that they played. The squad's total moves by at most two seconds a child, from rounding. Next week is only refused if a figure is too large to keep.
+- When next week starts, each child carries what they came with, plus their share, less their minutes on the grid. The whole grid counts, wherever the clock stands. The squad's total moves by at most two seconds a child, from rounding. Next week is only refused if a figure is too large to keep.
 
-**Picking**
-- In every column that a fill or a repair fills, no eligible child left on the bench is further below their share than one who got an open place. That's by the figures as they stand when the earlier columns are filled and the later ones aren't yet, with a shortfall counted for the shortest turn at most. A tie goes to a child with fewer minutes. The other tie breaks, and who stands where, are only tested.
+**Picking.** These cover a fill (`f`) and a repair. By hand, the coach may pick anyone who is there.
+- In every column that a fill or a repair fills, no eligible child left on the bench is further below their share than one who got an open place. Each column goes by the figures just before it's filled, from left to right, and a shortfall counts for the shortest turn at most. A tie goes to a child with fewer minutes. The other tie breaks, and who stands where, are only tested.
 - Inside a period, an open goal goes to whoever kept it in the minute before, if she's there and willing, and nobody else is eligible for it. That holds in every repair that fills places, and in every fill unless she's down for an outfield place.
 - When everyone is there throughout, filling an empty grid from kick-off or a break leaves no child more than one period ahead of another, whatever they're owed. The exceptions are a keeper, in a squad where not everyone keeps goal, and a child who goes in goal when the turns are unequal. If the clock has been set inside a period, this doesn't hold, and part of a period can come on top.
 - The same fill from kick-off or a break leaves no child who stays out of goal more than the longest turn ahead of another. If the turns are unequal and anyone is owed minutes, the lead is still under two such turns.
-- Filling moves nobody who was already placed, and puts no unwilling child in goal. After a fill, or a repair that fills its gaps, no place in the rest of the match is open while an eligible child is on the bench.
+- A fill moves nobody who was already placed. Neither a fill nor a repair puts an unwilling child in goal. After a fill, or a repair that fills its gaps, no place in the rest of the match is open while an eligible child is on the bench.
 
 **Repairs**
-- A repair changes nobody's position in any minute before it, and can't be dated before the match clock. The child who left doesn't play in the rest of the revised grid, and nobody else comes or goes. An arrival never cancels a later departure, though an earlier departure replaces one.
-- It doesn't change who was there before it either, with one exception. A child who arrives while the sheet has them there, and who hasn't played, is marked away until then. No other child loses any of the share that they've earned.
-- It opens only the places of the child who left, and those that the chosen way of revising plans afresh. The one other move is of a keeper from the outfield into an open goal. Unless she's carrying on, when that happens and which keeper moves are only tested.
-- It moves the clock to its minute, unless the grid is empty both before and after. Then the clock stays where it was.
+- A repair changes nobody's position in any minute before it, and can't be dated before the match clock. The child who left doesn't play in the rest of the revised grid, and no other child is marked as there or away. An arrival never cancels a later departure, but marking the child away before then replaces it.
+- A repair doesn't change who was there before its minute, with one exception. A child who arrives while the sheet has them there, and who hasn't played, is marked away until then. No other child loses any of the share that they've earned.
+- A repair keeps the rest of the plan, apart from the places of the child who left and any part that the coach chose to plan afresh. It may also move a keeper from the outfield into an open goal. That the last keeper is moved to carry on is proved, as above. When any other keeper is moved, and which one, is only tested.
+- A repair moves the clock to its minute, unless the grid is empty both before and after. Then the clock stays where it was.
 - From the clock on, a child who is there can always leave, and one who is away can always arrive. The other reasons to refuse or allow a repair are only tested.
 
 **The coach's actions.** These cover every action in src/app.stet, and any that's added. Which key runs which action, and what's drawn, are only tested.
 - A preview is always its repair of the sheet as it stands. Making, revising or canceling one leaves the sheet alone, and accepting it gives exactly the previewed sheet.
 - Only undo and next week change who played where before the clock. Who was there can also change by the late arrival above, or by deleting a child who hasn't played.
-- A child's arrivals and departures are only changed by a repair, undo or next week.
+- A child's arrivals and departures are only changed by a repair, undo or next week, with one gap. A setup that shortens the match drops any that no longer fall inside it, with no warning, and lengthening it again doesn't bring them back.
 - With anyone on the grid, a child is only added by the answer to whether they're in this match, or by undo. Adding one who isn't changes no other child's places, attendance, minutes, share, Short or what they carry into next week, and earns the new child nothing.
-- A new setup never hands a position to a different child.
+- A new setup may empty the grid, but never hands a position that keeps its name to a different child.
 - Apart from undo and next week, the clock only goes back when she sets it, and what a child is owed only changes when she enters it.
-- Every other action that changes the sheet keeps the one before it, and undo brings that one back.
+- Until the program ends, undo can take back every change to the sheet, including next week. An undo itself can't be taken back.
 
 **The card**
 - Following the card's list of changes gives exactly the grid, in every minute, and each change takes off the child who is really in that place. Putting the list into words is only tested.
