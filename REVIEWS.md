@@ -31,3 +31,30 @@ These follow the written rules, or are gaps that README.md or NOTES.md names, bu
 - Eleven a side with 18 children in 80 by 24, windows from 1 by 1 to 200 by 60, a card whose lines wrap, and the grid's keys pressed inside dialogs.
 - A sheet.json that was empty, cut short, doubled, or had an unknown or repeated field, or a link out of the folder. Each was refused and left alone. A second window through a linked folder was refused, and removing the folder while it was in use was reported.
 - The longest match, by test/largest.py, where a fill or a repair took about two seconds.
+
+## 2027-01-07, a second review, of b38bf0c
+This looked where the first didn't, and saw one more bug in the built program, a small one. The code hasn't changed, so the two above still stand. Cases start from the same empty grid and ten children.
+
+### The bug
+**The list of who arrives calls a child away who is there, and offers them as the one arriving.**
+- Input: fill, enter that Ivo leaves at 30, and set the clock back to 0, as NOTES.md says to do after a departure that's entered in advance. Enter that Jo leaves at 0. When she turns up, press `a`, `5`, Enter, Enter.
+- Right answer: only Jo is marked "(away)", and she's the one offered. Ivo is there until minute 30, and the figures have him on the bench.
+- What it did: the list started on "Ivo Petrov (away)". He was recorded as away for the first five minutes, and Jo stayed away for the whole match, with no minutes and no warning. The preview does name Ivo, so a coach who reads it can cancel.
+- Enter the same two departures before filling, and Ivo is "(away)" while he's in goal. The same keys are then refused, with the advice "First have Ivo Petrov leave at minute 0".
+
+### For the owner to decide
+These follow the written rules, but each could hurt a user.
+1. **Should a new plan keep the coach's own keepers when no willing one is there?** Let only Ava keep goal, and enter that she and Jo leave at 0. Pick a keeper by hand for each period, fill, and have Jo arrive at 5. The plan that's offered leaves the goal empty from minute 10 to the end, and the card has "GK  nobody for Ben (to ST)". The only warning is "3 open places".
+2. **Should the child who is owed most be repaid first?** Take 15 children, only the first of whom keeps goal, in two periods of 25 minutes with three turns, and fill each week. After 20 weeks, two outfield children have had 377 minutes and two others 457. In week 20, one who is owed 84 minutes gets 18, and one who is owed 11 gets 25.
+3. **Should the goal be passed around from week to week?** With 14 children who all keep goal, in two periods of 20 minutes, the same two kept it for 20 weeks. Neither ever played in the outfield.
+4. **Should entering an arrival twice be refused before the match, too?** Enter that Ava leaves at 10 and arrives at 20, and then enter the arrival again. She's now away from minute 0, with no message, and a fill gives her 10 minutes instead of 20.
+5. **Should `y` say when a new child's share begins?** Fill, enter in advance that Ava leaves at 30, and add Kai as being in this match. He's away until minute 30, even once the clock is set back, and a new fill gives him nothing. The screen warns of that. With the clock at 40, `y` gives him no share at all, though README.md says that it gives one.
+6. **Should an unwilling child in goal be pointed out?** Let only Ava keep goal, fill, and pick her for LB. Ben is traded into goal, and "not a keeper" is never shown. Turning off "Keeps goal" for a child who is already planned there shows nothing either.
+7. **Should a long name push Short off the screen?** With "Maria Fernanda Rodriguez Lopez" in the squad, a preview in 80 columns shows "…" for every child's Short.
+
+### What was tried, and held
+- 160 random sessions of 25 actions each, in a terminal, with picks by hand, all four ways of revising, the clock set back, renames, deletions and next week. At the end of each, every child's six figures on the screen agreed with a separate sum from sheet.json, the card on the screen matched card.txt, and undoing everything gave the first sheet back.
+- 224 seasons of 20 weeks, with 8 to 15 children, seven setups, and one, two, three or all of them keeping goal. Where all keep it, no two children's totals ended more than 20 minutes apart.
+- Five signals during a preview, a closed terminal, Ctrl-C straight after a change, and no terminal at all. Nothing was lost, and no preview was saved.
+- The whole folder replaced while in use, odd folder names, and a sheet.json that's private or links inside the folder. If card.txt is a folder or links outside, the sheet is still saved, though the exit code is 1 and the message says that it can't be.
+- Persian, Hindi, Thai and emoji names, a name of 3,000 letters, text pasted on the grid, and scrolling the lists of a squad of 24.
