@@ -1,10 +1,7 @@
 # Notes
 
 ## Open questions about the spec
-- What should the card call two children who have the same first name? The ticket on first names
-  doesn't say, and "Ava on for Ava" can't be followed, which breaks rule 5. So those children keep
-  their full names, on the card, in the grid and in "Right now". That keeps the columns wide for
-  such a squad. Would something shorter do, such as "Ava L"?
+None.
 
 ## Rules that must always hold
 1. No child holds two positions at once.
@@ -97,6 +94,7 @@
   also refused if it differs only in spacing or in characters that can't be seen.
 - Any kind of space ends a first name, even a no-break one. A word with nothing that can be seen
   isn't a first name, so the next is taken.
+- Children who share a first name keep their full names, with no initials.
 - Two first names are the same if they differ only in case or in characters that can't be seen. The
   whole squad counts, even a child who is away, since she may still arrive.
 - The grid's columns are all as wide as the longest heading, or the longest name that anyone in the

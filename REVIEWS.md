@@ -1,5 +1,7 @@
 # Reviews
 
+The owner has answered the questions in both reviews of 2027-01-07. The second review's questions 1 and 4 are faults, and the others are settled as the program stands.
+
 ## 2027-01-07, of e53ad1e
 Two bugs were seen in the built program. Unless a case says otherwise, it starts from an empty grid of seven a side in four periods of ten minutes, with ten children who all keep goal and are owed nothing: Ava Lindqvist, Ben Okafor, Cleo Papadopoulos, Dev Ramaswamy, Eli van der Berg, Fay Chen, Gus O'Neill, Hana Kowalczyk-Smith, Ivo Petrov and Jo Baker.
 
