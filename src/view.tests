@@ -331,6 +331,63 @@ test "a child who has to leave early isn't picked after that under a new shape" 
   expect not screen.app.sheet.lineups[20..].any(lineup => lineup.is_here[0])
 }
 
+// The keys that enter a departure or an arrival of the child in this row, and accept it.
+fn leaves(row: Size, minute: Int) -> Text { "l{up.repeat(9)}{down.repeat(row)}{minute}\r\r" }
+
+fn arrives(row: Size, minute: Int) -> Text { "a{up.repeat(9)}{down.repeat(row)}{minute}\r\r" }
+
+fn minutes_there(sheet: Sheet, child: Size) -> List<Int> {
+  List
+    .filled_by(sheet.lineups.size, minute => Int(minute))
+    .filter(minute => sheet.lineups[minute].is_here[child])
+}
+
+// The minutes from `from` up to `to`.
+fn span(from: Size, to: Size) -> List<Int> { List.filled_by(to - from, index => from + index) }
+
+test "a setup that would forget a departure asks first, and n or Esc goes back to the form" {
+  var screen = Screen(tigers())
+  _ = screen.press(leaves(0, 30))
+  before = copy screen.app.sheet
+  text = screen.press("m{erase}2\r")
+  expect text.contains("Ava leaves at minute 30") and not text.contains("other")
+  expect screen.press("\rufq").contains("Ava leaves at minute 30")
+  expect screen.press(each("n", escape)).contains("Periods 2 ") and screen.app.sheet == before
+
+  expect screen.press("\t{erase}20\r").contains("2 × 20 min") and screen.app.dialog is none
+  _ = screen.press("f")
+  expect minutes_there(screen.app.sheet, 0) == span(0, 30) and screen.figures("Min")[0] == 30
+}
+
+test "y forgets what falls outside a shorter match, and one undo brings it all back" {
+  var screen = Screen(tigers())
+  _ = screen.press(leaves(9, 0) + arrives(9, 20) + leaves(0, 30))
+  before = copy screen.app.sheet
+  text = screen.press("m{erase}2\r")
+  expect text.contains("Jo arrives at minute 20") and text.contains("1 other ")
+  expect screen.press("y").contains("2 × 10 min") and screen.app.dialog is none
+  expect minutes_there(screen.app.sheet, 9) == []
+  expect minutes_there(screen.app.sheet, 0) == span(0, 20)
+  expect screen.press("u").contains("4 × 10 min") and screen.app.sheet == before
+
+  expect screen.press("m{erase}5\t{erase}7\r").contains("5 × 7 min") and screen.app.dialog is none
+  expect minutes_there(screen.app.sheet, 9) == span(20, 35)
+  expect minutes_there(screen.app.sheet, 0) == span(0, 30)
+}
+
+test "a shorter setup that's refused anyway asks nothing" {
+  var screen = Screen(tigers())
+  (clock, fields, reason) = each(
+    (5, "", "has been played up to minute 5"),
+    (0, "\t\t gk", "already taken"),
+    (0, "\t\t\t1", "from 1 to 10"),
+  )
+  _ = screen.press(leaves(0, 30) + "t{clock}\r")
+  before = copy screen.app.sheet
+  expect screen.press("m{erase}2{fields}\r").contains(reason)
+  expect screen.app.dialog is some(:setup(_)) and screen.app.sheet == before
+}
+
 test "accepting the setup as it stands keeps the grid, even if a file gave a position two words" {
   var sheet = match_day()
   sheet.set_setup(Setup(4, 10, ["GK", each("Left back", "L,B")]))
