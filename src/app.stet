@@ -59,6 +59,7 @@ pub type App {
     preview.revised.played >= @sheet.played
       and preview.revised.keeps_places_before(preview.revised.played, @sheet)
       and preview.revised.squad == @sheet.squad
+      and preview.revised.lineups.size == @sheet.lineups.size
       and if @sheet.has_empty_grid() and preview.revised.has_empty_grid() {
         preview.revised.played == @sheet.played
       }
@@ -78,6 +79,9 @@ pub type App {
   claim every method except [change, undo, start_next_week, remove_player, accept] {
     @sheet.keeps_comings_and_goings(old @sheet)
   }
+
+  // Nor is one cut off by a shorter match.
+  claim every method except [change, undo] { @sheet.outlasts_comings_and_goings(old @sheet) }
 
   // **Nobody joins unasked.** With anyone on the grid, a new child would take from their shares.
   // `add_player` takes the coach's answer.

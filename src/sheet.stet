@@ -184,6 +184,15 @@ pub spec fn Sheet.keeps_comings_and_goings(self, other: Sheet) -> Bool {
   }
 }
 
+// Nobody in `other` leaves or arrives at or after the end of this match.
+pub spec fn Sheet.outlasts_comings_and_goings(self, other: Sheet) -> Bool {
+  every minute in @lineups.size..other.lineups.size {
+    every child in 0..other.squad.size {
+      other.lineups[minute].is_here[child] == other.lineups[minute - 1].is_here[child]
+    }
+  }
+}
+
 pub spec fn Sheet.keeps_carried(self, other: Sheet) -> Bool {
   other.squad.size <= @squad.size and every child in 0..@squad.size {
     @squad[child].carried == if child < other.squad.size { other.squad[child].carried } else { 0 }
