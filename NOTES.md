@@ -6,7 +6,8 @@ None.
 ## Rules that must always hold
 1. No child holds two positions at once.
 2. A child who isn't there is never on the field, and a departure that's entered for later isn't
-   forgotten, except that marking the child away before then replaces it.
+   forgotten, except that marking the child away before then replaces it. A new setup never drops a
+   departure or an arrival unless the coach has agreed to it.
 3. Minutes already played never change during a repair, and only undo and next week change who
    played before the clock. Who was there doesn't change either, except that a late arrival, or
    deleting a child who has only been on the bench, may correct it.
@@ -88,6 +89,10 @@ None.
 - Once the clock has started, the setup can't change and a child who has played can't be deleted.
   Before that, changing the periods, the turns, or the number or order of the positions, empties
   the grid. The children still come and go at the same minutes.
+- If a setup that would otherwise be accepted ends the match at or before a departure or an arrival,
+  the coach is asked first. The question names the earliest, with ties in the order of the squad,
+  and counts the other departures and arrivals, even the same child's. `y` forgets them all. `n` or
+  Esc goes back to the form as it was typed, in the same field.
 - Next week counts the whole grid as played, keeps no copy of it, and expects everyone to be there.
 - Undo goes back as far as the start of the session.
 - Two children, or two positions, can't have names that differ only in case. A name that's typed is

@@ -15,7 +15,7 @@ If sheet.json is replaced while the team is open, by an editor or a backup, the 
 4. If a child is hurt after 17 minutes, press `l`, choose the child, and type `17` and Enter. The preview marks what would change. Enter accepts it, `r` tries another way to revise, and Esc cancels.
 5. `c` shows the card. After the match, `n` carries each child's shortfall into next week. Press it before you delete anyone for that week.
 
-For a late child, enter that they leave at minute 0, and press `a` when they arrive. If they also have to leave early, enter that after their arrival. If you know in advance who comes or goes, enter it before you fill the grid. While the grid is empty, that doesn't move the clock.
+For a late child, enter that they leave at minute 0, and press `a` when they arrive. If they also have to leave early, enter that after their arrival. If you know in advance who comes or goes, enter it before you fill the grid. While the grid is empty, that doesn't move the clock. If a new setup would end the match at or before a departure or an arrival, you're asked whether to forget it.
 
 Among children who are equally far below their share and have no minutes yet, the next to leave goes first. That only breaks a tie. A child who leaves early can still miss out, as when the others are owed more, and then the sheet only warns you.
 
@@ -67,7 +67,7 @@ Children who have the same first name are shown in full in those places too, so 
 **The coach's actions.** These cover every action in src/app.stet, and any that's added. Which key runs which action, and what's drawn, are only tested.
 - A preview is always its repair of the sheet as it stands. Making, revising or canceling one leaves the sheet alone, and accepting it gives exactly the previewed sheet.
 - Only undo and next week change who played where before the clock. Who was there can also change by the late arrival above, or by deleting a child who hasn't played.
-- A child's arrivals and departures are only changed by a repair, undo or next week, with one gap. A setup that shortens the match drops any that no longer fall inside it, with no warning, and lengthening it again doesn't bring them back.
+- A child's arrivals and departures are only changed by a repair, undo, next week, or agreeing to a shorter match when you're asked. Agreeing only drops those that no longer fall inside it. What the question says is only tested.
 - With anyone on the grid, a child is only added by the answer to whether they're in this match, or by undo. Adding one who isn't changes no other child's places, attendance, minutes, share, Short or what they carry into next week, and earns the new child nothing.
 - A new setup may empty the grid, but never hands a position that keeps its name to a different child.
 - Apart from undo and next week, the clock only goes back when she sets it, and what a child is owed only changes when she enters it.

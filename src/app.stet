@@ -1,5 +1,6 @@
 // The state of the interface, and what the coach can do to it. This module knows nothing about the
 // screen or the disk.
+import ./attendance
 import ./lineup { Child }
 import ./names
 import ./planner
@@ -21,7 +22,14 @@ pub type Page = grid | squad | card | preview(Preview)
 // A question that's answered by typing a line.
 pub type Question = new_name | name(Child) | carried(Child) | clock
 
-pub data SetupForm { periods: Text, period_minutes: Text, positions: Text, turns: Text }
+pub data SetupForm {
+  periods: Text,
+  period_minutes: Text,
+  positions: Text,
+  turns: Text,
+  // The row in which Enter was pressed, to come back to after a question.
+  row: Size = 0,
+}
 
 pub type Dialog =
   | question(Question)
@@ -29,6 +37,7 @@ pub type Dialog =
   | pick
   | repair(Event)
   | setup(SetupForm)
+  | shorten(typed: SetupForm, proposed: Setup)
   | next_week
   | help
 
@@ -80,8 +89,10 @@ pub type App {
     @sheet.keeps_comings_and_goings(old @sheet)
   }
 
-  // Nor is one cut off by a shorter match.
-  claim every method except [change, undo] { @sheet.outlasts_comings_and_goings(old @sheet) }
+  // Nor is one cut off by a shorter match, unless the coach agrees to it with `shorten_match`.
+  claim every method except [change, undo, shorten_match] {
+    @sheet.outlasts_comings_and_goings(old @sheet)
+  }
 
   // **Nobody joins unasked.** With anyone on the grid, a new child would take from their shares.
   // `add_player` takes the coach's answer.
@@ -336,22 +347,41 @@ pub fn App.start_setup(edit self) {
   })
 }
 
+// Asks first if the new match would end before someone leaves or arrives.
 pub fn App.apply_setup(edit self, form: SetupForm) {
+  proposed = allowed_setup(@sheet, form) catch refusal {
+    @complaint = refusal.text()
+    return
+  }
+
+  if not attendance.cut_off(@sheet, proposed.length()).is_empty() {
+    @dialog = :shorten(form, proposed)
+  } else if @change(sheet => sheet.set_setup(proposed)) {
+    @close_dialog()
+  }
+}
+
+fn allowed_setup(sheet: Sheet, form: SetupForm) -> Setup {
   // A position from an edited file may hold a space. Splitting it would empty the grid.
-  positions = if form.positions == @sheet.setup.positions.join(" ") {
-    copy @sheet.setup.positions
+  positions = if form.positions == sheet.setup.positions.join(" ") {
+    copy sheet.setup.positions
   } else {
     form.positions.replace(",", " ").words().map(word => copy word)
   }
 
-  is_accepted = @change(sheet => {
-    for place, position in positions { names.check_looks_new(position, positions[..place]) }
-    sheet.set_setup(
-      Setup(number(form.periods), number(form.period_minutes), positions, number(form.turns))
-    )
-  })
+  for place, position in positions { names.check_looks_new(position, positions[..place]) }
+  proposed = Setup(number(form.periods), number(form.period_minutes), positions, number(form.turns))
+  sheet.check_setup(proposed)
+  proposed
+}
 
-  if is_accepted { @close_dialog() }
+pub fn App.shorten_match(edit self) {
+  // It's the setup that the coach was asked about.
+  claim @sheet == old @sheet
+    or (old @dialog is some(:shorten(_, proposed)) and @sheet.setup == proposed)
+
+  some(:shorten(_, proposed)) = copy @dialog else return
+  if @change(sheet => sheet.set_setup(proposed)) { @close_dialog() }
 }
 
 pub fn App.start_next_week(edit self) {

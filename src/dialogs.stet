@@ -1,10 +1,12 @@
 // The boxes that open over a page.
 import extra/term_ui as ui
 import ./app { App, Dialog, Question, SetupForm }
+import ./attendance
 import ./board
 import ./lineup { Child }
 import ./paint
 import ./repair { Event }
+import ./setup { Setup }
 import ./sheet { Sheet }
 import ./tally
 
@@ -15,6 +17,7 @@ pub fn show(edit app: App, dialog: Dialog) {
     :pick => pick(edit app)
     :repair(event) => ask_who_and_when(edit app, event)
     :setup(form) => ask_setup(edit app, form)
+    :shorten(form, proposed) => confirm_shorter_match(edit app, form, proposed)
     :next_week => confirm_next_week(edit app)
     :help => help(edit app)
   }
@@ -122,19 +125,22 @@ fn ask_who_and_when(edit app: App, event: Event) {
   })
 }
 
+const setup_titles = ["Periods", "Minutes each", "Positions", "Turns each"]
+
 fn ask_setup(edit app: App, take form: SetupForm) {
   framed(edit app, "Match setup", "Enter accept  Tab next field", (edit state) => {
+    ui.autofocus(setup_titles[form.row])
     submitted = [
-      field("Periods", edit form.periods),
-      field("Minutes each", edit form.period_minutes),
-      field("Positions", edit form.positions),
-      field("Turns each", edit form.turns),
+      field(setup_titles[0], edit form.periods),
+      field(setup_titles[1], edit form.period_minutes),
+      field(setup_titles[2], edit form.positions),
+      field(setup_titles[3], edit form.turns),
     ]
     ui.text(
       "Put spaces between positions, and call the goal GK. Anything but renaming them empties the grid."
     )
     state.dialog = :setup(form)
-    if submitted.has(true) { state.apply_setup(form) }
+    if submitted.find(true) is some(row) { state.apply_setup(SetupForm { ..form, row }) }
   })
 }
 
@@ -147,6 +153,19 @@ fn field(title: Str, edit value: Text) -> Bool {
   })
 
   is_submitted
+}
+
+fn confirm_shorter_match(edit app: App, form: SetupForm, proposed: Setup) {
+  lost = attendance.cut_off(app.sheet, proposed.length())
+  first = lost[0]
+  others = (lost.size - 1).with_noun("other departure or arrival", "other departures or arrivals")
+  framed(edit app, "Shorten the match?", "y yes  n no", (edit state) => {
+    ui.text("{state.sheet.squad[first.child].name} {first.event.name} at minute {first.minute}.")
+    ui.text("The match would be over by then.")
+    ui.text(if lost.size == 1 { "Forget that?" } else { "Forget that, and {others}?" })
+    if ui.is_pressed(:char('y')) { state.shorten_match() }
+    if ui.is_pressed(:char('n')) or ui.is_pressed(:escape) { state.dialog = :setup(form) }
+  })
 }
 
 fn confirm_next_week(edit app: App) {

@@ -63,7 +63,11 @@ pub fn Sheet.has_shape_of(self, setup: Setup) -> Bool {
     and not setup.moves_a_position_of(@setup)
 }
 
-// A new shape empties the grid. The children still come and go at the same minutes.
+pub fn Sheet.check_setup(self, setup: Setup) {
+  if setup != @setup and @played > 0 { fail Refusal.already_played(@played) }
+}
+
+// A new shape empties the grid. The children still come and go at those minutes that it has.
 pub fn Sheet.set_setup(edit self, take setup: Setup) {
   // **Nobody is moved.** A position that the match already had never goes to a different child.
   claim self == old self or every minute, lineup in @lineups {
@@ -77,8 +81,8 @@ pub fn Sheet.set_setup(edit self, take setup: Setup) {
     }
   }
 
+  @check_setup(setup)
   if setup == @setup { return }
-  if @played > 0 { fail Refusal.already_played(@played) }
   if not @has_shape_of(setup) {
     last = @lineups.size - 1
     @lineups = List.filled_by(

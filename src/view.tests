@@ -321,7 +321,7 @@ test "putting the positions in another order doesn't send an unwilling child int
 
 test "a new shape doesn't keep out a child who was only to leave early" {
   var screen = Screen(match_day())
-  expect screen.press("l20\r\rt0\rm{erase}2\r").contains("Ann bench")
+  expect screen.press("l20\r\rt0\rm{erase}2\ry").contains("Ann bench")
   expect screen.app.sheet.lineups.all(lineup => lineup.is_here[0])
 }
 
@@ -373,6 +373,56 @@ test "y forgets what falls outside a shorter match, and one undo brings it all b
   expect screen.press("m{erase}5\t{erase}7\r").contains("5 × 7 min") and screen.app.dialog is none
   expect minutes_there(screen.app.sheet, 9) == span(20, 35)
   expect minutes_there(screen.app.sheet, 0) == span(0, 30)
+}
+
+// From each of these minutes on, a child who was there is away, or the other way around. The
+// minutes are few, so that they often tie with each other and with the end of a match.
+type Fifth = Int where 0 <= it < 8
+type Flips = [[Bool; 8]; 3]
+
+fn sheet_with(flips: Flips) -> Sheet {
+  var sheet = team(3, "D")
+  for fifth in 0..8 {
+    sheet.set_played(5 * fifth)
+    for child in 0..3 {
+      if flips[child][fifth] { sheet.set_here(child, not sheet.lineups[39].is_here[child]) }
+    }
+  }
+
+  sheet.set_played(0)
+  sheet
+}
+
+test "the question names the earliest that would be lost and counts the rest, or isn't asked" (
+  flips: Flips,
+  last_fifth: Fifth,
+  is_a_minute_longer: Bool,
+) {
+  sheet = sheet_with(flips)
+  length = 5 * (last_fifth + 1) + if is_a_minute_longer { 1 } else { 0 }
+  var lost = List<Text>()
+  for fifth in 0..8 {
+    for child, name in sheet.names() {
+      if not flips[child][fifth] or 5 * fifth < length { continue }
+      verb = if flips[child][..fifth].count(flip => flip) % 2 == 0 { "leaves" } else { "arrives" }
+      lost.push("{name} {verb} at minute {5 * fifth}.")
+    }
+  }
+
+  var screen = Screen(sheet)
+  text = screen.press("m{erase}1\t{erase}{length}\r")
+  if lost.first() is some(earliest) {
+    expect text.contains(earliest) and screen.app.sheet == sheet
+    expect text.contains(if lost.size == 1 { "that?" } else { "and {lost.size - 1} other " })
+    _ = screen.press("y")
+  }
+
+  expect screen.app.dialog is none and screen.app.sheet.lineups.size == length
+}
+
+test "n goes back to the field that Enter was pressed in" {
+  var screen = Screen(tigers())
+  expect screen.press(leaves(0, 30) + "m\t{erase}2\rn0\r").contains("4 × 20 min")
 }
 
 test "a shorter setup that's refused anyway asks nothing" {
