@@ -706,6 +706,41 @@ test "with one turn, a keeper who would have stayed anyway changes nobody's posi
   expect names_at(screen.app.sheet, 10) == "Ava Ivo Cleo Dev Eli Hana Jo"
 }
 
+// Only Ava keeps goal, and she and Jo are away. The coach picks a keeper for each period, and
+// fills.
+fn keepers_by_hand() -> Screen {
+  var sheet = filled(tigers(), ["Ben", "Cleo", "Dev", "Eli"])
+  for child in 1..10 { sheet.set_keeps_goal(child, false) }
+  var screen = Screen(sheet)
+  _ = screen.press(leaves(0, 0) + leaves(9, 0) + "f")
+  screen
+}
+
+test "with no willing keeper there, a new plan keeps the keepers who were picked by hand" {
+  var screen = keepers_by_hand()
+  text = screen.press("a{down.repeat(9)}5\r")
+  expect text.contains("Jo arrives at minute 5; plan afresh from the next break")
+  expect text.contains("\nGK Ben Ben Cleo Dev Eli\n") and not text.contains("open place")
+  expect screen.press("r").contains("from this minute")
+  expect screen.press("").contains("\nGK Ben Ben Cleo Dev Eli\n")
+  _ = screen.press("rrr\r")
+  expect screen.figures("Min") == [0, 40] + List.filled(8, 30)
+}
+
+test "a willing keeper takes the goal in a new plan, and one who leaves opens only her own" {
+  var screen = keepers_by_hand()
+  expect screen.press(arrives(0, 5)).contains("\nGK Ben Ben Ava Ava Ava\n")
+  text = screen.press("ul{up.repeat(9)}{down}{down}5\rr")
+  expect text.contains("Cleo leaves at minute 5; plan afresh from the next break")
+  expect text.contains("\nGK Ben Ben · Dev Eli\n") and text.contains("\n1 open place\n")
+}
+
+test "X empties the goal too, even with no willing keeper there" {
+  var screen = keepers_by_hand()
+  _ = screen.press("X")
+  expect screen.app.sheet.has_empty_grid()
+}
+
 // The owner's squad under their full names, on a grid that has just been filled.
 fn full_names_filled() -> Screen {
   var screen = Screen(with_surnames(halves()))
