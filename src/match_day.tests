@@ -136,6 +136,25 @@ test "attendance that's entered before the fill is followed fairly" (
   apply(edit sheet, :fill)
 }
 
+// Random match days seldom have a child in goal by hand while every willing keeper is away.
+test "repairs are fair when others stand in for the only keeper" (
+  stand_ins: List<(When, Who)>,
+  repairs: List<(Who, Event, When, Scope)>,
+  keeper_leaves_at: When,
+  turns: Turns,
+) {
+  set_time_limit(120s)
+  var sheet = team(5, "L GK R", turns)
+  for child in 1..5 { sheet.set_keeps_goal(child, false) }
+  apply(edit sheet, :repair(0, :leaves, keeper_leaves_at, :by_hand))
+  for (minute, child) in stand_ins { apply(edit sheet, :assign(minute, 1, child)) }
+  apply(edit sheet, :fill)
+  for (child, event, minute, scope) in repairs {
+    sheet.set_played(0)
+    apply(edit sheet, :repair(child, event, minute, scope)) catch _ {}
+  }
+}
+
 // Few random repairs are allowed and meet a full grid, so this tries a whole small world.
 test "every pair of repairs in a short match makes fair picks" {
   set_time_limit(120s)

@@ -162,8 +162,12 @@ pub fn check_repair(before: Sheet, repair: Repair, take after: Sheet) {
   for minute in repair.minute..rows.size {
     if repair.scope is :from_turn and begins_turn(before, minute) { is_afresh = true }
 
-    if is_afresh {
-      for edit holder in rows[minute].places { holder = none }
+    if not is_afresh { continue }
+    is_keeper_there = List
+      .filled_by(before.squad.size, child => before.squad[child].keeps_goal and rows[minute].is_here[child])
+      .has(true)
+    for place, edit holder in rows[minute].places {
+      if is_keeper_there or goal_of(before) != some(place) { holder = none }
     }
   }
 

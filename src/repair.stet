@@ -74,6 +74,11 @@ spec fn has_left(sheet: Sheet, child: Child, since: Int, minute: Int) -> Bool {
     and not every earlier in since..minute { not sheet.lineups[earlier].is_here[child] }
 }
 
+// None of the children who are there is willing to keep goal.
+spec fn lacks_keeper(sheet: Sheet, is_here: [Bool]) -> Bool {
+  every child, player in sheet.squad { not player.keeps_goal or is_here.get(child) != some(true) }
+}
+
 // Returns the revised sheet. Its clock is at the repair's minute, unless the coach is only taking
 // attendance on an empty grid.
 pub fn repaired(sheet: Sheet, repair: Repair) -> Sheet {
@@ -168,6 +173,17 @@ pub fn repaired(sheet: Sheet, repair: Repair) -> Sheet {
       if kept(sheet, repair, minute)[goal] is none
           and planner.carrying_on(sheet, result.lineups, minute) is some(keeper) {
         result.lineups[minute].places[goal] == some(keeper)
+      }
+    }
+  }
+
+  // **The goal isn't emptied** of a child who is still there, while no willing keeper is.
+  claim if succeeds and sheet.setup.goal() is some(goal) {
+    every minute, lineup in result.lineups {
+      if sheet.lineups[minute].places[goal] is some(stand_in)
+          and lineup.is_here[stand_in]
+          and lacks_keeper(sheet, lineup.is_here) {
+        lineup.places[goal] == some(stand_in)
       }
     }
   }
