@@ -34,6 +34,8 @@ None.
     staying.
 14. Going by first names changes only what's shown, and no pick, figure or saved sheet.
 15. A squad whose names are all one word has the card and screens that it had before first names.
+16. A repair never takes a child who is still there out of goal and leaves it empty while no willing
+    keeper is there.
 
 ## Other rules
 - A period has from 1 turn up to one for each of its minutes. Turns last whole minutes, and are as
@@ -63,6 +65,9 @@ None.
   places moves her into goal and fills her place. A fill picks another keeper.
 - If a repair leaves the goal open with nobody to carry on and no keeper on the bench, a keeper
   moves there from the outfield. With no keeper at all, it stays open.
+- In a minute when no willing keeper is there, once the departure or arrival is entered, both ways
+  of planning afresh leave the goal with whoever is down for it, unless that child is then away.
+  Those minutes count as already planned.
 - A spell on the bench is a turn that a child is there for and plays no part of. Two in a row are
   highlighted, and so is being short by the shortest turn's minutes.
 - Once `f` has nothing left to fill, a warning names every child who gets less than half of today's

@@ -37,6 +37,8 @@ For rolling substitutions, set "Turns each" in the match setup, from 1 up to the
 
 The keeper stays for the period. Inside a period, an open goal goes to whoever kept it in the minute before, if she's there and willing, however far below their share the others are. That includes a child who took over from a hurt keeper. If she's down for an outfield place, a repair moves her into goal and fills her place, but `f` moves nobody, and picks another keeper. You can change the keeper by hand in any column.
 
+The program never picks a child who doesn't keep goal, so if no willing keeper is there, choose one by hand. A repair that plans afresh leaves your choice in goal for those minutes, unless that child is then away.
+
 ## First names
 Enter full names. The card, the cells of the grid and a preview's "Right now" line go by first names, and everything else has the full name. A first name is what comes before the first space, so a name of one word stays whole. "Mary Ann Baker" is Mary, so type "Mary-Ann Baker" if you want both.
 
@@ -61,6 +63,7 @@ Children who have the same first name are shown in full in those places too, so 
 - A repair changes nobody's position in any minute before it, and can't be dated before the match clock. The child who left doesn't play in the rest of the revised grid, and no other child is marked as there or away. An arrival never cancels a later departure, but marking the child away before then replaces it.
 - A repair doesn't change who was there before its minute, with one exception. A child who arrives while the sheet has them there, and who hasn't played, is marked away until then. No other child loses any of the share that they've earned.
 - A repair keeps the rest of the plan, apart from the places of the child who left and any part that the coach chose to plan afresh. It may also move a keeper from the outfield into an open goal. That the last keeper is moved to carry on is proved, as above. When any other keeper is moved, and which one, is only tested.
+- In any minute when no willing keeper is there, a repair leaves the goal with whoever was down for it, if that child is still there. That includes both ways of planning afresh.
 - A repair moves the clock to its minute, unless the grid is empty both before and after. Then the clock stays where it was.
 - From the clock on, a child who is there can always leave, and one who is away can always arrive. The other reasons to refuse or allow a repair are only tested.
 

@@ -63,7 +63,16 @@ pub fn Lineup.open(edit self, place: Place) {
   @places[place] = none
 }
 
-pub fn Lineup.open_all(edit self) { @places = List.filled<Child?>(@places.size, none) }
+pub fn Lineup.open_all(edit self, spared: Place? = none) {
+  claim @is_here == old @is_here and @places.size == old @places.size
+  claim every place, holder in old @places {
+    @places[place] == if spared == some(place) { holder } else { none }
+  }
+
+  for place in 0..@places.size {
+    if spared != some(place) { @places[place] = none }
+  }
+}
 
 // The place of a child who leaves is opened.
 pub fn Lineup.set_here(edit self, child: Child, is_here: Bool) {

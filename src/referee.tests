@@ -164,7 +164,10 @@ pub fn check_repair(before: Sheet, repair: Repair, take after: Sheet) {
 
     if not is_afresh { continue }
     is_keeper_there = List
-      .filled_by(before.squad.size, child => before.squad[child].keeps_goal and rows[minute].is_here[child])
+      .filled_by(
+        before.squad.size,
+        child => before.squad[child].keeps_goal and rows[minute].is_here[child],
+      )
       .has(true)
     for place, edit holder in rows[minute].places {
       if is_keeper_there or goal_of(before) != some(place) { holder = none }

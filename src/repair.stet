@@ -44,27 +44,28 @@ pub spec fn corrects_attendance(sheet: Sheet, repair: Repair) -> Bool {
     and sheet.lineups.get(repair.minute)?.is_here.get(repair.child) == some(true)
 }
 
-// The child is away for the rest of the match, or there until they're due to leave. Nobody else
-// comes or goes.
+// Who is there in a minute, once the event is entered. The child is away for the rest of the match,
+// or there until they're due to leave. Nobody else comes or goes.
+spec fn attendance_after(sheet: Sheet, repair: Repair, minute: Int) -> [Bool] {
+  lineup = sheet.lineups.get(minute) else return []
+  was = lineup.is_here
+  if repair.child >= was.size { return was }
+  if minute < repair.minute {
+    if corrects_attendance(sheet, repair) { was.with_item_at(repair.child, false) } else { was }
+  } else if repair.event is :leaves {
+    was.with_item_at(repair.child, false)
+  } else if sheet.is_away_during(repair.child, repair.minute, minute) {
+    was.with_item_at(repair.child, true)
+  } else {
+    was
+  }
+}
+
 spec fn records_event(sheet: Sheet, repair: Repair, revised: Sheet) -> Bool {
   revised.lineups.size == sheet.lineups.size
     and repair.child < sheet.squad.size
     and every minute in 0..sheet.lineups.size {
-      was = sheet.lineups[minute].is_here
-      revised.lineups[minute].is_here
-        == if minute < repair.minute {
-          if corrects_attendance(sheet, repair) {
-            was.with_item_at(repair.child, false)
-          } else {
-            was
-          }
-        } else if repair.event is :leaves {
-          was.with_item_at(repair.child, false)
-        } else if sheet.is_away_during(repair.child, repair.minute, minute) {
-          was.with_item_at(repair.child, true)
-        } else {
-          was
-        }
+      revised.lineups[minute].is_here == attendance_after(sheet, repair, minute)
     }
 }
 
@@ -72,11 +73,6 @@ spec fn records_event(sheet: Sheet, repair: Repair, revised: Sheet) -> Bool {
 spec fn has_left(sheet: Sheet, child: Child, since: Int, minute: Int) -> Bool {
   not sheet.lineups[minute].is_here[child]
     and not every earlier in since..minute { not sheet.lineups[earlier].is_here[child] }
-}
-
-// None of the children who are there is willing to keep goal.
-spec fn lacks_keeper(sheet: Sheet, is_here: [Bool]) -> Bool {
-  every child, player in sheet.squad { not player.keeps_goal or is_here.get(child) != some(true) }
 }
 
 // Returns the revised sheet. Its clock is at the repair's minute, unless the coach is only taking
@@ -182,7 +178,7 @@ pub fn repaired(sheet: Sheet, repair: Repair) -> Sheet {
     every minute, lineup in result.lineups {
       if sheet.lineups[minute].places[goal] is some(stand_in)
           and lineup.is_here[stand_in]
-          and lacks_keeper(sheet, lineup.is_here) {
+          and sheet.lacks_keeper(lineup.is_here) {
         lineup.places[goal] == some(stand_in)
       }
     }
@@ -208,17 +204,25 @@ spec fn plans_afresh(sheet: Sheet, repair: Repair, minute: Int) -> Bool {
   }
 }
 
-// What's left of a minute's plan, once the event has made its gaps.
+// What's left of a minute's plan, once the event has made its gaps. A new plan keeps only the goal,
+// and only if no willing keeper is there.
 spec fn kept(sheet: Sheet, repair: Repair, minute: Int) -> [Child?] {
   lineup = sheet.lineups.get(minute) else return []
-  is_afresh = plans_afresh(sheet, repair, minute)
-  lineup.places.map(
-    holder => if is_afresh or (repair.event is :leaves and holder == some(repair.child)) {
-      none
-    } else {
-      holder
-    }
-  )
+  left = lineup.places.map(holder => if repair.event is :leaves and holder == some(repair.child) {
+    none
+  } else {
+    holder
+  })
+
+  if not plans_afresh(sheet, repair, minute) { return left }
+  emptied = List.filled<Child?>(left.size, none)
+  if sheet.setup.goal() is some(goal)
+      and goal < left.size
+      and sheet.lacks_keeper(attendance_after(sheet, repair, minute)) {
+    emptied.with_item_at(goal, left[goal])
+  } else {
+    emptied
+  }
 }
 
 // Nothing has changed, or else a keeper has moved from the outfield into an open goal.
@@ -266,8 +270,8 @@ fn opened(sheet: Sheet, repair: Repair) -> Sheet {
   revised.set_here(repair.child, repair.event is :arrives)
   match repair.scope {
     :gaps | :by_hand => {}
-    :from_turn => revised.open_places_from(sheet.setup.next_turn(repair.minute))
-    :from_now => revised.open_places_from(repair.minute)
+    :from_turn => revised.drop_plan_from(sheet.setup.next_turn(repair.minute))
+    :from_now => revised.drop_plan_from(repair.minute)
   }
 
   revised

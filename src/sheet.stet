@@ -281,6 +281,44 @@ pub fn Sheet.open_places_from(edit self, from: Minute) {
   for minute in from..@lineups.size { @lineups[minute].open_all() }
 }
 
+// None of the children who are there is willing to keep goal.
+pub spec fn Sheet.lacks_keeper(self, is_here: [Bool]) -> Bool {
+  every child, player in @squad { not player.keeps_goal or is_here.get(child) != some(true) }
+}
+
+// Opens the places for a new plan. That can't fill the goal while no willing keeper is there, so
+// the goal then stays with whoever is down for it.
+pub fn Sheet.drop_plan_from(edit self, from: Minute) {
+  proved require @played <= from <= @lineups.size
+
+  claim @differs_only_in_lineups(old self) and @keeps_places_before(from, old self)
+  claim @keeps_attendance(old self)
+  claim every minute in from..@lineups.size {
+    was = (old @lineups)[minute]
+    every place, holder in was.places {
+      is_spared = @setup.goal() == some(place) and @lacks_keeper(was.is_here)
+      @lineups[minute].places[place] == if is_spared { holder } else { none }
+    }
+  }
+
+  for minute in from..@lineups.size {
+    spared = if @has_keeper_at(minute) { none } else { @setup.goal() }
+    @lineups[minute].open_all(spared)
+  }
+}
+
+fn Sheet.has_keeper_at(self, minute: Minute) -> Bool {
+  require minute < @lineups.size
+
+  claim result == not @lacks_keeper(@lineups[minute].is_here)
+
+  for child, player in @squad {
+    if player.keeps_goal and @lineups[minute].is_here[child] { return true }
+  }
+
+  false
+}
+
 pub spec fn Sheet.is_away_during(self, child: Child, from: Int, to: Int) -> Bool {
   every minute in from..to { not @lineups[minute].is_here[child] }
 }
