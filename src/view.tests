@@ -293,6 +293,32 @@ test "the child who is away is suggested as the one who arrives" {
   expect screen.press("12\r").contains("Cy arrives at minute 12")
 }
 
+// The children whom the open list marks as away.
+fn Screen.marked(edit self) -> List<Text> {
+  text = @press("")
+  @app.sheet.names().filter(name => text.contains("{name} (away)"))
+}
+
+test "a child who is only due to leave isn't marked away, or offered as the one who arrives" {
+  var screen = Screen(tigers())
+  _ = screen.press("f" + leaves(8, 30) + "t0\r" + leaves(9, 0) + "a")
+  expect screen.marked() == ["Jo"]
+  expect screen.press("5\r").contains("Jo arrives at minute 5")
+  _ = screen.press("\r")
+  expect minutes_there(screen.app.sheet, 9) == span(5, 40) and screen.figures("Min")[9] == 20
+  expect minutes_there(screen.app.sheet, 8) == span(0, 30)
+  _ = screen.press("t40\rl")
+  expect screen.marked() == ["Ivo"]
+}
+
+test "a child who is due back is marked away, but one who isn't is offered first" {
+  var screen = Screen(tigers())
+  _ = screen.press(leaves(0, 0) + arrives(0, 20) + leaves(9, 0) + "a")
+  expect screen.marked() == ["Ava", "Jo"] and screen.app.choice == 9
+  _ = screen.press("{up.repeat(9)}25\r\r")
+  expect minutes_there(screen.app.sheet, 0) == span(25, 40)
+}
+
 test "a minute that's refused can be corrected" {
   var screen = Screen(match_day())
   expect screen.press("l\r").contains("whole number")
