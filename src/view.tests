@@ -319,6 +319,26 @@ test "a child who is due back is marked away, but one who isn't is offered first
   expect minutes_there(screen.app.sheet, 0) == span(25, 40)
 }
 
+test "the lists mark just those who are away now, and start on the likeliest to arrive" (
+  flips: Flips,
+  clock: Upto40,
+) {
+  var sheet = sheet_with(flips)
+  sheet.set_played(clock)
+  now = if clock == 40 { 39 } else { clock }
+  away = sheet.children().filter(child => not minutes_there(sheet, child).has(now))
+  for_good = away.filter(child => minutes_there(sheet, child).all(minute => minute < now))
+  due_to_leave = sheet.children().filter(child => not minutes_there(sheet, child).has(39))
+
+  var screen = Screen(sheet)
+  for keys in ["l", "{escape}a"] {
+    _ = screen.press(keys)
+    expect screen.marked() == away.map(child => sheet.squad[child].name)
+  }
+
+  expect screen.app.choice == (for_good + away + due_to_leave + [0])[0]
+}
+
 test "a minute that's refused can be corrected" {
   var screen = Screen(match_day())
   expect screen.press("l\r").contains("whole number")
