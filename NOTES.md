@@ -77,6 +77,10 @@ None.
   leave.
 - Marking a child away replaces a departure that's entered for later. If they then arrive, that
   departure has to be entered again.
+- The lists of who leaves and who arrives mark "(away)" exactly the children who are away at the
+  clock's minute, or in the last minute once the match is over. The list of who arrives starts on
+  the first of them who isn't due back, or else on the first of them. If nobody is marked, it starts
+  on the first child who is away in the last minute, or else at the top.
 - When a child leaves, the preview first offers to fill only the gaps. When one arrives, it offers a
   new plan from the first turn that begins at or after that minute, or from that minute if no turn
   is left to begin. With one turn, that's called the next break. On an empty grid it only takes

@@ -17,6 +17,8 @@ If sheet.json is replaced while the team is open, by an editor or a backup, the 
 
 For a late child, enter that they leave at minute 0, and press `a` when they arrive. If they also have to leave early, enter that after their arrival. If you know in advance who comes or goes, enter it before you fill the grid. While the grid is empty, that doesn't move the clock. If a new setup would end the match at or before a departure or an arrival, you're asked whether to forget it.
 
+The lists of who leaves and who arrives mark the children who are away at the clock's minute. The list of who arrives starts on one of them, and prefers one who isn't due back. That's only a suggestion, so check the name before you accept.
+
 Among children who are equally far below their share and have no minutes yet, the next to leave goes first. That only breaks a tie. A child who leaves early can still miss out, as when the others are owed more, and then the sheet only warns you.
 
 | Key | On the grid |

@@ -282,7 +282,7 @@ pub fn App.start_repair(edit self, event: Event) {
   if @sheet.squad.is_empty() { return @complaint.add("There's nobody in the squad.") }
   likely = match event {
     :leaves => @sheet.lineups[@cursor.minute].places[@cursor.place]
-    :arrives => @sheet.lineups[@sheet.lineups.size - 1].is_here.find(false)
+    :arrives => attendance.likely_arrival(@sheet)
   }
 
   @dialog = :repair(event)

@@ -27,3 +27,23 @@ pub fn cut_off(sheet: Sheet, length: Count) -> List<Entry> {
 
   entries
 }
+
+// Goes by the clock's minute, or by the last one once the match is over.
+pub fn is_away_now(sheet: Sheet, child: Child) -> Bool {
+  not sheet.lineups[min(sheet.played, sheet.lineups.size - 1)].is_here[child]
+}
+
+// A child who is away and isn't due back comes first, then one who is away, and then one who is due
+// to leave.
+pub fn likely_arrival(sheet: Sheet) -> Child? {
+  away = sheet.children().filter(child => is_away_now(sheet, child))
+  if away.is_empty() {
+    return sheet.lineups[sheet.lineups.size - 1].is_here.find(false)
+  }
+
+  away.first_where(child => not is_due_back(sheet, child)) else away[0]
+}
+
+fn is_due_back(sheet: Sheet, child: Child) -> Bool {
+  sheet.lineups[sheet.played..].any(lineup => lineup.is_here[child])
+}

@@ -107,7 +107,6 @@ fn pick_cell(app: App, child: Child, field: Size) -> Text {
 fn ask_who_and_when(edit app: App, event: Event) {
   framed(edit app, "Who {event.name}, and when?", "Enter preview", (edit state) => {
     sheet = state.sheet
-    at_the_end = sheet.lineups[sheet.lineups.size - 1]
     count = sheet.squad.size
     state.choice = ui.list(
       "who",
@@ -116,7 +115,8 @@ fn ask_who_and_when(edit app: App, event: Event) {
       takes_focus: false,
       height: :at_most(12),
       child => {
-        ui.label(sheet.squad[child].name + if at_the_end.is_here[child] { "" } else { " (away)" })
+        mark = if attendance.is_away_now(sheet, child) { " (away)" } else { "" }
+        ui.label(sheet.squad[child].name + mark)
       },
     )
     ui.separator()
