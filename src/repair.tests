@@ -74,6 +74,23 @@ test "arriving twice doesn't erase the time that a child is known to have been t
   expect after(late, "Dev", :arrives, 9) fails :already_here("Dev")
 }
 
+test "a child who has left and come back can't arrive again, though the clock is before it all" {
+  var sheet = team(4, "D")
+  if each(true, false) { sheet = after(sheet, "Dev", :arrives, 2) }
+  sheet = after(after(sheet, "Dev", :leaves, 10), "Dev", :arrives, 20)
+  expect after(sheet, "Dev", :arrives, each(20, 39)) fails :already_here("Dev")
+
+  // She can still be late for the time before she leaves, or come back sooner.
+  expect after(sheet, "Dev", :arrives, 9).lineups.count(lineup => lineup.is_here[3]) == 21
+  expect after(sheet, "Dev", :arrives, 15).lineups[..15] == sheet.lineups[..15]
+}
+
+test "a child who has left and come back is refused as before, if the grid has her playing" {
+  var sheet = after(after(plan(), "Ann", :leaves, 5), "Ann", :arrives, 20)
+  sheet.set_played(each(0, 20))
+  expect after(sheet, "Ann", :arrives, 25) fails :plays_before_arriving("Ann")
+}
+
 test "an arrival can be put later, as long as the clock hasn't passed it" {
   corrected = after(after(plan(), "Dev", :arrives, 4), "Dev", :arrives, 6)
   expect corrected.lineups.count(lineup => not lineup.is_here[3]) == 6

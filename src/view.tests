@@ -339,6 +339,16 @@ test "the lists mark just those who are away now, and start on the likeliest to 
   expect screen.app.choice == (for_good + away + due_to_leave + [0])[0]
 }
 
+test "a repeated arrival is refused, even before the clock has started" {
+  var screen = Screen(tigers())
+  _ = screen.press(leaves(0, 10) + arrives(0, 20))
+  before = copy screen.app.sheet
+  expect screen.press(arrives(0, each(20, 25))).contains("Ava is already here.")
+  expect screen.app.sheet == before
+  _ = screen.press("{escape}f")
+  expect screen.figures("Min") == [20] + List.filled(8, 30) + [20]
+}
+
 test "a minute that's refused can be corrected" {
   var screen = Screen(match_day())
   expect screen.press("l\r").contains("whole number")
