@@ -138,6 +138,7 @@ pub fn allows(sheet: Sheet, repair: Repair) -> Bool {
   }
 
   if not rows[repair.minute].is_here[repair.child] { return true }
+  if next_departure(rows, Repair { ..repair, minute: 0 }) < repair.minute { return false }
   locked = rows[..sheet.played]
   if locked.any(row => row.is_here[repair.child] != rows[0].is_here[repair.child]) { return false }
   repair.minute > 0 and not rows[..repair.minute].any(row => row.places.has(some(repair.child)))

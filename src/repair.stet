@@ -122,6 +122,16 @@ pub fn repaired(sheet: Sheet, repair: Repair) -> Sheet {
         or every minute in 0..sheet.played { sheet.lineups[minute].is_here[repair.child] })
   }
 
+  // **The time before a departure stands,** if the repair comes after it, wherever the clock is.
+  claim if succeeds {
+    every departure in 1..=repair.minute {
+      if sheet.lineups[departure - 1].is_here[repair.child]
+          and not sheet.lineups[departure].is_here[repair.child] {
+        result.lineups[..departure] == sheet.lineups[..departure]
+      }
+    }
+  }
+
   // A child who has left is never sent back on.
   claim if succeeds and repair.event is :leaves {
     every minute in repair.minute..result.lineups.size {
