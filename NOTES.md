@@ -1,7 +1,11 @@
 # Notes
 
 ## Open questions about the spec
-None.
+- A child has left and come back, the grid has her playing, and her arrival is entered again. Which
+  refusal should she get? The ticket on match-day faults says both "already here" and that today's
+  refusals stay. So she gets today's, "The grid has Ava playing before then. First have Ava leave at
+  minute 0". Nothing changes either way, but a coach who follows that advice loses Ava's first
+  minutes. Should "already here" come first?
 
 ## Rules that must always hold
 1. No child holds two positions at once.
@@ -36,6 +40,7 @@ None.
 15. A squad whose names are all one word has the card and screens that it had before first names.
 16. A repair never takes a child who is still there out of goal and leaves it empty while no willing
     keeper is there.
+17. An arrival at a minute after a child's departure never wipes out her time before that departure.
 
 ## Other rules
 - A period has from 1 turn up to one for each of its minutes. Turns last whole minutes, and are as
@@ -90,7 +95,9 @@ None.
   advance on a grid that has anyone on it, the coach sets the clock back with `t`.
 - An arrival is refused if the child wasn't marked away and the grid already has them playing, since
   only the coach knows who stood in. A child who was only on the bench is marked away until then,
-  unless the minutes before the clock show them coming or going. Then they're "already here".
+  unless the minutes before the clock show them coming or going, or they have left after kick-off
+  and come back by the arrival's minute, wherever the clock is. Then they're "already here". So
+  until the clock gets there, a child who is only late may be entered as arriving later.
 - Such a late arrival hands the child's share of the earlier minutes to the others, even before the
   clock. So does deleting a child who has only been on the bench.
 - A child who is added to an empty grid, or as being in this match, is there from the clock on.

@@ -64,6 +64,7 @@ Children who have the same first name are shown in full in those places too, so 
 **Repairs**
 - A repair changes nobody's position in any minute before it, and can't be dated before the match clock. The child who left doesn't play in the rest of the revised grid, and no other child is marked as there or away. An arrival never cancels a later departure, but marking the child away before then replaces it.
 - A repair doesn't change who was there before its minute, with one exception. A child who arrives while the sheet has them there, and who hasn't played, is marked away until then. No other child loses any of the share that they've earned.
+- An arrival after a child's departure never changes the time before that departure, wherever the clock is.
 - A repair keeps the rest of the plan, apart from the places of the child who left and any part that the coach chose to plan afresh. It may also move a keeper from the outfield into an open goal. That the last keeper is moved to carry on is proved, as above. When any other keeper is moved, and which one, is only tested.
 - In any minute when no willing keeper is there, a repair leaves the goal with whoever was down for it, if that child is still there. That includes both ways of planning afresh.
 - A repair moves the clock to its minute, unless the grid is empty both before and after. Then the clock stays where it was.

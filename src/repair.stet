@@ -300,7 +300,10 @@ fn refusal(sheet: Sheet, repair: Repair) -> Refusal? {
     :arrives => if sheet.lineups[repair.minute].is_here[repair.child] {
       if repair.minute == 0 { return :already_here(name) }
       if sheet.plays_before(repair.child, repair.minute) { return :plays_before_arriving(name) }
-      if has_come_or_gone(sheet, repair.child) { return :already_here(name) }
+      if has_come_or_gone(sheet, repair.child)
+          or leaves_before(sheet, repair.child, repair.minute) {
+        return :already_here(name)
+      }
     }
   }
 
@@ -312,6 +315,13 @@ fn refusal(sheet: Sheet, repair: Repair) -> Refusal? {
 fn has_come_or_gone(sheet: Sheet, child: Child) -> Bool {
   played = sheet.lineups[..sheet.played]
   played.any(lineup => lineup.is_here[child]) and played.any(lineup => not lineup.is_here[child])
+}
+
+// Whether the child leaves after kick-off and before this minute, wherever the clock is.
+fn leaves_before(sheet: Sheet, child: Child, minute: Minute) -> Bool {
+  first_there =
+    sheet.lineups[..minute].find_where(lineup => lineup.is_here[child]) else return false
+  sheet.lineups[first_there..minute].any(lineup => not lineup.is_here[child])
 }
 
 // If the goal is open and no keeper is on the bench, one moves there from the outfield. That opens
