@@ -830,6 +830,19 @@ test "the lists to pick from and the messages have full names" {
   expect screen.press("0\r").contains("Ava Lindqvist is already here.")
 }
 
+test "the list to pick from shows long names whole, with the rest of the row" {
+  var sheet = tigers()
+  sheet.rename(0, "Muhammad Abdul Rahman Khan")
+  sheet.rename(1, "Muhammad Abdul Rahman Ali")
+  sheet.rename(2, "Maria Fernanda Rodriguez de la Garza")
+  sheet.set_keeps_goal(2, false)
+  var screen = Screen(sheet, (each(80, 200), 24))
+  text = screen.press("\r")
+  expect text.contains("│ Muhammad Abdul Rahman Khan bench 0 0 │")
+  expect text.contains("│ Muhammad Abdul Rahman Ali bench 0 0 │")
+  expect text.contains("│ Maria Fernanda Rodriguez de la Garza bench, not a keeper 0 0 │")
+}
+
 test "two children with the same first name are shown in full, until one is renamed" {
   var screen = full_names_filled()
   _ = screen.press(rename(8, "Ava Petrov") + escape)
