@@ -843,6 +843,41 @@ test "the list to pick from shows long names whole, with the rest of the row" {
   expect text.contains("│ Maria Fernanda Rodriguez de la Garza bench, not a keeper 0 0 │")
 }
 
+type Letters = Int where 1 <= it <= 70
+type Spare = Int where -10 <= it <= 10
+
+// The window has just enough room for the name, with `spare` columns more or fewer. A squad of 30
+// needs a scroll bar.
+test "each list of children has a name whole if there's room, and always the rest of its row" (
+  letters: Letters,
+  is_wide: Bool,
+  spare: Spare,
+  needs_scrolling: Bool,
+) {
+  set_time_limit(120s)
+  name = (if is_wide { "李" } else { "x" }).repeat(letters) + "Z"
+  var sheet = team(2, "GK D")
+  if needs_scrolling {
+    for number in 2..30 { sheet.add_player(Player { name: "Child{number}" }) }
+  }
+
+  sheet.rename(0, name)
+  sheet.set_keeps_goal(0, false)
+  sheet.set_played(20)
+  sheet.set_here(0, false)
+  for (clock, keys, needs, rest) in [
+    (0, "\r", 39, " bench, not a keeper 0 0"),
+    (20, "l", 12, " (away)"),
+    (20, "a", 12, " (away)"),
+  ] {
+    sheet.set_played(clock)
+    room = tui.display_width(name) + needs
+    columns = max(room + spare, 60)
+    var screen = Screen(sheet, (columns, 24))
+    expect screen.press(keys).contains(if columns >= room { "│ {name}{rest}" } else { rest })
+  }
+}
+
 test "two children with the same first name are shown in full, until one is renamed" {
   var screen = full_names_filled()
   _ = screen.press(rename(8, "Ava Petrov") + escape)
