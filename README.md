@@ -46,6 +46,8 @@ Enter full names. The card, the cells of the grid and a preview's "Right now" li
 
 Children who have the same first name are shown in full in those places too, so that the card can't send on the wrong one. To shorten them, rename one, as in "Ava-L Lindqvist".
 
+The list to pick from grows to fit the longest name. The rest of its row takes 39 columns, so a window of 80 shows a name of up to 41 characters whole, and each further column adds one. In the lists of who leaves and who arrives, the limit in 80 columns is 68. A longer name ends in "…", and a wide character, as in Chinese, counts as two.
+
 ## What's proved
 **The grid**
 - No child holds two positions at once, a child who is away is never on the field, and no two children have exactly the same name. That holds for every sheet, even one from an edited file.

@@ -23,9 +23,12 @@ pub fn show(edit app: App, dialog: Dialog) {
   }
 }
 
-// Every dialog says why its answer was refused, and closes at Esc.
-fn framed(edit app: App, title: Str, key_help: Str, body: fn(edit App)) {
-  ui.dialog("dialog", title, width: :fixed(60), () => {
+const usual_width = 60
+
+// Every dialog says why its answer was refused, and closes at Esc. One that `needs` more than the
+// usual width gets it, as far as the window has room.
+fn framed(edit app: App, title: Str, key_help: Str, needs: Size = 0, body: fn(edit App)) {
+  ui.dialog("dialog", title, width: :fixed(max(needs, usual_width)), () => {
     body(edit app)
     if not app.complaint.is_empty() { ui.text(app.complaint, style: paint.problem) }
     ui.label("{key_help}  Esc close", style: paint.muted)
@@ -66,7 +69,8 @@ fn pick(edit app: App) {
   column = app.column()
   title = "{app.sheet.setup.positions[app.cursor.place]}, minutes {column.from}-{column.to}"
   candidates = app.candidates()
-  framed(edit app, title, "Enter pick", (edit state) => {
+  needs = paint.widest(app.sheet.names()) + pick_margins
+  framed(edit app, title, "Enter pick", needs, (edit state) => {
     state.choice = ui.table_list(
       "candidates",
       pick_columns,
@@ -89,6 +93,12 @@ const pick_columns = [
   ui.TableColumn { title: "Short", width: :fixed(6), align: :right },
 ]
 
+// A dialog's borders and padding, and its list's scroll bar.
+const list_margins = 5
+
+// Those, and the columns after the name, with a space before each.
+const pick_margins = list_margins + 21 + 6 + 7
+
 fn pick_cell(app: App, child: Child, field: Size) -> Text {
   sheet = app.sheet
   now = board.whereabouts(sheet, sheet.lineups[app.cursor.minute], child)
@@ -103,9 +113,12 @@ fn pick_cell(app: App, child: Child, field: Size) -> Text {
   }
 }
 
+const away_mark = " (away)"
+
 // The arrows choose the child while the minute is typed.
 fn ask_who_and_when(edit app: App, event: Event) {
-  framed(edit app, "Who {event.name}, and when?", "Enter preview", (edit state) => {
+  needs = paint.widest(app.sheet.names()) + away_mark.size + list_margins
+  framed(edit app, "Who {event.name}, and when?", "Enter preview", needs, (edit state) => {
     sheet = state.sheet
     count = sheet.squad.size
     state.choice = ui.list(
@@ -114,10 +127,12 @@ fn ask_who_and_when(edit app: App, event: Event) {
       state.choice,
       takes_focus: false,
       height: :at_most(12),
-      child => {
-        mark = if attendance.is_away_now(sheet, child) { " (away)" } else { "" }
-        ui.label(sheet.squad[child].name + mark)
-      },
+      child => ui.row(() => {
+        ui.label(sheet.squad[child].name)
+        if attendance.is_away_now(sheet, child) {
+          ui.label(away_mark, width: :fixed(away_mark.size))
+        }
+      }),
     )
     ui.separator()
     ui.text("After how many minutes of the match? 0 is before kick-off.")
