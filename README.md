@@ -99,4 +99,4 @@ The proofs are about calls that return. Indexes and sums that aren't proved safe
 - Examples cover ties, passing the goal around, time in goal, runs on the bench, the warnings, the setup, and the screens and keys.
 - Saving is tried with kills, power cuts and disk faults in the middle of a save, a full disk, a damaged or unreadable file, and two copies at once. Even after a panic, a clean exit leaves a card that matches the saved sheet.
 - Between saves, sheet.json is replaced, restored and removed at random, and exactly the right copies have to be kept. A replaced file also has to survive those faults.
-- The scripts in test/ type into the built program, and one fills and repairs a match of 1,440 periods, adds a child to it and replaces its file. It also fills and repairs two halves of 720 turns.
+- The scripts in test/ type into the built program, and one fills and repairs a match of 1,440 periods, adds a child to it and replaces its file. It also fills and repairs two halves of 720 turns, plans them afresh with no willing keeper, and shortens them.

@@ -111,3 +111,16 @@ repaired = press(b"l100\r\r")
 assert repaired[:100] == turns[:100] and follow_card() == repaired
 assert len({places[0] for places in repaired[100:HALF]}) == 1
 assert all(turns[0][0] not in places and None not in places for places in repaired[100:])
+
+# Nobody keeps goal any more, so a new plan after another departure leaves the goal as it was.
+DOWN = b"\x1b[B"
+press(b"s" + (b"g" + DOWN) * len(full_names))
+afresh = press(DOWN + b"l200\rr\r")
+gone = repaired[0][1]
+assert afresh[:200] == repaired[:200] and afresh != repaired
+assert [now[0] for now in afresh[200:]] == [None if was[0] == gone else was[0] for was in repaired[200:]]
+
+# A match of 100 minutes ends before both departures, so it's only applied after y.
+shorten = b"t0\rm\x151\t\x15100\t\t\x15100\r"
+assert press(shorten + b"n\x1b") == afresh
+assert len(press(shorten + b"y")) == 100
