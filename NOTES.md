@@ -42,6 +42,10 @@
     keeper is there.
 17. An arrival at a minute after a child's departure never wipes out her time before that departure.
 
+Rules 13 and 15 give way to five rules below and in README.md: the question before a shorter match,
+the goal in a new plan with no willing keeper, who is marked "(away)" and offered as arriving, the
+refusal of a child who has left and come back, and the width of the lists of children.
+
 ## Other rules
 - A period has from 1 turn up to one for each of its minutes. Turns last whole minutes, and are as
   equal as possible, with the longer ones first. Every turn begins a column. A new team has one

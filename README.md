@@ -95,6 +95,8 @@ The proofs are about calls that return. Indexes and sums that aren't proved safe
 - Typed names with odd spaces and unseen characters are checked as they look on paper. Letters of different alphabets that look alike aren't caught.
 - Random keys check that the grid on a preview's screen is the one that Enter accepts, and that the played minutes stay as they are.
 - On random squads, the screen warns of exactly the children who get less than half of their share.
+- With random attendance, the question before a shorter match has to name the earliest departure or arrival and count the rest, and the lists of who leaves and arrives have to mark and start on the right children.
+- The lists of children are drawn with names and windows of many widths.
 - The examples from before there were turns still give the same answers with one turn, and an older sheet opens with one.
 - Examples cover ties, passing the goal around, time in goal, runs on the bench, the warnings, the setup, and the screens and keys.
 - Saving is tried with kills, power cuts and disk faults in the middle of a save, a full disk, a damaged or unreadable file, and two copies at once. Even after a panic, a clean exit leaves a card that matches the saved sheet.
