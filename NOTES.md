@@ -1,50 +1,34 @@
 # Notes
 
-## Open questions about the spec
-- A child has left and come back, the grid has her playing, and her arrival is entered again. Which
-  refusal should she get? The ticket on match-day faults says both "already here" and that today's
-  refusals stay. So she gets today's, "The grid has Ava playing before then. First have Ava leave at
-  minute 0". Nothing changes either way, but a coach who follows that advice loses Ava's first
-  minutes. Should "already here" come first?
-
 ## Rules that must always hold
 1. No child holds two positions at once.
-2. A child who isn't there is never on the field, and a departure that's entered for later isn't
-   forgotten, except that marking the child away before then replaces it. A new setup never drops a
-   departure or an arrival unless the coach has agreed to it.
-3. Minutes already played never change during a repair, and only undo and next week change who
+2. A child who isn't there is never on the field.
+3. Departures and arrivals aren't forgotten. A departure that's entered for later stands, unless
+   marking the child away before then replaces it. An arrival after a departure never wipes out the
+   child's time before that departure. A new setup drops neither unless the coach has agreed to it.
+4. Minutes already played never change during a repair, and only undo and next week change who
    played before the clock. Who was there doesn't change either, except that a late arrival, or
    deleting a child who has only been on the bench, may correct it.
-4. Open places go first to the eligible children who are furthest below their share, and no place
+5. Open places go first to the eligible children who are furthest below their share, and no place
    is left open while an eligible child sits on the bench.
-5. Following the substitution card reproduces the grid exactly.
-6. A shortfall is carried into next week, and isn't lost or made up.
-7. The coach's work is never lost silently. A preview changes nothing until she accepts it, and what
-   she accepts is what she previewed.
-8. When everyone is there throughout, filling an empty grid leaves no child more than one period
-   ahead of another, whatever they're owed. The exceptions are a keeper, in a squad where not
-   everyone keeps goal, and a child who goes in goal when the turns are unequal. If the clock has
-   been set inside a period, rule 4 comes first, and part of a period can come on top.
-9. Adding a child who isn't in this match changes nothing that any other child has or carries.
-10. A sheet.json that was replaced between saves is never destroyed. Only a replacement in the very
+6. The keeper stays. Inside a period, no fill or repair gives an open goal to another child while
+   the last keeper can carry on. She can if she kept it in the minute before, is there and is
+   willing, and in a fill, isn't down for an outfield place. While no willing keeper is there, a
+   repair leaves the goal with whoever is down for it, unless that child is then away.
+7. When everyone is there throughout, filling an empty grid from kick-off or a break keeps the
+   children close, whatever they're owed.
+   - No child is more than one period ahead of another. The exceptions are a keeper, in a squad
+     where not everyone keeps goal, and a child who goes in goal when the turns are unequal. If the
+     clock has been set inside a period, rule 5 comes first, and part of a period can come on top.
+   - No child who stays out of goal is more than the longest turn ahead of another. If the turns are
+     unequal and anyone is owed minutes, the lead is still under two such turns.
+8. Following the substitution card reproduces the grid exactly.
+9. A shortfall is carried into next week, and isn't lost or made up.
+10. Adding a child who isn't in this match changes nothing that any other child has or carries.
+11. The coach's work is never lost silently. A preview changes nothing until she accepts it, and
+    what she accepts is what she previewed.
+12. A sheet.json that was replaced between saves is never destroyed. Only a replacement in the very
     moment of a save may be missed.
-11. Inside a period, no fill or repair gives an open goal to another child while the last keeper can
-    carry on. She can if she kept it in the minute before, is there and is willing, and in a fill,
-    isn't down for an outfield place.
-12. When everyone is there throughout, filling an empty grid from kick-off leaves no child who stays
-    out of goal more than the longest turn ahead of another. If the turns are unequal and anyone is
-    owed minutes, the lead is still under two such turns.
-13. With one turn, every answer is what it was before there were turns, apart from the keeper
-    staying.
-14. Going by first names changes only what's shown, and no pick, figure or saved sheet.
-15. A squad whose names are all one word has the card and screens that it had before first names.
-16. A repair never takes a child who is still there out of goal and leaves it empty while no willing
-    keeper is there.
-17. An arrival at a minute after a child's departure never wipes out her time before that departure.
-
-Rules 13 and 15 give way to five rules below and in README.md: the question before a shorter match,
-the goal in a new plan with no willing keeper, who is marked "(away)" and offered as arriving, the
-refusal of a child who has left and come back, and the width of the lists of children.
 
 ## Other rules
 - A period has from 1 turn up to one for each of its minutes. Turns last whole minutes, and are as
@@ -66,17 +50,14 @@ refusal of a child who has left and come back, and the width of the lists of chi
   soonest. Then comes one who was in the plan being repaired, then the longest off the field, then
   the most owed in all, then the order of the squad. The list to pick from by hand leaves its ties
   in the order of the squad.
-- The goal is the position called GK, and a match needn't have one. At a break, or if nobody can
-  carry on, it goes to one of the keepers who are picked for that column: the one who was planned
-  there, or else who has had least of it today. The coach may put anyone in goal by hand, in any
-  column.
-- If the last keeper is down for an outfield place while the goal is open, a repair that fills
-  places moves her into goal and fills her place. A fill picks another keeper.
-- If a repair leaves the goal open with nobody to carry on and no keeper on the bench, a keeper
-  moves there from the outfield. With no keeper at all, it stays open.
-- In a minute when no willing keeper is there, once the departure or arrival is entered, both ways
-  of planning afresh leave the goal with whoever is down for it, unless that child is then away.
-  Those minutes count as already planned.
+- The goal is the position called GK, and a match needn't have one. An open goal goes to the first
+  of these that there is, and otherwise stays open:
+  1. The last keeper, if she can carry on. A repair that fills places moves her from the outfield if
+     need be, and fills her place.
+  2. In such a repair, if no keeper is on the bench, the one in the outfield who has had least of
+     the goal today.
+  3. One of the keepers who are picked for that column: the one who was planned there, or else the
+     one who has had least of it today.
 - A spell on the bench is a turn that a child is there for and plays no part of. Two in a row are
   highlighted, and so is being short by the shortest turn's minutes.
 - Once `f` has nothing left to fill, a warning names every child who gets less than half of today's
@@ -97,11 +78,12 @@ refusal of a child who has left and come back, and the width of the lists of chi
 - Accepting a repair sets the clock to its minute, unless the grid is empty both before and after.
   Then the clock stays where it was. To correct the record, or after entering a departure in
   advance on a grid that has anyone on it, the coach sets the clock back with `t`.
-- An arrival is refused if the child wasn't marked away and the grid already has them playing, since
-  only the coach knows who stood in. A child who was only on the bench is marked away until then,
-  unless the minutes before the clock show them coming or going, or they have left after kick-off
-  and come back by the arrival's minute, wherever the clock is. Then they're "already here". So
-  until the clock gets there, a child who is only late may be entered as arriving later.
+- If the sheet has a child there at the minute of their arrival, and playing before it, the arrival
+  is refused with the advice to have them leave at minute 0, since only the coach knows who stood
+  in. That includes a child who has left and come back. A child who was only on the bench is marked
+  away until then, unless the minutes before the clock show them coming or going, or they have left
+  after kick-off and come back by the arrival's minute, wherever the clock is. Then they're "already
+  here". So until the clock gets there, a child who is only late may be entered as arriving later.
 - Such a late arrival hands the child's share of the earlier minutes to the others, even before the
   clock. So does deleting a child who has only been on the bench.
 - A child who is added to an empty grid, or as being in this match, is there from the clock on.
