@@ -31,6 +31,13 @@ fn Screen.press(edit self, keys: Str) -> Text {
   @frame().text().lines().map(line => line.words().list().join(" ")).join("\n")
 }
 
+// The screen just after `f`, in a window that's tall enough for the figures of fourteen children.
+fn just_filled(take sheet: Sheet) -> Screen {
+  var screen = Screen(sheet, (80, 30))
+  _ = screen.press("f")
+  screen
+}
+
 test "the grid has a column for each period and a row for each position" {
   var screen = Screen(team(10))
   text = screen.press("")
@@ -71,6 +78,23 @@ test "the squad page changes a child's details" {
   expect screen.press("\x7f99999999999\r").contains("too large")
 }
 
+test "a child can be renamed to her own name in another case, but not to another child's" {
+  var screen = just_filled(tigers())
+  expect screen.press("sr{erase}AVA\r").contains("AVA yes even") and screen.app.dialog is none
+  expect screen.press("r{erase}ben\r").contains("The name ben is already taken.")
+  expect screen.app.sheet.squad[0].name == "AVA"
+}
+
+test "deleting a child who is only planned asks nothing, opens her places, and can be undone" {
+  var screen = just_filled(tigers())
+  before = copy screen.app.sheet
+  expect not screen.press("s{down.repeat(9)}d").contains("Jo") and screen.app.dialog is none
+  text = screen.press(escape)
+  expect text.contains("\nRM Fay · · Dev\n") and text.contains("\n2 open places\n")
+  expect screen.figures("Share") == List.filled(9, 29)
+  expect screen.press("u").contains("\nRM Fay Jo Jo Dev\n") and screen.app.sheet == before
+}
+
 test "undo takes back one change at a time" {
   var screen = Screen(team(2))
   expect not screen.press("s{down}ddd").contains("Ann")
@@ -92,11 +116,31 @@ test "picking a child who is on the field swaps the two" {
   expect screen.app.sheet.lineups[9].places[..2] == [1, 0]
 }
 
+test "picking the keeper for an outfield place trades its holder into goal, willing or not" {
+  var sheet = tigers()
+  for child in 1..10 { sheet.set_keeps_goal(child, false) }
+  var screen = just_filled(sheet)
+  minutes = screen.figures("Min")
+  text = screen.press("{down}\r{down.repeat(9)}\r")
+  expect text.contains("\nGK Ben Ava Ava Ava\nLB Ava Ben Eli Eli\n")
+  expect screen.figures("Min") == minutes
+}
+
 test "x empties a place, and X the whole grid" {
   var screen = Screen(team(2))
   expect screen.press("\r\r\r\r{up}x").contains("LB · · · ·")
   expect screen.press("").contains("GK Ann")
   expect screen.press("X").contains("GK · · · ·") and screen.app.sheet == team(2)
+}
+
+test "Delete empties a place too, which takes from every share until it's undone" {
+  var screen = just_filled(tigers())
+  before = copy screen.app.sheet
+  expect screen.press("\x1b[3~").contains("\n1 open place\n")
+  expect names_at(screen.app.sheet, 0) == "- Ben Cleo Dev Eli Fay Gus"
+  expect screen.figures("Min")[0] == 20 and screen.figures("Goal")[0] == 0
+  expect screen.figures("Share") == List.filled(10, 27)
+  expect not screen.press("u").contains("open place") and screen.app.sheet == before
 }
 
 test "with no squad, there's nobody to pick" {
@@ -248,6 +292,15 @@ test "a repair is previewed, and changes nothing until it's accepted" {
   expect not screen.press("u").contains("Minute 17") and screen.app.sheet == match_day()
 }
 
+test "a child who leaves from the bench cuts the period, and changes nothing on the field" {
+  var screen = just_filled(tigers())
+  text = screen.press("l{down.repeat(9)}35\r")
+  expect text.contains("No change on the field right now.") and text.contains("P4 30-35 35-40\n")
+  expect screen.app.page is :preview(preview)
+    and names_at(preview.revised, 30) == names_at(preview.revised, 35)
+  expect screen.figures("Min")[9] == 20 and screen.figures("Share")[9] == 25
+}
+
 test "undo can't reach behind a preview" {
   var screen = Screen(match_day())
   expect screen.press("t5\rl17\ru").contains("Preview") and screen.app.sheet.played == 5
@@ -347,6 +400,12 @@ test "a repeated arrival is refused, even before the clock has started" {
   expect screen.app.sheet == before
   _ = screen.press("{escape}f")
   expect screen.figures("Min") == [20] + List.filled(8, 30) + [20]
+}
+
+test "with no squad, nobody can leave or arrive" {
+  var screen = Screen(team(0), (80, 30))
+  text = screen.press("\r{escape}{each("l", "a")}")
+  expect text.contains("There's nobody in the squad.") and screen.app.dialog is none
 }
 
 test "a minute that's refused can be corrected" {
@@ -601,6 +660,17 @@ test "a shortfall of less than a period counts in full" {
   expect screen.figures("Min") == List.filled(7, 30) + [20, 20, 30]
 }
 
+test "a shortfall isn't repaid in a match that divides evenly, and is carried on" {
+  var sheet = tigers()
+  for name in ["Kai", "Lea", "Max", "Nia"] { sheet.add_player(Player { name }) }
+  sheet.set_carried(13, 30)
+  var screen = just_filled(sheet)
+  expect screen.press("").contains("\nGK Nia ")
+  expect screen.figures("Min") == List.filled(14, 20) and screen.figures("Short")[13] == 10
+  squad = screen.press("n\rs")
+  expect squad.contains("Nia yes owed 30 min") and squad.count("yes even") == 13
+}
+
 test "the picker counts a shortfall for one period at most" {
   var sheet = filled(team(2, "D"), ["Ann", "Ann"])
   sheet.set_carried(0, 30)
@@ -633,6 +703,21 @@ test "a child who is in this match has a share of it, and undo or Esc adds nobod
   expect screen.app.sheet.squad.size == 10
   expect screen.press("saKai\r").contains("Is Kai in this match?")
   expect not screen.press(escape).contains("Kai") and screen.app.sheet.squad.size == 10
+}
+
+test "a child who is in this match is only there from the clock on" {
+  var screen = just_filled(tigers())
+  expect screen.press("t30\rsaKai\ry\r{escape}")
+    .contains("\nLess than half of today's share: Kai\n")
+  expect minutes_there(screen.app.sheet, 10) == span(30, 40) and screen.figures("Min")[10] == 0
+  expect screen.figures("Share") == List.filled(10, 27) + [6]
+}
+
+test "a child who is added once the match is over has no share of it, even after y" {
+  var screen = just_filled(tigers())
+  expect not screen.press("t40\rsaKai\ry\r{escape}").contains("Less than half")
+  expect minutes_there(screen.app.sheet, 10) == []
+  expect screen.figures("Share") == List.filled(10, 28) + [0]
 }
 
 test "a child who isn't in this match can still arrive, or be taken back with one undo" {
