@@ -264,13 +264,13 @@ fn App.assign(edit self, holder: Child?) -> Bool {
 }
 
 pub fn App.fill_grid(edit self) {
-  claim planner.fills_fairly(old @sheet, @sheet, none)
+  claim planner.fills_fairly(old @sheet, @sheet)
   claim every minute in @sheet.played..@sheet.lineups.size {
     planner.wastes_no_place(@sheet, @sheet.lineups[minute])
   }
 
   before = copy @sheet
-  if @change(sheet => planner.fill(edit sheet, before.lineups)) and @sheet == before {
+  if @change(sheet => planner.fill(edit sheet)) and @sheet == before {
     @complaint = "There's no open place that anyone can take. X empties the grid."
   }
 }

@@ -113,8 +113,8 @@ test "two children with the same first name aren't taken for each other" {
 
 test "the card is the same as for a squad that was entered by first names alone" {
   var full = with_surnames(halves()), short = halves()
-  planner.fill(edit full, copy full.lineups)
-  planner.fill(edit short, copy short.lineups)
+  planner.fill(edit full)
+  planner.fill(edit short)
   expect text(full) == text(short)
   expect text(full).contains(
     "Minute 10, during period 1\n  CM  Hana on for Eli\n  RM  Ivo on for Fay\n  ST  Jo on for Gus\n"

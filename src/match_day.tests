@@ -38,7 +38,7 @@ fn apply(edit sheet: Sheet, step: Step) {
       sheet.assign(minute, place, holder.map(child => Size(child)))
     }
     :fill => {
-      planner.fill(edit sheet, before.lineups)
+      planner.fill(edit sheet)
       referee.check_fill(rows_of(before), sheet)
     }
     :empty_the_rest => sheet.open_places_from(sheet.played)

@@ -1,11 +1,20 @@
 // Fills a sheet's open places, one column at a time.
-part proofs/even, proofs/picks
+part goalkeeping, proofs/even, proofs/picks
 
 import ./lineup { Child, Lineup }
 import ./picking { Choice, Standing }
 import ./setup { Minute }
 import ./sheet { Column, Sheet }
 import ./tally
+
+// What the places are being filled for. A repair has its `gaps`, which is the sheet before any
+// keeper was moved into an open goal.
+type Job = fill | repair(gaps: Sheet)
+
+// The sheet as the caller gave it, with no keeper moved.
+spec fn as_given(sheet: Sheet, job: Job) -> Sheet {
+  if job is :repair(gaps) { gaps } else { sheet }
+}
 
 // No place is open while a child who could take it sits on the bench.
 pub spec fn wastes_no_place(sheet: Sheet, lineup: Lineup) -> Bool {
@@ -48,51 +57,6 @@ spec fn is_as_needy(sheet: Sheet, grid: [Lineup], child: Child, other: Child) ->
   gap > 0 or (gap == 0 and tally.minutes_in(grid, child) <= tally.minutes_in(grid, other))
 }
 
-// Whoever kept goal in the minute before, if no break has come and she's there and willing.
-pub spec fn carrying_on(sheet: Sheet, grid: [Lineup], minute: Int) -> Child? {
-  if not 0 < minute < grid.size or minute % sheet.setup.period_minutes == 0 { return none }
-  goal = sheet.setup.goal() else return none
-  some(some(keeper)) = grid[minute - 1].places.get(goal) else return none
-  is_willing = sheet.squad.get(keeper)?.keeps_goal == some(true)
-  if is_willing and grid[minute].is_here.get(keeper) == some(true) { keeper } else { none }
-}
-
-spec fn with_keeper(places: [Child?], goal: Int, keeper: Child) -> [Child?] {
-  if not 0 <= goal < places.size { return places }
-  places
-    .map(holder => if holder == some(keeper) { none } else { holder })
-    .with_item_at(goal, keeper)
-}
-
-// An open goal is the last keeper's, if she has no other place.
-spec fn with_benched_keeper(
-  sheet: Sheet,
-  grid: [Lineup],
-  minute: Int,
-  places: [Child?],
-) -> [Child?] {
-  goal = sheet.setup.goal() else return places
-  keeper = carrying_on(sheet, grid, minute) else return places
-  if places.get(goal) is not some(none) or places.has(some(keeper)) { return places }
-  places.with_item_at(goal, keeper)
-}
-
-// The places that are held before anyone is picked, which include the last keeper's.
-spec fn settled(sheet: Sheet, so_far: [Lineup], minute: Int, gaps: Sheet?) -> [Child?] {
-  opaque
-  lineup = so_far.get(minute) else return []
-  goal = sheet.setup.goal() else return lineup.places
-  keeper = carrying_on(sheet, so_far, minute) else return lineup.places
-  if gaps is some(unmoved)
-      and unmoved.lineups.get(minute) is some(gapped)
-      and gapped.places.get(goal) is some(none)
-      and lineup.places.get(goal) != some(some(keeper)) {
-    with_keeper(gapped.places, goal, keeper)
-  } else {
-    with_benched_keeper(sheet, so_far, minute, lineup.places)
-  }
-}
-
 // The places that were `held` still are. Whoever got another may take it, and by the figures of the
 // grid `so_far`, is as needy as anyone who may take it and was left on the bench.
 spec fn picks_fairly(sheet: Sheet, so_far: [Lineup], held: [Child?], after: Lineup) -> Bool {
@@ -125,29 +89,37 @@ spec fn fills_goal_first(sheet: Sheet, held: [Child?], after: Lineup) -> Bool {
 
 // A repair's moves into goal can join two columns of its gaps, and the last keeper's can part them
 // again.
-spec fn may_part(gaps: Sheet?, minute: Int) -> Bool {
-  gaps is some(unmoved) and not unmoved.continues_column(minute)
+spec fn may_part(job: Job, minute: Int) -> Bool {
+  job is :repair(gaps) and not gaps.continues_column(minute)
 }
 
 // A column is picked when those before it are filled and the rest are as they were, and it's picked
 // for all of its minutes.
-spec fn is_fair_at(before: Sheet, after: [Lineup], minute: Int, gaps: Sheet?) -> Bool {
+spec fn is_fair_at(before: Sheet, after: [Lineup], minute: Int, job: Job) -> Bool {
   opaque
   if not 0 <= minute < after.size or after.size != before.lineups.size { return false }
   if before.continues_column(minute) {
     if after[minute] == after[minute - 1] { return true }
-    if not may_part(gaps, minute) { return false }
+    if not may_part(job, minute) { return false }
   }
 
   so_far = after[..minute] + before.lineups[minute..]
-  picks_fairly(before, so_far, settled(before, so_far, minute, gaps), after[minute])
+  picks_fairly(before, so_far, settled(before, so_far, minute, job), after[minute])
 }
 
 // **Furthest below first,** in every column that hasn't been played.
-pub spec fn fills_fairly(before: Sheet, after: Sheet, gaps: Sheet?) -> Bool {
+spec fn is_fair_throughout(before: Sheet, after: Sheet, job: Job) -> Bool {
   every minute in before.played..before.lineups.size {
-    is_fair_at(before, after.lineups, minute, gaps)
+    is_fair_at(before, after.lineups, minute, job)
   }
+}
+
+pub spec fn fills_fairly(before: Sheet, after: Sheet) -> Bool {
+  is_fair_throughout(before, after, :fill)
+}
+
+pub spec fn fills_gaps_fairly(gaps: Sheet, after: Sheet) -> Bool {
+  is_fair_throughout(with_goal_covered(gaps), after, :repair(gaps))
 }
 
 // Everyone who held a place still does, except that a keeper may have moved into an open goal.
@@ -163,12 +135,12 @@ pub spec fn only_moves_keeper(sheet: Sheet, before: [Child?], after: [Child?]) -
 }
 
 // Nobody has come or gone, and nobody has moved except a keeper in a repair.
-pub spec fn keeps_plan(before: Sheet, after: Lineup, minute: Int, gaps: Sheet?) -> Bool {
+pub spec fn keeps_plan(before: Sheet, after: Lineup, minute: Int, job: Job) -> Bool {
   was = before.lineups.get(minute) else return false
   only_adds(was, after)
     or (after.is_here == was.is_here
-      and gaps is some(unmoved)
-      and unmoved.lineups.get(minute) is some(gapped)
+      and job is :repair(gaps)
+      and gaps.lineups.get(minute) is some(gapped)
       and only_moves_keeper(before, gapped.places, after.places))
 }
 
@@ -201,43 +173,15 @@ spec fn owes_nobody(sheet: Sheet) -> Bool {
   every player in sheet.squad { player.carried <= 0 }
 }
 
-// Fills the open places in the minutes that haven't been played. `planned` is an earlier plan for
-// the same match, which is followed wherever fairness leaves a choice.
-//
-// A repair also passes `gaps`, which is this sheet before any keeper was moved into an open goal.
-// Who carries on in goal may not be known until the column before is filled, so she's moved here.
-pub fn fill(edit sheet: Sheet, planned: [Lineup], gaps: Sheet? = none) {
-  proved require if gaps is some(unmoved) {
-    unmoved.differs_only_in_lineups(sheet) and unmoved.keeps_attendance(sheet)
-  }
-
-  claim sheet.differs_only_in_lineups(old sheet)
-  claim every minute in 0..sheet.played { sheet.lineups[minute] == (old sheet).lineups[minute] }
-  claim every minute in sheet.played..sheet.lineups.size {
-    keeps_plan(old sheet, sheet.lineups[minute], minute, gaps)
-      and wastes_no_place(sheet, sheet.lineups[minute])
-  }
-
-  claim fills_fairly(old sheet, sheet, gaps)
-
-  // **The keeper stays.** Only a repair moves her from the outfield.
-  claim every minute in sheet.played..sheet.lineups.size {
-    was = (gaps else old sheet).lineups[minute].places
-    if sheet.setup.goal() is some(goal)
-        and was[goal] is none
-        and carrying_on(sheet, sheet.lineups, minute) is some(keeper)
-        and (gaps is not none or not was.has(some(keeper))) {
-      sheet.lineups[minute].places[goal] == some(keeper)
-    }
-  } by {
-    keeper_stays(old sheet, sheet.lineups, minute, gaps)
-  }
+// Fills the open places in the minutes that haven't been played, and moves nobody.
+pub fn fill(edit sheet: Sheet) {
+  claim fills_fairly(old sheet, sheet)
+  claim every minute, was in (old sheet).lineups { only_adds(was, sheet.lineups[minute]) }
 
   // **Nobody is squeezed out by what others are owed.**
   claim every child in 0..sheet.squad.size {
     every other in 0..sheet.squad.size {
-      if gaps is none
-          and is_fresh(old sheet)
+      if is_fresh(old sheet)
           and not is_needed_in_goal(old sheet, child)
           and (has_equal_turns(old sheet) or stays_out_of_goal(old sheet, sheet.lineups, child)) {
         tally.minutes_in(sheet.lineups, child)
@@ -249,9 +193,7 @@ pub fn fill(edit sheet: Sheet, planned: [Lineup], gaps: Sheet? = none) {
   // **Turns even out the outfield.**
   claim every child in 0..sheet.squad.size {
     every other in 0..sheet.squad.size {
-      if gaps is none
-          and is_fresh(old sheet)
-          and stays_out_of_goal(old sheet, sheet.lineups, child) {
+      if is_fresh(old sheet) and stays_out_of_goal(old sheet, sheet.lineups, child) {
         ahead = tally.minutes_in(sheet.lineups, child) - tally.minutes_in(sheet.lineups, other)
         if has_equal_turns(old sheet) or owes_nobody(old sheet) {
           ahead <= sheet.setup.longest_turn()
@@ -262,14 +204,55 @@ pub fn fill(edit sheet: Sheet, planned: [Lineup], gaps: Sheet? = none) {
     }
   }
 
+  fill_columns(edit sheet, :fill)
+  proof stays_even(old sheet, sheet.lineups)
+}
+
+// Fills the gaps that a repair has left, for which a keeper may be moved from the outfield into
+// goal. The plan from before the repair is followed wherever fairness leaves a choice.
+pub fn fill_gaps(edit sheet: Sheet, earlier_plan: [Lineup]) {
+  claim fills_gaps_fairly(old sheet, sheet)
+
+  gaps = copy sheet
+  sheet = with_goal_covered(gaps)
+  fill_columns(edit sheet, :repair(gaps), earlier_plan)
+}
+
+fn fill_columns(edit sheet: Sheet, job: Job, earlier_plan: [Lineup] = []) {
+  proved require if job is :repair(gaps) {
+    gaps.differs_only_in_lineups(sheet) and gaps.keeps_attendance(sheet)
+  }
+
+  claim sheet.differs_only_in_lineups(old sheet)
+  claim every minute in 0..sheet.played { sheet.lineups[minute] == (old sheet).lineups[minute] }
+  claim every minute in sheet.played..sheet.lineups.size {
+    keeps_plan(old sheet, sheet.lineups[minute], minute, job)
+      and wastes_no_place(sheet, sheet.lineups[minute])
+  }
+
+  claim is_fair_throughout(old sheet, sheet, job)
+
+  // **The keeper stays.** Only a repair moves her from the outfield.
+  claim every minute in sheet.played..sheet.lineups.size {
+    was = as_given(old sheet, job).lineups[minute].places
+    if sheet.setup.goal() is some(goal)
+        and was[goal] is none
+        and carrying_on(sheet, sheet.lineups, minute) is some(keeper)
+        and (job is :repair(_) or not was.has(some(keeper))) {
+      sheet.lineups[minute].places[goal] == some(keeper)
+    }
+  } by {
+    keeper_stays(old sheet, sheet.lineups, minute, job)
+  }
+
   var next = sheet.played
   while next < sheet.lineups.size {
     // The columns so far are fair, and `next` begins another.
-    invariant (not (old sheet).continues_column(next) or may_part(gaps, next))
-      and every minute in sheet.played..next { is_fair_at(old sheet, sheet.lineups, minute, gaps) }
+    invariant (not (old sheet).continues_column(next) or may_part(job, next))
+      and every minute in sheet.played..next { is_fair_at(old sheet, sheet.lineups, minute, job) }
     invariant every minute in 0..sheet.lineups.size {
       if sheet.played <= minute < next {
-        keeps_plan(old sheet, sheet.lineups[minute], minute, gaps)
+        keeps_plan(old sheet, sheet.lineups[minute], minute, job)
           and wastes_no_place(sheet, sheet.lineups[minute])
       } else {
         sheet.lineups[minute] == (old sheet).lineups[minute]
@@ -277,43 +260,41 @@ pub fn fill(edit sheet: Sheet, planned: [Lineup], gaps: Sheet? = none) {
     }
 
     spec so_far = sheet
-    column = fill_column(edit sheet, next, planned[next], gaps)
-    proof column_keeps_it_fair(old sheet, so_far, sheet, column, gaps)
+    column = fill_column(edit sheet, next, earlier_plan.get(next), job)
+    proof column_keeps_it_fair(old sheet, so_far, sheet, column, job)
     next = column.to
   }
-
-  proof stays_even(old sheet, sheet.lineups)
 }
 
 // Fills the column that begins at this minute, and returns it.
-fn fill_column(edit sheet: Sheet, from: Minute, planned: Lineup, gaps: Sheet?) -> Column {
+fn fill_column(edit sheet: Sheet, from: Minute, planned: Lineup?, job: Job) -> Column {
   proved require sheet.played <= from < sheet.lineups.size
-  proved require if gaps is some(unmoved) {
-    unmoved.differs_only_in_lineups(sheet)
-      and unmoved.lineups[from].is_here == sheet.lineups[from].is_here
+  proved require if job is :repair(gaps) {
+    gaps.differs_only_in_lineups(sheet)
+      and gaps.lineups[from].is_here == sheet.lineups[from].is_here
   }
 
   claim sheet.differs_only_in_lineups(old sheet)
   claim result.from == from and from < result.to <= sheet.lineups.size
   claim every minute in from + 1..result.to { (old sheet).continues_column(minute) }
-  claim not (old sheet).continues_column(result.to) or may_part(gaps, result.to)
+  claim not (old sheet).continues_column(result.to) or may_part(job, result.to)
   claim every minute in 0..sheet.lineups.size {
     sheet.lineups[minute]
       == if from <= minute < result.to { sheet.lineups[from] } else { (old sheet).lineups[minute] }
   }
 
-  claim every minute in from..result.to { keeps_plan(old sheet, sheet.lineups[from], minute, gaps) }
+  claim every minute in from..result.to { keeps_plan(old sheet, sheet.lineups[from], minute, job) }
   claim wastes_no_place(sheet, sheet.lineups[from])
   claim picks_fairly(
     old sheet,
     (old sheet).lineups,
-    settled(old sheet, (old sheet).lineups, from, gaps),
+    settled(old sheet, (old sheet).lineups, from, job),
     sheet.lineups[from],
   )
 
   var column = Column { from, to: sheet.column_at(from).to }, start = sheet.lineups[from]
-  if gaps is some(unmoved) and with_last_keeper(sheet, from, unmoved.lineups[from]) is some(moved) {
-    column.to = min(column.to, unmoved.column_at(from).to)
+  if job is :repair(gaps) and with_last_keeper(sheet, from, gaps.lineups[from]) is some(moved) {
+    column.to = min(column.to, gaps.column_at(from).to)
     start = moved
   }
 
@@ -321,22 +302,9 @@ fn fill_column(edit sheet: Sheet, from: Minute, planned: Lineup, gaps: Sheet?) -
   column
 }
 
-// If a repair left the goal open in `lineup`, and the sheet doesn't have the last keeper in it,
-// this is the lineup to fill. She's moved if she's in the outfield, and nobody else is.
-fn with_last_keeper(sheet: Sheet, minute: Minute, take lineup: Lineup) -> Lineup? {
-  goal = try sheet.setup.goal()
-  keeper = try last_keeper(sheet, minute)
-  if lineup.places[goal] is not none or sheet.lineups[minute].places[goal] == some(keeper) {
-    return none
-  }
-
-  if lineup.is_playing(keeper) { lineup.put(goal, keeper) }
-  lineup
-}
-
 // Fills `start`, which is what's settled of this minute's lineup. If the last keeper is on its
 // bench, an open goal is hers.
-fn picked(sheet: Sheet, minute: Minute, take start: Lineup, planned: Lineup) -> Lineup {
+fn picked(sheet: Sheet, minute: Minute, take start: Lineup, planned: Lineup?) -> Lineup {
   proved require minute < sheet.lineups.size, start.places.size == sheet.setup.positions.size
   proved require start.is_here == sheet.lineups[minute].is_here
 
@@ -361,22 +329,7 @@ fn picked(sheet: Sheet, minute: Minute, take start: Lineup, planned: Lineup) -> 
   picking.filled(start, choice)
 }
 
-// Whoever kept goal in the minute before, if that was in this period and she's there and willing.
-pub fn last_keeper(sheet: Sheet, minute: Minute) -> Child? {
-  require minute < sheet.lineups.size
-
-  claim result == carrying_on(sheet, sheet.lineups, minute)
-
-  if sheet.setup.starts_period(minute) { return none }
-  keeper = try sheet.lineups[minute - 1].places[try sheet.setup.goal()]
-  if sheet.lineups[minute].is_here[keeper] and sheet.squad[keeper].keeps_goal {
-    keeper
-  } else {
-    none
-  }
-}
-
-fn choice_at(sheet: Sheet, minute: Minute, planned: Lineup) -> Choice {
+fn choice_at(sheet: Sheet, minute: Minute, planned: Lineup?) -> Choice {
   claim result.goal == sheet.setup.goal() and result.standings.size == sheet.squad.size
   claim every child in 0..sheet.squad.size {
     result.standings[child].below_share == below_share(sheet, sheet.lineups, child)
@@ -395,18 +348,16 @@ fn choice_at(sheet: Sheet, minute: Minute, planned: Lineup) -> Choice {
       tie_break: (
         -minutes,
         if minutes == 0 { -next_departure(sheet, child, minute) } else { 0 },
-        planned.is_playing(child),
+        planned?.is_playing(child) == true,
         minutes_waiting(sheet, child, minute),
         player.carried,
       ),
     })
   }
 
-  Choice {
-    goal: sheet.setup.goal(),
-    standings,
-    wishes: [staying_put(sheet, minute), planned.places],
-  }
+  var wishes: List<List<Child?>> = [staying_put(sheet, minute)]
+  if planned is some(lineup) { wishes.push(lineup.places) }
+  Choice { goal: sheet.setup.goal(), standings, wishes }
 }
 
 // The first minute from now that the child isn't there for, or else the end of the match.

@@ -3,7 +3,7 @@ import ./setup { Setup }
 import ./sheet { Player }
 
 fn planned(take sheet: Sheet) -> Sheet {
-  fill(edit sheet, copy sheet.lineups)
+  fill(edit sheet)
   sheet
 }
 
@@ -158,7 +158,7 @@ test "where fairness leaves a choice, the earlier plan says who plays, and where
   )
   var sheet = team(size, positions)
   earlier = filled(sheet, lines)
-  fill(edit sheet, earlier.lineups)
+  fill_gaps(edit sheet, earlier.lineups)
   expect sheet == earlier
 }
 
@@ -173,7 +173,7 @@ fn with_absence(take sheet: Sheet, child: Child, from: Minute, to: Minute = 40) 
 
 test "of those with no minutes, the next to leave goes first, even before the earlier plan" {
   var sheet = with_absence(with_absence(team(3, "D"), 1, 30), 2, 20, to: each(30, 40))
-  fill(edit sheet, filled(team(3, "D"), ["Ann", "Ann", "Ann", "Ann"]).lineups)
+  fill_gaps(edit sheet, filled(team(3, "D"), ["Ann", "Ann", "Ann", "Ann"]).lineups)
   expect periods(sheet)[..3] == ["Cy", "Bo", "Ann"]
 }
 

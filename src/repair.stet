@@ -162,7 +162,7 @@ pub fn repaired(sheet: Sheet, repair: Repair) -> Sheet {
     if repair.scope is :by_hand {
       result.lineups == opened(sheet, repair).lineups
     } else {
-      planner.fills_fairly(with_goal_covered(opened(sheet, repair)), result, opened(sheet, repair))
+      planner.fills_gaps_fairly(opened(sheet, repair), result)
     }
   }
 
@@ -194,13 +194,8 @@ pub fn repaired(sheet: Sheet, repair: Repair) -> Sheet {
     }
   }
 
-  gaps = opened(sheet, repair)
-  var revised = gaps
-  if repair.scope is not :by_hand {
-    revised = with_goal_covered(gaps)
-    planner.fill(edit revised, sheet.lineups, gaps)
-  }
-
+  var revised = opened(sheet, repair)
+  if repair.scope is not :by_hand { planner.fill_gaps(edit revised, sheet.lineups) }
   if sheet.has_empty_grid() and revised.has_empty_grid() { revised.set_played(sheet.played) }
   revised
 }
@@ -233,20 +228,6 @@ spec fn kept(sheet: Sheet, repair: Repair, minute: Int) -> [Child?] {
   } else {
     emptied
   }
-}
-
-// Nothing has changed, or else a keeper has moved from the outfield into an open goal.
-spec fn at_most_covers_goal(sheet: Sheet, was: [Child?], now: [Child?]) -> Bool {
-  if now == was { return true }
-  goal = sheet.setup.goal() else return false
-  some(some(keeper)) = now.get(goal) else return false
-  now.size == was.size
-    and was[goal] is none
-    and was.has(some(keeper))
-    and sheet.squad.get(keeper)?.keeps_goal == some(true)
-    and every place in 0..was.size {
-      place == goal or now[place] == if was[place] == some(keeper) { none } else { was[place] }
-    }
 }
 
 // The sheet with the event entered, before anyone is picked for its gaps.
@@ -322,43 +303,4 @@ fn leaves_before(sheet: Sheet, child: Child, minute: Minute) -> Bool {
   first_there =
     sheet.lineups[..minute].find_where(lineup => lineup.is_here[child]) else return false
   sheet.lineups[first_there..minute].any(lineup => not lineup.is_here[child])
-}
-
-// If the goal is open and no keeper is on the bench, one moves there from the outfield. That opens
-// a place which anyone can take. The fill takes the move back if another keeper turns out to carry
-// on.
-fn with_goal_covered(gaps: Sheet) -> Sheet {
-  claim result.differs_only_in_lineups(gaps) and result.keeps_attendance(gaps)
-  claim result.keeps_places_before(gaps.played, gaps)
-  claim every minute in 0..gaps.lineups.size {
-    at_most_covers_goal(gaps, gaps.lineups[minute].places, result.lineups[minute].places)
-  }
-
-  var sheet = gaps
-  goal = sheet.setup.goal() else return sheet
-  keepers = sheet.children().filter(child => sheet.squad[child].keeps_goal)
-  for column in sheet.columns() {
-    lineup = sheet.lineups[column.from]
-    if column.from < sheet.played or lineup.places[goal] is not none { continue }
-    if keepers.any(child => lineup.is_on_bench(child)) { continue }
-
-    playing = keepers.filter(child => lineup.is_playing(child))
-    last = planner.last_keeper(sheet, column.from)
-    keeper =
-      playing.min_by(child => (last != some(child), tally.goal_minutes(sheet, child))) else continue
-    spec so_far = sheet
-    sheet.assign(column.from, goal, keeper) catch _ { panic("the column hasn't been played") }
-
-    // The goal was open, so no earlier move has touched this column.
-    prove so_far.lineups[column.from].places == gaps.lineups[column.from].places
-
-    // So this move is all that has changed in it.
-    prove at_most_covers_goal(
-      gaps,
-      so_far.lineups[column.from].places,
-      sheet.lineups[column.from].places,
-    )
-  }
-
-  sheet
 }

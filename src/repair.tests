@@ -162,7 +162,7 @@ test "the clock stays where it was just if the grid is empty both before and aft
 
 test "a child who has to leave early still gets a share of the first half" {
   var sheet = after(team(10), "Jo", :leaves, 20)
-  planner.fill(edit sheet, copy sheet.lineups)
+  planner.fill(edit sheet)
   expect tally.minutes(sheet, 9) >= 10
 }
 

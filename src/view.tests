@@ -203,7 +203,7 @@ fn sheet_of(members: [Member], filled_from: Upto40, clock: Upto40) -> Sheet {
   }
 
   sheet.set_played(filled_from)
-  planner.fill(edit sheet, copy sheet.lineups)
+  planner.fill(edit sheet)
   sheet.set_played(clock)
   sheet
 }

@@ -29,7 +29,7 @@ test "a shortfall that's too large to keep is refused" {
 test "over a season of filled grids, nobody falls a period behind or is squeezed out" {
   var sheet = team(each(8..=10))
   for _ in 0..30 {
-    planner.fill(edit sheet, copy sheet.lineups)
+    planner.fill(edit sheet)
     expect not sheet.children().any(child => tally.is_squeezed_out(sheet, child))
     sheet = next(sheet)
     expect carried(sheet).all(seconds => seconds.abs() < 600)

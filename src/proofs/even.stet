@@ -22,7 +22,7 @@ spec fn fills_fresh(before: Sheet, after: [Lineup]) -> Bool {
       and if minute < before.played {
         after[minute] == before.lineups[minute]
       } else {
-        is_fair_at(before, after, minute, none) and wastes_no_place(before, after[minute])
+        is_fair_at(before, after, minute, :fill) and wastes_no_place(before, after[minute])
       }
   }
 }
@@ -123,7 +123,7 @@ proof fn turn_is_picked(before: Sheet, after: [Lineup], start: Minute) {
     }
   }
 
-  held = settled(before, so_far, start, none)
+  held = settled(before, so_far, start, :fill)
   prove picks_fairly(before, so_far, held, after[start])
   prove held == with_benched_keeper(before, so_far, start, before.lineups[start].places)
   prove every place, holder in held {

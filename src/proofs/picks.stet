@@ -7,14 +7,14 @@ proof fn column_keeps_it_fair(
   so_far: Sheet,
   filled: Sheet,
   column: Column,
-  gaps: Sheet?,
+  job: Job,
 ) {
   require so_far.differs_only_in_lineups(start), filled.differs_only_in_lineups(start)
   require start.played <= column.from < column.to <= start.lineups.size
-  require not start.continues_column(column.from) or may_part(gaps, column.from)
+  require not start.continues_column(column.from) or may_part(job, column.from)
   require every minute in column.from + 1..column.to { start.continues_column(minute) }
   require every minute in start.played..column.from {
-    is_fair_at(start, so_far.lineups, minute, gaps)
+    is_fair_at(start, so_far.lineups, minute, job)
   }
 
   require every minute in column.from..start.lineups.size {
@@ -29,45 +29,45 @@ proof fn column_keeps_it_fair(
   require picks_fairly(
     so_far,
     so_far.lineups,
-    settled(so_far, so_far.lineups, column.from, gaps),
+    settled(so_far, so_far.lineups, column.from, job),
     filled.lineups[column.from],
   )
 
-  claim every minute in start.played..column.to { is_fair_at(start, filled.lineups, minute, gaps) }
+  claim every minute in start.played..column.to { is_fair_at(start, filled.lineups, minute, job) }
 
   prove every minute in start.played..column.from {
-    is_fair_at(start, filled.lineups, minute, gaps)
+    is_fair_at(start, filled.lineups, minute, job)
   } by {
     prove filled.lineups[..minute] == so_far.lineups[..minute]
   }
 
   prove so_far.lineups == filled.lineups[..column.from] + start.lineups[column.from..]
-  prove settled(start, so_far.lineups, column.from, gaps)
-    == settled(so_far, so_far.lineups, column.from, gaps)
+  prove settled(start, so_far.lineups, column.from, job)
+    == settled(so_far, so_far.lineups, column.from, job)
   prove picks_fairly(
     start,
     so_far.lineups,
-    settled(start, so_far.lineups, column.from, gaps),
+    settled(start, so_far.lineups, column.from, job),
     filled.lineups[column.from],
   )
-  prove is_fair_at(start, filled.lineups, column.from, gaps)
+  prove is_fair_at(start, filled.lineups, column.from, job)
   prove every minute in column.from + 1..column.to {
-    is_fair_at(start, filled.lineups, minute, gaps)
+    is_fair_at(start, filled.lineups, minute, job)
   }
 }
 
 // A fair column has the last keeper in any goal that was open for her.
-proof fn keeper_stays(before: Sheet, after: [Lineup], minute: Size, gaps: Sheet?) {
+proof fn keeper_stays(before: Sheet, after: [Lineup], minute: Size, job: Job) {
   require minute < after.size, after.size == before.lineups.size
-  require is_fair_at(before, after, minute, gaps)
+  require is_fair_at(before, after, minute, job)
   require after[minute].is_here == before.lineups[minute].is_here
-  require if gaps is some(unmoved) { unmoved.differs_only_in_lineups(before) }
+  require if job is :repair(gaps) { gaps.differs_only_in_lineups(before) }
 
-  spec was = (gaps else before).lineups[minute].places
+  spec was = as_given(before, job).lineups[minute].places
   claim if before.setup.goal() is some(goal)
       and was[goal] is none
       and carrying_on(before, after, minute) is some(keeper)
-      and (gaps is not none or not was.has(some(keeper))) {
+      and (job is :repair(_) or not was.has(some(keeper))) {
     after[minute].places.get(goal) == some(some(keeper))
   }
 }
