@@ -1,5 +1,111 @@
-// Decides who gets an open goal.
+// Decides who gets an open goal. It goes to the first of these that there is:
+//
+// 1. The last keeper, who carries on until the break. Only a repair moves her from the outfield.
+// 2. In a repair, the cover, who is a keeper from the outfield when there's none on the bench.
+// 3. One of the keepers who are picked for the column, which is left to picking.stet.
 part of planner
+
+// The lineup that the picks for this minute's column start from. The columns before it are filled.
+fn with_goal_settled(sheet: Sheet, minute: Minute, job: Job, choice: Choice) -> Lineup {
+  proved require minute < sheet.lineups.size, is_ready_for(sheet, minute, job)
+  proved require picking.fits(choice, sheet.lineups[minute])
+
+  var lineup = if job is :repair(gaps) { gaps.lineups[minute] } else { sheet.lineups[minute] }
+  if sheet.setup.goal() is some(goal)
+      and lineup.places[goal] is none
+      and keeper_for(sheet, minute, goal, job) is some(keeper)
+      and not is_left_to_picks(sheet, lineup, goal, keeper, choice) {
+    lineup.put(goal, keeper)
+  }
+
+  lineup
+}
+
+// Who gets the open goal, or none if the picks decide.
+fn keeper_for(sheet: Sheet, minute: Minute, goal: Place, job: Job) -> Child? {
+  lineup = sheet.lineups[minute]
+  last = last_keeper(sheet, minute)
+  match job {
+    :fill => if lineup.is_playing(try last) { none } else { last }
+    :repair(_) => {
+      cover = lineup.places[goal]
+      last else cover
+    }
+  }
+}
+
+// Whoever kept goal in the minute before, if that was in this period and she's there and willing.
+fn last_keeper(sheet: Sheet, minute: Minute) -> Child? {
+  require minute < sheet.lineups.size
+
+  claim result == carrying_on(sheet, sheet.lineups, minute)
+
+  if sheet.setup.starts_period(minute) { return none }
+  keeper = try sheet.lineups[minute - 1].places[try sheet.setup.goal()]
+  if sheet.lineups[minute].is_here[keeper] and sheet.squad[keeper].keeps_goal {
+    keeper
+  } else {
+    none
+  }
+}
+
+// Putting the keeper in goal first changes the order in which the others get their places, and so
+// where they stand. Matches of one turn were being planned before the keeper had to stay, and are
+// to keep the lineups that they had, so there she's left to the picks if those put her in goal
+// anyway. Matches of more turns have always had her placed first.
+fn is_left_to_picks(
+  sheet: Sheet,
+  lineup: Lineup,
+  goal: Place,
+  keeper: Child,
+  choice: Choice,
+) -> Bool {
+  proved require picking.fits(choice, lineup)
+
+  sheet.setup.turns == 1 and picking.filled(lineup, choice).places[goal] == some(keeper)
+}
+
+// Wherever the goal is open and no keeper is on the bench, this moves one there from the outfield,
+// which opens a place that anyone can take. It's done for the whole match before any column is
+// filled, so that the cover's time in goal counts as planned. `keeper_for` has the last word, since
+// who carries on isn't known until the column before is filled.
+fn with_cover_penciled_in(gaps: Sheet) -> Sheet {
+  claim result.differs_only_in_lineups(gaps) and result.keeps_attendance(gaps)
+  claim result.keeps_places_before(gaps.played, gaps)
+  claim every minute in 0..gaps.lineups.size {
+    at_most_covers_goal(gaps, gaps.lineups[minute].places, result.lineups[minute].places)
+  }
+
+  var sheet = gaps
+  goal = sheet.setup.goal() else return sheet
+  keepers = sheet.children().filter(child => sheet.squad[child].keeps_goal)
+  for column in sheet.columns() {
+    lineup = sheet.lineups[column.from]
+    if column.from < sheet.played or lineup.places[goal] is not none { continue }
+    if keepers.any(child => lineup.is_on_bench(child)) { continue }
+
+    playing = keepers.filter(child => lineup.is_playing(child))
+    last = last_keeper(sheet, column.from)
+    keeper =
+      playing.min_by(child => (last != some(child), tally.goal_minutes(sheet, child))) else continue
+    spec so_far = sheet
+    sheet.assign(column.from, goal, keeper) catch _ { panic("the column hasn't been played") }
+
+    // The goal was open, so no earlier move has touched this column.
+    prove so_far.lineups[column.from].places == gaps.lineups[column.from].places
+
+    // So this move is all that has changed in it.
+    prove at_most_covers_goal(
+      gaps,
+      so_far.lineups[column.from].places,
+      sheet.lineups[column.from].places,
+    )
+  }
+
+  sheet
+}
+
+// The rest is how the claims speak of the goal.
 
 // Whoever kept goal in the minute before, if no break has come and she's there and willing.
 pub spec fn carrying_on(sheet: Sheet, grid: [Lineup], minute: Int) -> Child? {
@@ -60,69 +166,11 @@ spec fn at_most_covers_goal(sheet: Sheet, was: [Child?], now: [Child?]) -> Bool 
     }
 }
 
-// If the goal is open and no keeper is on the bench, one moves there from the outfield. That opens
-// a place which anyone can take. The fill takes the move back if another keeper turns out to carry
-// on.
-fn with_goal_covered(gaps: Sheet) -> Sheet {
-  claim result.differs_only_in_lineups(gaps) and result.keeps_attendance(gaps)
-  claim result.keeps_places_before(gaps.played, gaps)
-  claim every minute in 0..gaps.lineups.size {
-    at_most_covers_goal(gaps, gaps.lineups[minute].places, result.lineups[minute].places)
-  }
-
-  var sheet = gaps
-  goal = sheet.setup.goal() else return sheet
-  keepers = sheet.children().filter(child => sheet.squad[child].keeps_goal)
-  for column in sheet.columns() {
-    lineup = sheet.lineups[column.from]
-    if column.from < sheet.played or lineup.places[goal] is not none { continue }
-    if keepers.any(child => lineup.is_on_bench(child)) { continue }
-
-    playing = keepers.filter(child => lineup.is_playing(child))
-    last = last_keeper(sheet, column.from)
-    keeper =
-      playing.min_by(child => (last != some(child), tally.goal_minutes(sheet, child))) else continue
-    spec so_far = sheet
-    sheet.assign(column.from, goal, keeper) catch _ { panic("the column hasn't been played") }
-
-    // The goal was open, so no earlier move has touched this column.
-    prove so_far.lineups[column.from].places == gaps.lineups[column.from].places
-
-    // So this move is all that has changed in it.
-    prove at_most_covers_goal(
-      gaps,
-      so_far.lineups[column.from].places,
-      sheet.lineups[column.from].places,
-    )
-  }
-
-  sheet
-}
-
-// If a repair left the goal open in `lineup`, and the sheet doesn't have the last keeper in it,
-// this is the lineup to fill. She's moved if she's in the outfield, and nobody else is.
-fn with_last_keeper(sheet: Sheet, minute: Minute, take lineup: Lineup) -> Lineup? {
-  goal = try sheet.setup.goal()
-  keeper = try last_keeper(sheet, minute)
-  if lineup.places[goal] is not none or sheet.lineups[minute].places[goal] == some(keeper) {
-    return none
-  }
-
-  if lineup.is_playing(keeper) { lineup.put(goal, keeper) }
-  lineup
-}
-
-// Whoever kept goal in the minute before, if that was in this period and she's there and willing.
-pub fn last_keeper(sheet: Sheet, minute: Minute) -> Child? {
-  require minute < sheet.lineups.size
-
-  claim result == carrying_on(sheet, sheet.lineups, minute)
-
-  if sheet.setup.starts_period(minute) { return none }
-  keeper = try sheet.lineups[minute - 1].places[try sheet.setup.goal()]
-  if sheet.lineups[minute].is_here[keeper] and sheet.squad[keeper].keeps_goal {
-    keeper
-  } else {
-    none
-  }
+// In a repair, the sheet has this minute as the gaps do, apart from any cover.
+spec fn is_ready_for(sheet: Sheet, minute: Int, job: Job) -> Bool {
+  :repair(gaps) = job else return true
+  gaps.differs_only_in_lineups(sheet)
+    and 0 <= minute < sheet.lineups.size
+    and gaps.lineups[minute].is_here == sheet.lineups[minute].is_here
+    and at_most_covers_goal(gaps, gaps.lineups[minute].places, sheet.lineups[minute].places)
 }

@@ -3,7 +3,7 @@ part goalkeeping, proofs/even, proofs/picks
 
 import ./lineup { Child, Lineup }
 import ./picking { Choice, Standing }
-import ./setup { Minute }
+import ./setup { Minute, Place }
 import ./sheet { Column, Sheet }
 import ./tally
 
@@ -119,7 +119,7 @@ pub spec fn fills_fairly(before: Sheet, after: Sheet) -> Bool {
 }
 
 pub spec fn fills_gaps_fairly(gaps: Sheet, after: Sheet) -> Bool {
-  is_fair_throughout(with_goal_covered(gaps), after, :repair(gaps))
+  is_fair_throughout(with_cover_penciled_in(gaps), after, :repair(gaps))
 }
 
 // Everyone who held a place still does, except that a keeper may have moved into an open goal.
@@ -214,14 +214,12 @@ pub fn fill_gaps(edit sheet: Sheet, earlier_plan: [Lineup]) {
   claim fills_gaps_fairly(old sheet, sheet)
 
   gaps = copy sheet
-  sheet = with_goal_covered(gaps)
+  sheet = with_cover_penciled_in(gaps)
   fill_columns(edit sheet, :repair(gaps), earlier_plan)
 }
 
 fn fill_columns(edit sheet: Sheet, job: Job, earlier_plan: [Lineup] = []) {
-  proved require if job is :repair(gaps) {
-    gaps.differs_only_in_lineups(sheet) and gaps.keeps_attendance(sheet)
-  }
+  proved require every minute in 0..sheet.lineups.size { is_ready_for(sheet, minute, job) }
 
   claim sheet.differs_only_in_lineups(old sheet)
   claim every minute in 0..sheet.played { sheet.lineups[minute] == (old sheet).lineups[minute] }
@@ -269,10 +267,7 @@ fn fill_columns(edit sheet: Sheet, job: Job, earlier_plan: [Lineup] = []) {
 // Fills the column that begins at this minute, and returns it.
 fn fill_column(edit sheet: Sheet, from: Minute, planned: Lineup?, job: Job) -> Column {
   proved require sheet.played <= from < sheet.lineups.size
-  proved require if job is :repair(gaps) {
-    gaps.differs_only_in_lineups(sheet)
-      and gaps.lineups[from].is_here == sheet.lineups[from].is_here
-  }
+  proved require is_ready_for(sheet, from, job)
 
   claim sheet.differs_only_in_lineups(old sheet)
   claim result.from == from and from < result.to <= sheet.lineups.size
@@ -292,41 +287,18 @@ fn fill_column(edit sheet: Sheet, from: Minute, planned: Lineup?, job: Job) -> C
     sheet.lineups[from],
   )
 
-  var column = Column { from, to: sheet.column_at(from).to }, start = sheet.lineups[from]
-  if job is :repair(gaps) and with_last_keeper(sheet, from, gaps.lineups[from]) is some(moved) {
+  choice = choice_at(sheet, from, planned)
+  start = with_goal_settled(sheet, from, job, choice)
+  var column = Column { from, to: sheet.column_at(from).to }
+
+  // Cover can join two columns of the gaps, which are apart again if the goal goes to another
+  // child.
+  if job is :repair(gaps) and start != sheet.lineups[from] {
     column.to = min(column.to, gaps.column_at(from).to)
-    start = moved
   }
 
-  sheet.set_lineup(column, picked(sheet, from, start, planned))
+  sheet.set_lineup(column, picking.filled(start, choice))
   column
-}
-
-// Fills `start`, which is what's settled of this minute's lineup. If the last keeper is on its
-// bench, an open goal is hers.
-fn picked(sheet: Sheet, minute: Minute, take start: Lineup, planned: Lineup?) -> Lineup {
-  proved require minute < sheet.lineups.size, start.places.size == sheet.setup.positions.size
-  proved require start.is_here == sheet.lineups[minute].is_here
-
-  claim only_adds(old start, result) and wastes_no_place(sheet, result)
-  claim picks_fairly(
-    sheet,
-    sheet.lineups,
-    with_benched_keeper(sheet, sheet.lineups, minute, old start.places),
-    result,
-  )
-
-  choice = choice_at(sheet, minute, planned)
-  usual = picking.filled(start, choice)
-  goal = choice.goal else return usual
-  keeper = last_keeper(sheet, minute) else return usual
-  if start.places[goal] is not none or start.is_playing(keeper) { return usual }
-
-  // Placing her first can change where the others stand, which with one turn it mustn't do
-  // needlessly.
-  if sheet.setup.turns == 1 and usual.places[goal] == some(keeper) { return usual }
-  start.put(goal, keeper)
-  picking.filled(start, choice)
 }
 
 fn choice_at(sheet: Sheet, minute: Minute, planned: Lineup?) -> Choice {
