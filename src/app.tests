@@ -1,6 +1,6 @@
 import unicode
 import ./card
-import ./samples { filled, team }
+import ./samples { placed_by_hand, team }
 import ./touchline { fields_of, follow, printed }
 
 fn check_typed_name(name: Str) {
@@ -15,7 +15,7 @@ fn check_typed_name(name: Str) {
   expect app.sheet.squad.size == if is_new { 3 } else { 2 }
   if not is_new { return }
 
-  var sheet = filled(app.sheet, ["-", "Ann"])
+  var sheet = placed_by_hand(app.sheet, ["-", "Ann"])
   for minute in [0, 20] { sheet.assign(minute, 0, 2) }
   grid = fields_of(sheet).map(field => field.map(holder => holder.map(held => printed(held))))
   squad = sheet.names().map(full_name => printed(full_name))

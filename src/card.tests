@@ -1,12 +1,11 @@
-import ./planner
-import ./samples { filled, halves, team, with_surnames }
+import ./samples { filled, halves, placed_by_hand, team, with_surnames }
 import ./saved
 import ./setup { Setup }
 import ./sheet { Player }
 import ./touchline { fields_of, follow }
 
 test "the card names who comes on, who goes off and who moves" {
-  var sheet = filled(team(3, "GK D"), ["Ann Bo", "Bo Cy", "Bo Cy", "Bo -"])
+  var sheet = placed_by_hand(team(3, "GK D"), ["Ann Bo", "Bo Cy", "Bo Cy", "Bo -"])
   sheet.set_played(34)
   sheet.assign(34, 1, 0)
   expect text(sheet) == """
@@ -112,9 +111,8 @@ test "two children with the same first name aren't taken for each other" {
 }
 
 test "the card is the same as for a squad that was entered by first names alone" {
-  var full = with_surnames(halves()), short = halves()
-  planner.fill(edit full)
-  planner.fill(edit short)
+  full = filled(with_surnames(halves()))
+  short = filled(halves())
   expect text(full) == text(short)
   expect text(full).contains(
     "Minute 10, during period 1\n  CM  Hana on for Eli\n  RM  Ivo on for Fay\n  ST  Jo on for Gus\n"

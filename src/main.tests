@@ -4,7 +4,7 @@ import server/scenarios {
   HostProcess, becomes_true, main_host, read_file, read_file_bytes, remove_file, run_command,
   start_command, write_file,
 }
-import ./samples { filled, periods, team, tigers, with_surnames }
+import ./samples { column_lines, placed_by_hand, team, tigers, with_surnames }
 
 fn screen(program: HostProcess) -> Text {
   var pane = tui.Pane.new(80, 24, 0)
@@ -58,7 +58,7 @@ test "the card on the disk follows the grid, but not a preview" with scenarios {
     program = open_team()
     press(program, "fl3\r", "Preview")
     expect read_file("team/card.txt") == card.text(on_disk())
-    expect periods(on_disk()) == ["Ann", "Bo", "Ann", "Bo"]
+    expect column_lines(on_disk()) == ["Ann", "Bo", "Ann", "Bo"]
     press(program, "\r", "played to minute 3")
     expect read_file("team/card.txt") is some(text) and text.contains("Minute 3, during period 1")
   })
@@ -75,7 +75,7 @@ test "a card that's out of date is written again at the start" with scenarios {
 test "a team that was saved with full names gets a card of first names, and keeps its sheet"
     with scenarios {
   with_team(() => {
-    sheet = with_surnames(filled(tigers(), ["Ava Hana", "Eli Hana"]))
+    sheet = with_surnames(placed_by_hand(tigers(), ["Ava Hana", "Eli Hana"]))
     write_file("team/sheet.json", saved.encode(sheet))
     write_file("team/card.txt", "  GK  Eli van der Berg on for Ava Lindqvist\n")
     program = open_team()
@@ -98,7 +98,8 @@ test "Ctrl-C isn't a success, but loses nothing" with scenarios {
     program = open_team()
     press(program, "", "Ann")
     program.type_text("f\x03")
-    expect program.wait_for_exit(1s) == 130 and periods(on_disk()) == ["Ann", "Bo", "Ann", "Bo"]
+    expect program.wait_for_exit(1s) == 130
+      and column_lines(on_disk()) == ["Ann", "Bo", "Ann", "Bo"]
   })
 }
 
@@ -110,7 +111,7 @@ test "a save that fails is shown, and tried again" with scenarios {
     press(program, "f", "Not saved")
     main_host().edit_disk(disk => disk.free_bytes = 1_000_000)
     expect becomes_true(5s, () => not screen(program).contains("Not saved"))
-    expect periods(on_disk()) == ["Ann", "Bo", "Ann", "Bo"]
+    expect column_lines(on_disk()) == ["Ann", "Bo", "Ann", "Bo"]
   })
 }
 
@@ -201,7 +202,7 @@ test "a fault in the middle of a save leaves the old sheet or the new one" with 
       if exit_code == 0 and is_shown { is_promised = true }
     })
 
-    is_filled = periods(on_disk()) == ["Ann", "Bo", "Ann", "Bo"]
+    is_filled = column_lines(on_disk()) == ["Ann", "Bo", "Ann", "Bo"]
     expect is_filled or on_disk() == team(2, "D")
     if is_promised { expect is_filled }
 
@@ -239,7 +240,7 @@ test "a sheet.json that was replaced is kept under the first free number, and na
     write_file("team/sheet.json", "backup")
     press(program, "f", "D  Ann")
     expect found(1) == "backup" and screen(program).contains("sheet-found-1.json")
-    expect periods(on_disk()) == ["Ann", "Bo", "Ann", "Bo"]
+    expect column_lines(on_disk()) == ["Ann", "Bo", "Ann", "Bo"]
     expect read_file("team/card.txt") == card.text(on_disk())
 
     press(program, "x", "1 open place")

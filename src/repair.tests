@@ -1,8 +1,8 @@
-import ./samples { filled, keepers, periods, team }
+import ./samples { column_lines, filled, keepers, placed_by_hand, team }
 import ./sheet { Player }
 
 fn plan() -> Sheet {
-  filled(team(4, "GK L R"), ["Ann Bo Cy", "Dev Bo Ann", "Cy Dev Ann", "Bo Dev Cy"])
+  placed_by_hand(team(4, "GK L R"), ["Ann Bo Cy", "Dev Bo Ann", "Cy Dev Ann", "Bo Dev Cy"])
 }
 
 fn after(sheet: Sheet, name: Str, event: Event, minute: Int, scope: Scope? = none) -> Sheet {
@@ -13,7 +13,7 @@ fn after(sheet: Sheet, name: Str, event: Event, minute: Int, scope: Scope? = non
 
 test "a child who is hurt is replaced at that minute, and the rest of the plan stays" {
   sheet = after(plan(), "Ann", :leaves, 17)
-  expect periods(sheet) == ["Ann Bo Cy", "Dev Bo Ann", "Dev Bo Cy", "Cy Dev Bo", "Bo Dev Cy"]
+  expect column_lines(sheet) == ["Ann Bo Cy", "Dev Bo Ann", "Dev Bo Cy", "Cy Dev Bo", "Bo Dev Cy"]
   expect tally.minutes(sheet, 0) == 17 and sheet.played == 17
 
   // Her share is three quarters of the 17 minutes that she was there for.
@@ -21,19 +21,19 @@ test "a child who is hurt is replaced at that minute, and the rest of the plan s
 }
 
 test "the gap goes to the child who is furthest below their share over the whole match" {
-  sheet = after(filled(team(4, "D"), ["Ann", "Bo", "Bo", "Cy"]), "Ann", :leaves, 4)
-  expect periods(sheet) == ["Ann", "Dev", "Bo", "Bo", "Cy"]
+  sheet = after(placed_by_hand(team(4, "D"), ["Ann", "Bo", "Bo", "Cy"]), "Ann", :leaves, 4)
+  expect column_lines(sheet) == ["Ann", "Dev", "Bo", "Bo", "Cy"]
 }
 
 test "a late child joins at the next break, or at once in the last period" {
-  without = after(filled(team(2, "D"), ["Ann", "Ann", "Ann", "Ann"]), "Bo", :leaves, 0)
-  expect periods(after(without, "Bo", :arrives, 13)) == ["Ann", "Ann", "Ann", "Bo", "Ann"]
-  expect periods(after(without, "Bo", :arrives, 13, :from_now))[2..] == ["Bo", "Ann", "Bo"]
-  expect periods(after(without, "Bo", :arrives, 33)).last() == "Bo"
+  without = after(placed_by_hand(team(2, "D"), ["Ann", "Ann", "Ann", "Ann"]), "Bo", :leaves, 0)
+  expect column_lines(after(without, "Bo", :arrives, 13)) == ["Ann", "Ann", "Ann", "Bo", "Ann"]
+  expect column_lines(after(without, "Bo", :arrives, 13, :from_now))[2..] == ["Bo", "Ann", "Bo"]
+  expect column_lines(after(without, "Bo", :arrives, 33)).last() == "Bo"
 }
 
 test "a late child joins at the first turn from then on, or at once in the last turn" {
-  without = after(filled(team(2, "D", turns: 3), List.filled(12, "Ann")), "Bo", :leaves, 0)
+  without = after(placed_by_hand(team(2, "D", turns: 3), List.filled(12, "Ann")), "Bo", :leaves, 0)
   (arrives, joins) = each((1, 4), (4, 4), (5, 7), (8, 10), (37, 37), (38, 38))
   expect after(without, "Bo", :arrives, arrives).lineups.find_where(lineup => lineup.is_playing(1))
     == joins
@@ -109,44 +109,47 @@ test "a child who was never marked away hands back the share of the minutes that
 }
 
 test "a keeper moves in from the outfield if there's none on the bench" {
-  var sheet = filled(team(3, "GK D"), ["Ann Bo", "Ann Bo", "Ann Bo", "Ann Bo"])
+  var sheet = placed_by_hand(team(3, "GK D"), ["Ann Bo", "Ann Bo", "Ann Bo", "Ann Bo"])
   sheet.set_keeps_goal(2, false)
-  expect periods(after(sheet, "Ann", :leaves, 35)).last() == "Bo Cy"
+  expect column_lines(after(sheet, "Ann", :leaves, 35)).last() == "Bo Cy"
   sheet.set_keeps_goal(1, false)
-  expect periods(after(sheet, "Ann", :leaves, 35)).last() == "- Bo"
+  expect column_lines(after(sheet, "Ann", :leaves, 35)).last() == "- Bo"
 }
 
 test "the keeper who moves in is the one who has had least time in goal" {
-  var sheet = filled(team(4, "GK L R"), ["Bo Ann Cy", "Ann Bo Cy", "Ann Bo Cy", "Ann Bo Cy"])
+  var sheet =
+    placed_by_hand(team(4, "GK L R"), ["Bo Ann Cy", "Ann Bo Cy", "Ann Bo Cy", "Ann Bo Cy"])
   sheet.set_keeps_goal(3, false)
-  expect periods(after(sheet, "Ann", :leaves, 35)).last() == "Cy Bo Dev"
+  expect column_lines(after(sheet, "Ann", :leaves, 35)).last() == "Cy Bo Dev"
 }
 
 test "the child who takes over in goal is moved there for the rest of the period" {
-  var sheet = filled(team(4, "GK L R", turns: 2), ["Ann Bo Dev", "Ann Bo Cy", "Cy Ann Dev"])
+  var sheet = placed_by_hand(team(4, "GK L R", turns: 2), ["Ann Bo Dev", "Ann Bo Cy", "Cy Ann Dev"])
 
   // If Dev won't keep goal, it's Bo who has had least of it, but Cy carries on all the same.
   sheet.set_keeps_goal(3, each(true, false))
-  expect periods(after(sheet, "Ann", :leaves, 2))[..3] == ["Ann Bo Dev", "Cy Bo Dev", "Cy Bo Dev"]
-  expect periods(after(sheet, "Ann", :leaves, 2, :by_hand))[1..3] == ["- Bo Dev", "- Bo Cy"]
+  expect column_lines(after(sheet, "Ann", :leaves, 2))[..3]
+    == ["Ann Bo Dev", "Cy Bo Dev", "Cy Bo Dev"]
+  expect column_lines(after(sheet, "Ann", :leaves, 2, :by_hand))[1..3] == ["- Bo Dev", "- Bo Cy"]
 }
 
 test "a repair keeps a later change of keeper that was made by hand" {
-  var sheet = filled(team(4, "GK L R", turns: 2), ["Ann Bo Dev", "Ann Bo Cy"])
+  var sheet = placed_by_hand(team(4, "GK L R", turns: 2), ["Ann Bo Dev", "Ann Bo Cy"])
   sheet.set_keeps_goal(3, false)
   sheet.set_played(8)
   sheet.assign(8, 0, 1)
   sheet.set_played(0)
-  expect periods(after(sheet, "Ann", :leaves, 2))[1..4] == ["Cy Bo Dev", "Cy Bo Dev", "Bo Dev Cy"]
+  expect column_lines(after(sheet, "Ann", :leaves, 2))[1..4]
+    == ["Cy Bo Dev", "Cy Bo Dev", "Bo Dev Cy"]
 }
 
 test "a keeper who carries on from the outfield isn't also the one to move there after the break" {
-  sheet = filled(team(3, "GK L R", turns: 2), List.filled(4, "Ann Bo Cy"))
+  sheet = placed_by_hand(team(3, "GK L R", turns: 2), List.filled(4, "Ann Bo Cy"))
   expect keepers(after(sheet, "Ann", :leaves, 2)).starts_with("Ann Bo Bo Cy Cy")
 }
 
 test "attendance can be taken on an empty grid, which stays empty" {
-  expect periods(after(team(3, "D"), "Bo", :leaves, 0)) == ["-", "-", "-", "-"]
+  expect column_lines(after(team(3, "D"), "Bo", :leaves, 0)) == ["-", "-", "-", "-"]
 }
 
 test "the clock stays where it was just if the grid is empty both before and after" {
@@ -154,15 +157,15 @@ test "the clock stays where it was just if the grid is empty both before and aft
   empty.set_played(each(0, 5))
   expect after(empty, "Bo", each(Event.all), 12).played == empty.played
   expect after(empty, "Bo", :leaves, 12, :gaps).played == 12
-  expect after(filled(team(3, "D"), ["-", "-", "Bo"]), "Bo", :leaves, 12, :by_hand).played == 12
+  expect after(placed_by_hand(team(3, "D"), ["-", "-", "Bo"]), "Bo", :leaves, 12, :by_hand).played
+    == 12
 
   // A way of revising that finds nobody to send on leaves the grid empty too.
   expect after(team(1, "D"), "Ann", :leaves, 12, :gaps).played == 0
 }
 
 test "a child who has to leave early still gets a share of the first half" {
-  var sheet = after(team(10), "Jo", :leaves, 20)
-  planner.fill(edit sheet)
+  sheet = filled(after(team(10), "Jo", :leaves, 20))
   expect tally.minutes(sheet, 9) >= 10
 }
 

@@ -1,4 +1,5 @@
 // Sheets that several modules' tests start from.
+import ./planner
 import ./setup { Setup }
 import ./sheet { Player, Sheet }
 
@@ -40,8 +41,14 @@ pub fn with_surnames(take sheet: Sheet) -> Sheet {
   sheet
 }
 
-// Fills a column from each line of names, in which "-" leaves a place open.
-pub fn filled(take sheet: Sheet, lines: [Str]) -> Sheet {
+// The sheet as `f` leaves it.
+pub fn filled(take sheet: Sheet) -> Sheet {
+  planner.fill(edit sheet)
+  sheet
+}
+
+// Puts each line's children into a column, as the coach would. "-" leaves a place open.
+pub fn placed_by_hand(take sheet: Sheet, lines: [Str]) -> Sheet {
   columns = sheet.columns()
   for index, line in lines {
     for place, name in line.words().list() {
@@ -59,9 +66,11 @@ pub fn names_at(sheet: Sheet, minute: Size) -> Text {
 }
 
 // Who holds the first position, in each column.
-pub fn keepers(sheet: Sheet) -> Text { periods(sheet).map(line => copy line.cut(' ').0).join(" ") }
+pub fn keepers(sheet: Sheet) -> Text {
+  column_lines(sheet).map(line => copy line.cut(' ').0).join(" ")
+}
 
-// A line for each column, in the form that `filled` takes.
-pub fn periods(sheet: Sheet) -> List<Text> {
+// A line for each column, in the form that `placed_by_hand` takes.
+pub fn column_lines(sheet: Sheet) -> List<Text> {
   sheet.columns().map(column => names_at(sheet, column.from))
 }

@@ -7,7 +7,7 @@ const example = `{"periods":2,"period_minutes":10,"positions":["GK","D"],"squad"
 
 test "a saved sheet is read" {
   sheet = decode(example)
-  expect samples.periods(sheet) == ["Ann Bo", "Ann -", "Ann -"] and sheet.played == 4
+  expect samples.column_lines(sheet) == ["Ann Bo", "Ann -", "Ann -"] and sheet.played == 4
   expect sheet.squad
     == [Player { name: "Ann", carried: 90 }, Player { name: "Bo", keeps_goal: false, carried: -5 }]
   expect sheet.lineups[4].is_here == [true, false]

@@ -1,9 +1,8 @@
 // A Session runs the view with no terminal.
 import extra/tui
 import ./card
-import ./planner
 import ./referee
-import ./samples { filled, halves, keepers, names_at, team, tigers, with_surnames }
+import ./samples { filled, halves, keepers, names_at, placed_by_hand, team, tigers, with_surnames }
 import ./setup { Setup }
 import ./sheet { Player }
 import ./touchline { fields_of }
@@ -149,7 +148,7 @@ test "with no squad, there's nobody to pick" {
 }
 
 test "each child's figures are below the grid, or beside it on a wide screen" {
-  var sheet = filled(team(3, "GK D"), ["Ann Bo", "Bo Ann", "Ann Bo", "Ann Cy"])
+  var sheet = placed_by_hand(team(3, "GK D"), ["Ann Bo", "Bo Ann", "Ann Bo", "Ann Cy"])
   sheet.set_carried(2, 5)
   var screen = Screen(sheet)
   text = screen.press("")
@@ -161,7 +160,7 @@ test "each child's figures are below the grid, or beside it on a wide screen" {
 }
 
 test "a child who is squeezed out is named even if an open place can't be given to anyone" {
-  var sheet = filled(team(3, "GK D"), ["Ann Bo", "Ann Bo", "Ann Bo", "- Bo"])
+  var sheet = placed_by_hand(team(3, "GK D"), ["Ann Bo", "Ann Bo", "Ann Bo", "- Bo"])
   if each(true, false) {
     sheet.set_played(40)
   } else {
@@ -175,7 +174,7 @@ test "a child who is squeezed out is named even if an open place can't be given 
 }
 
 test "the warning names every child who is squeezed out, however long their names" {
-  var sheet = filled(team(5, "D"), ["Ann", "Ann", "Ann", "Ann"])
+  var sheet = placed_by_hand(team(5, "D"), ["Ann", "Ann", "Ann", "Ann"])
   for child in 1..5 {
     sheet.rename(child, "{sheet.squad[child].name} Papadopoulos")
   }
@@ -203,7 +202,7 @@ fn sheet_of(members: [Member], filled_from: Upto40, clock: Upto40) -> Sheet {
   }
 
   sheet.set_played(filled_from)
-  planner.fill(edit sheet)
+  sheet = filled(sheet)
   sheet.set_played(clock)
   sheet
 }
@@ -235,7 +234,7 @@ test "Page Down reaches the last child on a short screen" {
 }
 
 test "the picker begins with the child who is furthest below their share" {
-  var screen = Screen(filled(team(3, "D"), ["Ann", "Bo"]))
+  var screen = Screen(placed_by_hand(team(3, "D"), ["Ann", "Bo"]))
   expect screen.press("").contains("2 open places")
   expect screen.press("{right}{right}\r\r").contains("D Ann Bo Cy ·")
 }
@@ -247,7 +246,7 @@ test "f fills the open places" {
 }
 
 test "the clock cuts a period in two, and locks what's before it" {
-  var screen = Screen(filled(team(3, "D"), ["Ann", "Bo", "Cy"]))
+  var screen = Screen(placed_by_hand(team(3, "D"), ["Ann", "Bo", "Cy"]))
   expect screen.press("t15\r")
     .contains("P1 0-10 P2 10-15 15-20 P3 20-30 P4 30-40\nD Ann Bo Bo Cy ·")
   expect screen.press(each("x", "\r")).contains("has been played up to minute 15")
@@ -274,7 +273,7 @@ test "c shows the card" {
 }
 
 fn match_day() -> Sheet {
-  filled(team(3, "GK D"), ["Ann Bo", "Cy Ann", "Bo Cy", "Ann Bo"])
+  placed_by_hand(team(3, "GK D"), ["Ann Bo", "Cy Ann", "Bo Cy", "Ann Bo"])
 }
 
 test "a repair is previewed, and changes nothing until it's accepted" {
@@ -319,16 +318,18 @@ test "a preview marks just the places that it changes" {
 }
 
 test "two periods in a row on the bench stand out, and so does being a period short" {
-  var screen = Screen(filled(team(2, "D"), ["Ann", "Ann", "Bo", "Ann"]))
+  var screen = Screen(placed_by_hand(team(2, "D"), ["Ann", "Ann", "Bo", "Ann"]))
   expect screen.words_in(paint.warning) == ["2", "10"]
 }
 
 test "two turns in a row on the bench stand out, and so does being short by the shortest turn" {
-  var screen = Screen(filled(team(2, "D", turns: 3), ["Bo", "Ann", "Ann", "Bo", "Ann", "Ann"]))
+  var screen =
+    Screen(placed_by_hand(team(2, "D", turns: 3), ["Bo", "Ann", "Ann", "Bo", "Ann", "Ann"]))
   expect screen.figures("Bench") == [1, 2] and screen.figures("Short") == [-2, 2]
   expect screen.words_in(paint.warning) == ["2", "6", "open", "places"]
 
-  screen = Screen(filled(team(2, "D", turns: 3), ["Ann", "Bo", "Ann", "Ann", "Bo", "Bo", "Ann"]))
+  screen =
+    Screen(placed_by_hand(team(2, "D", turns: 3), ["Ann", "Bo", "Ann", "Ann", "Bo", "Bo", "Ann"]))
   expect screen.figures("Short") == [-3, 3]
   expect screen.words_in(paint.warning) == ["2", "2", "3", "5", "open", "places"]
 }
@@ -426,7 +427,7 @@ test "renaming positions keeps the grid, and a new shape empties it" {
 }
 
 test "putting the positions in another order doesn't send an unwilling child into goal" {
-  var sheet = filled(team(2, "GK D"), ["Ann Bo", "Ann Bo", "Ann Bo", "Ann Bo"])
+  var sheet = placed_by_hand(team(2, "GK D"), ["Ann Bo", "Ann Bo", "Ann Bo", "Ann Bo"])
   sheet.set_keeps_goal(1, false)
   var screen = Screen(sheet)
   text = screen.press("m\t\t{erase}{each("D GK", "d gk", "F GK")}\r")
@@ -672,7 +673,7 @@ test "a shortfall isn't repaid in a match that divides evenly, and is carried on
 }
 
 test "the picker counts a shortfall for one period at most" {
-  var sheet = filled(team(2, "D"), ["Ann", "Ann"])
+  var sheet = placed_by_hand(team(2, "D"), ["Ann", "Ann"])
   sheet.set_carried(0, 30)
   var screen = Screen(sheet)
   text = screen.press("{right}{right}\r")
@@ -731,7 +732,7 @@ test "a child who isn't in this match can still arrive, or be taken back with on
 }
 
 test "the question is asked of each new name that's allowed, and only y, n or Esc answers it" {
-  var screen = Screen(filled(team(2, "D"), ["-", "-", "-", "Ann"]))
+  var screen = Screen(placed_by_hand(team(2, "D"), ["-", "-", "-", "Ann"]))
   expect screen.press("saann\r").contains("already taken")
   expect screen.press("{erase} Kai \r\rudq").contains("Is Kai in this match?")
   expect screen.app.sheet.squad.size == 2
@@ -850,7 +851,7 @@ test "with one turn, a keeper who would have stayed anyway changes nobody's posi
 // Only Ava keeps goal, and she and Jo are away. The coach picks a keeper for each period, and
 // fills.
 fn keepers_by_hand() -> Screen {
-  var sheet = filled(tigers(), ["Ben", "Cleo", "Dev", "Eli"])
+  var sheet = placed_by_hand(tigers(), ["Ben", "Cleo", "Dev", "Eli"])
   for child in 1..10 { sheet.set_keeps_goal(child, false) }
   var screen = Screen(sheet)
   _ = screen.press(leaves(0, 0) + leaves(9, 0) + "f")
