@@ -1,14 +1,39 @@
-// Sheets that several modules' tests start from.
+// Sheets that several modules' tests start from, and ways to read them.
 import ./planner
 import ./setup { Setup }
 import ./sheet { Player, Sheet }
 
 const children: List<Text> = ["Ann", "Bo", "Cy", "Dev", "Eli", "Fay", "Gus", "Hal", "Ivy", "Jo"]
 
+// A time in a match of four periods of ten minutes.
+pub type Upto40 = Int where 0 <= it <= 40
+
 // An empty grid of four periods of ten minutes.
 pub fn team(size: Size, positions: Str = "GK LB RB LM CM RM ST", turns: Int = 1) -> Sheet {
   var sheet = Sheet(Setup(4, 10, positions.words().map(word => copy word), turns))
   for name in children[..size] { sheet.add_player(Player { name }) }
+  sheet
+}
+
+// Three children share the goal and one other place, and every period is planned.
+pub fn match_day() -> Sheet {
+  placed_by_hand(team(3, "GK D"), ["Ann Bo", "Cy Ann", "Bo Cy", "Ann Bo"])
+}
+
+// For each of three children and every fifth minute, whether the child then leaves or comes back.
+// The minutes are few, so that they often tie with each other and with the end of a match.
+pub type Flips = [[Bool; 8]; 3]
+
+pub fn empty_with_attendance(flips: Flips) -> Sheet {
+  var sheet = team(3, "D")
+  for fifth in 0..8 {
+    sheet.set_played(5 * fifth)
+    for child in 0..3 {
+      if flips[child][fifth] { sheet.set_here(child, not sheet.lineups[39].is_here[child]) }
+    }
+  }
+
+  sheet.set_played(0)
   sheet
 }
 
@@ -74,3 +99,12 @@ pub fn keepers(sheet: Sheet) -> Text {
 pub fn column_lines(sheet: Sheet) -> List<Text> {
   sheet.columns().map(column => names_at(sheet, column.from))
 }
+
+pub fn minutes_there(sheet: Sheet, child: Size) -> List<Int> {
+  List
+    .filled_by(sheet.lineups.size, minute => Int(minute))
+    .filter(minute => sheet.lineups[minute].is_here[child])
+}
+
+// The minutes from `from` up to `to`.
+pub fn span(from: Size, to: Size) -> List<Int> { List.filled_by(to - from, index => from + index) }

@@ -1,41 +1,16 @@
-// A Session runs the view with no terminal.
 import extra/tui
 import ./card
 import ./referee
-import ./samples { filled, halves, keepers, names_at, placed_by_hand, team, tigers, with_surnames }
+import ./samples {
+  Flips, Upto40, empty_with_attendance, filled, halves, keepers, match_day, minutes_there, names_at,
+  placed_by_hand, span, team, tigers, with_surnames,
+}
+import ./screens/screen {
+  Screen, delete, down, erase, escape, just_filled, left, page_down, right, up,
+}
 import ./setup { Setup }
 import ./sheet { Player }
 import ./touchline { fields_of }
-
-const up = "\x1b[A"
-const down = "\x1b[B"
-const right = "\x1b[C"
-const left = "\x1b[D"
-const escape = "\x1b"
-
-type Screen { app: App, session: ui.Session }
-
-fn Screen.new(take sheet: Sheet, size: (Int, Int) = (80, 24)) -> Screen {
-  Screen { app: App(sheet), session: ui.Session.new(size) }
-}
-
-fn Screen.frame(edit self) -> tui.Frame {
-  edit app = @app
-  @session.render((edit provider) => with ui.View = edit provider { show(edit app) })
-}
-
-// Types the keys, and returns what's then on the screen, with one space between words.
-fn Screen.press(edit self, keys: Str) -> Text {
-  @session.send_keys(keys, uses_alt: false)
-  @frame().text().lines().map(line => line.words().list().join(" ")).join("\n")
-}
-
-// The screen just after `f`, in a window that's tall enough for the figures of fourteen children.
-fn just_filled(take sheet: Sheet) -> Screen {
-  var screen = Screen(sheet, (80, 30))
-  _ = screen.press("f")
-  screen
-}
 
 test "the grid has a column for each period and a row for each position" {
   var screen = Screen(team(10))
@@ -46,6 +21,8 @@ test "the grid has a column for each period and a row for each position" {
 test "the cursor stops at the edges, and a small screen scrolls to it" {
   var screen = Screen(team(10), (30, 13))
   expect screen.press(up + left).contains("P1 0-10 P2 10-20 ›\nGK")
+
+  // That's more presses than the grid has rows or columns.
   text = screen.press(down.repeat(9) + right.repeat(9))
   expect text.contains("‹P3 20-30 P4 30-40") and text.contains("ST · ·")
   expect screen.app.cursor == app.Cursor { minute: 30, place: 6 }
@@ -87,7 +64,9 @@ test "a child can be renamed to her own name in another case, but not to another
 test "deleting a child who is only planned asks nothing, opens her places, and can be undone" {
   var screen = just_filled(tigers())
   before = copy screen.app.sheet
-  expect not screen.press("s{down.repeat(9)}d").contains("Jo") and screen.app.dialog is none
+  _ = screen.press("s")
+  screen.move_to("Jo")
+  expect not screen.press("d").contains("Jo") and screen.app.dialog is none
   text = screen.press(escape)
   expect text.contains("\nRM Fay · · Dev\n") and text.contains("\n2 open places\n")
   expect screen.figures("Share") == List.filled(9, 29)
@@ -120,8 +99,8 @@ test "picking the keeper for an outfield place trades its holder into goal, will
   for child in 1..10 { sheet.set_keeps_goal(child, false) }
   var screen = just_filled(sheet)
   minutes = screen.figures("Min")
-  text = screen.press("{down}\r{down.repeat(9)}\r")
-  expect text.contains("\nGK Ben Ava Ava Ava\nLB Ava Ben Eli Eli\n")
+  _ = screen.press(down)
+  expect screen.pick("Ava").contains("\nGK Ben Ava Ava Ava\nLB Ava Ben Eli Eli\n")
   expect screen.figures("Min") == minutes
 }
 
@@ -135,7 +114,7 @@ test "x empties a place, and X the whole grid" {
 test "Delete empties a place too, which takes from every share until it's undone" {
   var screen = just_filled(tigers())
   before = copy screen.app.sheet
-  expect screen.press("\x1b[3~").contains("\n1 open place\n")
+  expect screen.press(delete).contains("\n1 open place\n")
   expect names_at(screen.app.sheet, 0) == "- Ben Cleo Dev Eli Fay Gus"
   expect screen.figures("Min")[0] == 20 and screen.figures("Goal")[0] == 0
   expect screen.figures("Share") == List.filled(10, 27)
@@ -183,12 +162,11 @@ test "the warning names every child who is squeezed out, however long their name
   expect screen.press("").replace("\n", " ").contains("Dev Papadopoulos, Eli Papadopoulos")
 }
 
-type Upto40 = Int where 0 <= it <= 40
 data Member { keeps_goal: Bool, owed: Upto40, leaves_at: Upto40?, has_long_name: Bool }
 type Members = List<Member> where 1 <= it.size <= 8
 
 // The grid is filled from one minute, and the clock then set to another.
-fn sheet_of(members: [Member], filled_from: Upto40, clock: Upto40) -> Sheet {
+fn partly_filled(members: [Member], filled_from: Upto40, clock: Upto40) -> Sheet {
   var sheet = team(members.size, "GK D")
   for child, member in members {
     if member.has_long_name {
@@ -213,7 +191,7 @@ test "the screen names just those with under half their share, once f has nothin
   clock: Upto40,
 ) {
   set_time_limit(120s)
-  sheet = sheet_of(members, filled_from, clock)
+  sheet = partly_filled(members, filled_from, clock)
   rows = referee.rows_of(sheet)
   squeezed = sheet.children().filter(child => {
     minutes = F64(rows.count(row => row.places.has(some(child))))
@@ -230,7 +208,7 @@ test "the screen names just those with under half their share, once f has nothin
 test "Page Down reaches the last child on a short screen" {
   var screen = Screen(team(10), (80, 18))
   expect not screen.press("").contains("Jo")
-  expect screen.press("\x1b[6~\x1b[6~").contains("Jo bench")
+  expect screen.press(page_down.repeat(2)).contains("Jo bench")
 }
 
 test "the picker begins with the child who is furthest below their share" {
@@ -272,10 +250,6 @@ test "c shows the card" {
   expect screen.press(escape).contains("D Ann Bo Ann Bo")
 }
 
-fn match_day() -> Sheet {
-  placed_by_hand(team(3, "GK D"), ["Ann Bo", "Cy Ann", "Bo Cy", "Ann Bo"])
-}
-
 test "a repair is previewed, and changes nothing until it's accepted" {
   var screen = Screen(match_day())
   text = screen.press("l17\r")
@@ -293,7 +267,7 @@ test "a repair is previewed, and changes nothing until it's accepted" {
 
 test "a child who leaves from the bench cuts the period, and changes nothing on the field" {
   var screen = just_filled(tigers())
-  text = screen.press("l{down.repeat(9)}35\r")
+  text = screen.preview("Jo", :leaves, 35)
   expect text.contains("No change on the field right now.") and text.contains("P4 30-35 35-40\n")
   expect screen.app.page is :preview(preview)
     and names_at(preview.revised, 30) == names_at(preview.revised, 35)
@@ -303,12 +277,6 @@ test "a child who leaves from the bench cuts the period, and changes nothing on 
 test "undo can't reach behind a preview" {
   var screen = Screen(match_day())
   expect screen.press("t5\rl17\ru").contains("Preview") and screen.app.sheet.played == 5
-}
-
-// The words on the screen that are drawn in a style's color.
-fn Screen.words_in(edit self, style: tui.Style) -> List<Text> {
-  runs = @frame().runs().flat_map(row => row.filter(run => run.style.color == style.color))
-  runs.flat_map(run => run.text.words().map(word => copy word))
 }
 
 test "a preview marks just the places that it changes" {
@@ -348,28 +316,36 @@ test "the child who is away is suggested as the one who arrives" {
 }
 
 // The children whom the open list marks as away.
-fn Screen.marked(edit self) -> List<Text> {
-  text = @press("")
-  @app.sheet.names().filter(name => text.contains("{name} (away)"))
+fn marked_away(edit screen: Screen) -> List<Text> {
+  text = screen.press("")
+  screen.app.sheet.names().filter(name => text.contains("{name} (away)"))
 }
 
 test "a child who is only due to leave isn't marked away, or offered as the one who arrives" {
   var screen = Screen(tigers())
-  _ = screen.press("f" + leaves(8, 30) + "t0\r" + leaves(9, 0) + "a")
-  expect screen.marked() == ["Jo"]
+  _ = screen.press("f")
+  screen.record("Ivo", :leaves, 30)
+  _ = screen.press("t0\r")
+  screen.record("Jo", :leaves, 0)
+  _ = screen.press("a")
+  expect marked_away(edit screen) == ["Jo"]
   expect screen.press("5\r").contains("Jo arrives at minute 5")
   _ = screen.press("\r")
   expect minutes_there(screen.app.sheet, 9) == span(5, 40) and screen.figures("Min")[9] == 20
   expect minutes_there(screen.app.sheet, 8) == span(0, 30)
   _ = screen.press("t40\rl")
-  expect screen.marked() == ["Ivo"]
+  expect marked_away(edit screen) == ["Ivo"]
 }
 
 test "a child who is due back is marked away, but one who isn't is offered first" {
   var screen = Screen(tigers())
-  _ = screen.press(leaves(0, 0) + arrives(0, 20) + leaves(9, 0) + "a")
-  expect screen.marked() == ["Ava", "Jo"] and screen.app.choice == 9
-  _ = screen.press("{up.repeat(9)}25\r\r")
+  screen.record("Ava", :leaves, 0)
+  screen.record("Ava", :arrives, 20)
+  screen.record("Jo", :leaves, 0)
+  _ = screen.press("a")
+  expect marked_away(edit screen) == ["Ava", "Jo"] and screen.app.choice == 9
+  screen.move_to("Ava")
+  _ = screen.press("25\r\r")
   expect minutes_there(screen.app.sheet, 0) == span(25, 40)
 }
 
@@ -377,7 +353,7 @@ test "the lists mark just those who are away now, and start on the likeliest to 
   flips: Flips,
   clock: Upto40,
 ) {
-  var sheet = sheet_with(flips)
+  var sheet = empty_with_attendance(flips)
   sheet.set_played(clock)
   now = if clock == 40 { 39 } else { clock }
   away = sheet.children().filter(child => not minutes_there(sheet, child).has(now))
@@ -387,7 +363,7 @@ test "the lists mark just those who are away now, and start on the likeliest to 
   var screen = Screen(sheet)
   for keys in ["l", "{escape}a"] {
     _ = screen.press(keys)
-    expect screen.marked() == away.map(child => sheet.squad[child].name)
+    expect marked_away(edit screen) == away.map(child => sheet.squad[child].name)
   }
 
   expect screen.app.choice == (for_good + away + due_to_leave + [0])[0]
@@ -395,10 +371,11 @@ test "the lists mark just those who are away now, and start on the likeliest to 
 
 test "a repeated arrival is refused, even before the clock has started" {
   var screen = Screen(tigers())
-  _ = screen.press(leaves(0, 10) + arrives(0, 20))
+  screen.record("Ava", :leaves, 10)
+  screen.record("Ava", :arrives, 20)
   before = copy screen.app.sheet
-  expect screen.press(arrives(0, each(20, 25))).contains("Ava is already here.")
-  expect screen.app.sheet == before
+  expect screen.preview("Ava", :arrives, each(20, 25)).contains("Ava is already here.")
+  expect screen.press("\r").contains("Ava is already here.") and screen.app.sheet == before
   _ = screen.press("{escape}f")
   expect screen.figures("Min") == [20] + List.filled(8, 30) + [20]
 }
@@ -415,9 +392,6 @@ test "a minute that's refused can be corrected" {
   expect screen.press("170\r").contains("from 0 to 39")
   expect screen.press("\x7f\r").contains("Preview")
 }
-
-// Ctrl-U empties an input.
-const erase = "\x15"
 
 test "renaming positions keeps the grid, and a new shape empties it" {
   var screen = Screen(match_day())
@@ -447,23 +421,9 @@ test "a child who has to leave early isn't picked after that under a new shape" 
   expect not screen.app.sheet.lineups[20..].any(lineup => lineup.is_here[0])
 }
 
-// The keys that enter a departure or an arrival of the child in this row, and accept it.
-fn leaves(row: Size, minute: Int) -> Text { "l{up.repeat(9)}{down.repeat(row)}{minute}\r\r" }
-
-fn arrives(row: Size, minute: Int) -> Text { "a{up.repeat(9)}{down.repeat(row)}{minute}\r\r" }
-
-fn minutes_there(sheet: Sheet, child: Size) -> List<Int> {
-  List
-    .filled_by(sheet.lineups.size, minute => Int(minute))
-    .filter(minute => sheet.lineups[minute].is_here[child])
-}
-
-// The minutes from `from` up to `to`.
-fn span(from: Size, to: Size) -> List<Int> { List.filled_by(to - from, index => from + index) }
-
 test "a setup that would forget a departure asks first, and n or Esc goes back to the form" {
   var screen = Screen(tigers())
-  _ = screen.press(leaves(0, 30))
+  screen.record("Ava", :leaves, 30)
   before = copy screen.app.sheet
   text = screen.press("m{erase}2\r")
   expect text.contains("Ava leaves at minute 30") and not text.contains("other")
@@ -477,7 +437,9 @@ test "a setup that would forget a departure asks first, and n or Esc goes back t
 
 test "y forgets what falls outside a shorter match, and one undo brings it all back" {
   var screen = Screen(tigers())
-  _ = screen.press(leaves(9, 0) + arrives(9, 20) + leaves(0, 30))
+  screen.record("Jo", :leaves, 0)
+  screen.record("Jo", :arrives, 20)
+  screen.record("Ava", :leaves, 30)
   before = copy screen.app.sheet
   text = screen.press("m{erase}2\r")
   expect text.contains("Jo arrives at minute 20") and text.contains("1 other ")
@@ -491,30 +453,15 @@ test "y forgets what falls outside a shorter match, and one undo brings it all b
   expect minutes_there(screen.app.sheet, 0) == span(0, 30)
 }
 
-// From each of these minutes on, a child who was there is away, or the other way around. The
-// minutes are few, so that they often tie with each other and with the end of a match.
+// One of the match's stretches of five minutes.
 type Fifth = Int where 0 <= it < 8
-type Flips = [[Bool; 8]; 3]
-
-fn sheet_with(flips: Flips) -> Sheet {
-  var sheet = team(3, "D")
-  for fifth in 0..8 {
-    sheet.set_played(5 * fifth)
-    for child in 0..3 {
-      if flips[child][fifth] { sheet.set_here(child, not sheet.lineups[39].is_here[child]) }
-    }
-  }
-
-  sheet.set_played(0)
-  sheet
-}
 
 test "the question names the earliest that would be lost and counts the rest, or isn't asked" (
   flips: Flips,
   last_fifth: Fifth,
   is_a_minute_longer: Bool,
 ) {
-  sheet = sheet_with(flips)
+  sheet = empty_with_attendance(flips)
   length = 5 * (last_fifth + 1) + if is_a_minute_longer { 1 } else { 0 }
   var lost = List<Text>()
   for fifth in 0..8 {
@@ -538,7 +485,8 @@ test "the question names the earliest that would be lost and counts the rest, or
 
 test "n goes back to the field that Enter was pressed in" {
   var screen = Screen(tigers())
-  expect screen.press(leaves(0, 30) + "m\t{erase}2\rn0\r").contains("4 × 20 min")
+  screen.record("Ava", :leaves, 30)
+  expect screen.press("m\t{erase}2\rn0\r").contains("4 × 20 min")
 }
 
 test "a shorter setup that's refused anyway asks nothing" {
@@ -548,7 +496,8 @@ test "a shorter setup that's refused anyway asks nothing" {
     (0, "\t\t gk", "already taken"),
     (0, "\t\t\t1", "from 1 to 10"),
   )
-  _ = screen.press(leaves(0, 30) + "t{clock}\r")
+  screen.record("Ava", :leaves, 30)
+  _ = screen.press("t{clock}\r")
   before = copy screen.app.sheet
   expect screen.press("m{erase}2{fields}\r").contains(reason)
   expect screen.app.dialog is some(:setup(_)) and screen.app.sheet == before
@@ -610,15 +559,6 @@ test "next week shows the shortfall from this one" {
   var screen = Screen(match_day())
   expect screen.press("n{escape}").contains("GK Ann Cy Bo Ann")
   expect screen.press("n\r").contains("Cy bench 0 0 0 0 7 7")
-}
-
-// One of the figures for each child, as it's drawn under this title.
-fn Screen.figures(edit self, title: Str) -> List<Int> {
-  lines = @press("").lines().map(line => line.words().map(word => copy word))
-  top = lines.find_where(words => words.first() == "Child") else panic("no figures are shown")
-  column = lines[top].find(title) else panic("no figure is called {title}")
-  rows = lines[top + 1..][..@app.sheet.squad.size]
-  rows.map(words => words[column].to_int() else panic("{words} isn't a child's row"))
 }
 
 test "ten weeks with one keeper don't keep a newcomer out of the match" {
@@ -747,27 +687,27 @@ test "with an empty grid, a new child is added with no question" {
   expect screen.app.sheet.lineups.all(lineup => lineup.is_here[3])
 }
 
-// The keys that enter a departure of the last child in the squad, and accept it.
-fn last_leaves_at(minute: Int) -> Text { "l{down.repeat(9)}{minute}\r\r" }
-
 test "a departure on an empty grid locks nothing, and one on a filled grid moves the clock" {
   var screen = Screen(tigers())
-  expect not screen.press(last_leaves_at(10)).contains("played to")
+  screen.record("Jo", :leaves, 10)
+  expect not screen.press("").contains("played to")
   expect not screen.press("f").contains("open place")
-  expect screen.press("l{up.repeat(9)}17\r").contains("Ava leaves at minute 17")
+  expect screen.preview("Ava", :leaves, 17).contains("Ava leaves at minute 17")
   expect screen.press("\r").contains("played to minute 17")
 }
 
 test "a child who can only stay for the first period plays it" {
   var screen = Screen(tigers())
-  _ = screen.press(last_leaves_at(10) + "f")
+  screen.record("Jo", :leaves, 10)
+  _ = screen.press("f")
   expect names_at(screen.app.sheet, 0) == "Jo Ava Ben Cleo Dev Eli Fay"
   expect screen.figures("Min") == List.filled(9, 30) + [10]
 }
 
 test "a child who has to miss the last period starts" {
   var screen = Screen(tigers())
-  _ = screen.press(last_leaves_at(30) + "f")
+  screen.record("Jo", :leaves, 30)
+  _ = screen.press("f")
   expect screen.app.sheet.lineups[0].is_playing(9)
   expect screen.figures("Min") == List.filled(8, 30) + [20, 20]
 }
@@ -775,7 +715,8 @@ test "a child who has to miss the last period starts" {
 test "an arrival offers a new plan from the next turn, which with one turn is the next break" {
   (turns, words, minute) = each((1, "break", 20), (2, "turn", 10))
   var screen = Screen(halves(turns: turns))
-  _ = screen.press(last_leaves_at(0) + "f")
+  screen.record("Jo", :leaves, 0)
+  _ = screen.press("f")
   before = copy screen.app.sheet
   expect screen.press("a4\r").contains("Jo arrives at minute 4; plan afresh from the next {words}")
   _ = screen.press("\r")
@@ -819,16 +760,18 @@ test "the child who takes over from a hurt keeper stays in goal, and his later p
 
 test "an arrival doesn't take the goal from the keeper, from the next turn or from that minute" {
   var screen = Screen(halves())
-  _ = screen.press(last_leaves_at(0) + "fa4\r{each("", "r")}\r")
+  screen.record("Jo", :leaves, 0)
+  _ = screen.press("fa4\r{each("", "r")}\r")
   expect screen.app.sheet.played == 4
   expect screen.app.sheet.lineups[..20].all(lineup => lineup.places[0] == 0)
 }
 
 test "a keeper who is picked by hand stays, unless she's down for an outfield place" {
   var screen = Screen(halves())
-  pick_jo = "\r{down.repeat(9)}\r"
-  expect screen.press("{pick_jo}f").contains("GK Jo Jo ")
-  expect screen.press("u{right}{down.repeat(6)}\r{down.repeat(9)}\r").contains("ST · Jo · ·")
+  _ = screen.pick("Jo")
+  expect screen.press("f").contains("GK Jo Jo ")
+  _ = screen.press("u{right}{down.repeat(6)}")
+  expect screen.pick("Jo").contains("ST · Jo · ·")
   expect screen.press("f").contains("GK Jo Gus ")
   expect names_at(screen.app.sheet, 10).ends_with(" Jo")
 }
@@ -854,13 +797,15 @@ fn keepers_by_hand() -> Screen {
   var sheet = placed_by_hand(tigers(), ["Ben", "Cleo", "Dev", "Eli"])
   for child in 1..10 { sheet.set_keeps_goal(child, false) }
   var screen = Screen(sheet)
-  _ = screen.press(leaves(0, 0) + leaves(9, 0) + "f")
+  screen.record("Ava", :leaves, 0)
+  screen.record("Jo", :leaves, 0)
+  _ = screen.press("f")
   screen
 }
 
 test "with no willing keeper there, a new plan keeps the keepers who were picked by hand" {
   var screen = keepers_by_hand()
-  text = screen.press("a{down.repeat(9)}5\r")
+  text = screen.preview("Jo", :arrives, 5)
   expect text.contains("Jo arrives at minute 5; plan afresh from the next break")
   expect text.contains("\nGK Ben Ben Cleo Dev Eli\n") and not text.contains("open place")
   expect screen.press("r").contains("from this minute")
@@ -871,8 +816,11 @@ test "with no willing keeper there, a new plan keeps the keepers who were picked
 
 test "a willing keeper takes the goal in a new plan, and one who leaves opens only her own" {
   var screen = keepers_by_hand()
-  expect screen.press(arrives(0, 5)).contains("\nGK Ben Ben Ava Ava Ava\n")
-  text = screen.press("ul{up.repeat(9)}{down}{down}5\rr")
+  screen.record("Ava", :arrives, 5)
+  expect screen.press("").contains("\nGK Ben Ben Ava Ava Ava\n")
+  _ = screen.press("u")
+  _ = screen.preview("Cleo", :leaves, 5)
+  text = screen.press("r")
   expect text.contains("Cleo leaves at minute 5; plan afresh from the next break")
   expect text.contains("\nGK Ben Ben · Dev Eli\n") and text.contains("\n1 open place\n")
 }
@@ -890,8 +838,12 @@ fn full_names_filled() -> Screen {
   screen
 }
 
-// The keys that rename the child in this row of the squad page, and stay on that page.
-fn rename(row: Size, name: Str) -> Text { "s{up.repeat(9)}{down.repeat(row)}r{erase}{name}\r" }
+// Goes to the squad page, and stays there.
+fn rename(edit screen: Screen, name: Str, new_name: Str) {
+  _ = screen.press("s")
+  screen.move_to(name)
+  _ = screen.press("r{erase}{new_name}\r")
+}
 
 test "first names leave room for the whole match, and the figures have full names" {
   var screen = full_names_filled()
@@ -966,12 +918,15 @@ test "each list of children has a name whole if there's room, and always the res
 
 test "two children with the same first name are shown in full, until one is renamed" {
   var screen = full_names_filled()
-  _ = screen.press(rename(8, "Ava Petrov") + escape)
+  rename(edit screen, "Ivo Petrov", "Ava Petrov")
+  _ = screen.press(escape)
   text = screen.press("l5\r")
   expect text.contains("\nGK Ava Lindqvist Ava Petrov Ava Petrov Eli\n")
   expect text.contains("Right now: GK Ava Petrov on for Ava Lindqvist")
   expect screen.press("{escape}c").contains("RM Ava Petrov on for Fay")
-  expect screen.press(escape + rename(8, "Ava-P Petrov") + escape).contains("GK Ava Ava Eli Eli\n")
+  _ = screen.press(escape)
+  rename(edit screen, "Ava Petrov", "Ava-P Petrov")
+  expect screen.press(escape).contains("GK Ava Ava Eli Eli\n")
   expect screen.press("u").contains("GK Ava Lindqvist Ava Lindqvist Eli Eli\n")
 }
 
@@ -982,15 +937,18 @@ test "a child who isn't in this match isn't taken for one who has her first name
 
 test "the card follows a rename and an undo" {
   var screen = full_names_filled()
-  expect screen.press(rename(9, "Mary-Ann Baker") + "{escape}c").contains("ST Mary-Ann on for Gus")
-  expect screen.press(escape + rename(9, "Mary Ann Baker") + "{escape}c")
-    .contains("ST Mary on for Gus")
+  rename(edit screen, "Jo Baker", "Mary-Ann Baker")
+  expect screen.press("{escape}c").contains("ST Mary-Ann on for Gus")
+  _ = screen.press(escape)
+  rename(edit screen, "Mary-Ann Baker", "Mary Ann Baker")
+  expect screen.press("{escape}c").contains("ST Mary on for Gus")
   expect screen.press("uu").contains("ST Jo on for Gus")
 }
 
 test "the part of a name that the card leaves out doesn't put it in quotes" {
   var screen = full_names_filled()
-  expect screen.press(rename(5, "Fay (Fei) Chen")).contains("Fay (Fei) Chen yes even")
+  rename(edit screen, "Fay Chen", "Fay (Fei) Chen")
+  expect screen.press("").contains("Fay (Fei) Chen yes even")
   expect screen.press("{escape}c").contains("RM Ivo on for Fay ┃\n")
 }
 
