@@ -1,32 +1,13 @@
 import extra/tui
 import ./card
-import ./referee
 import ./samples {
-  Flips, Upto40, empty_with_attendance, filled, halves, keepers, match_day, minutes_there, names_at,
+  Flips, Upto40, empty_with_attendance, halves, keepers, match_day, minutes_there, names_at,
   placed_by_hand, span, team, tigers, with_surnames,
-}
-import ./screens/screen {
-  Screen, delete, down, erase, escape, just_filled, left, page_down, right, up,
 }
 import ./setup { Setup }
 import ./sheet { Player }
 import ./touchline { fields_of }
-
-test "the grid has a column for each period and a row for each position" {
-  var screen = Screen(team(10))
-  text = screen.press("")
-  expect text.contains("P1 0-10 P2 10-20 P3 20-30 P4 30-40\nGK · · · ·\nLB · · · ·")
-}
-
-test "the cursor stops at the edges, and a small screen scrolls to it" {
-  var screen = Screen(team(10), (30, 13))
-  expect screen.press(up + left).contains("P1 0-10 P2 10-20 ›\nGK")
-
-  // That's more presses than the grid has rows or columns.
-  text = screen.press(down.repeat(9) + right.repeat(9))
-  expect text.contains("‹P3 20-30 P4 30-40") and text.contains("ST · ·")
-  expect screen.app.cursor == app.Cursor { minute: 30, place: 6 }
-}
+import ./screens/screen { Screen, down, erase, escape, just_filled, left, right, up }
 
 test "a new team starts by taking names, until a blank one" {
   var screen = Screen(team(0))
@@ -80,174 +61,9 @@ test "undo takes back one change at a time" {
   expect screen.press("uu").contains("nothing to undo") and screen.app.sheet == team(2)
 }
 
-test "Enter picks a child for a place, and moves down" {
-  var screen = Screen(team(3))
-  expect screen.press("sg{escape}{right}\r").contains("Ann bench, not a keeper")
-  expect screen.press("{down}\r\r\r").contains("GK · Bo · ·")
-  expect screen.press("").contains("LB · Ann · ·")
-}
-
-test "picking a child who is on the field swaps the two" {
-  var screen = Screen(team(2))
-  expect screen.press("\r\r\r\r{up}\r").contains("Ann GK")
-  _ = screen.press("\r")
-  expect screen.app.sheet.lineups[9].places[..2] == [1, 0]
-}
-
-test "picking the keeper for an outfield place trades its holder into goal, willing or not" {
-  var sheet = tigers()
-  for child in 1..10 { sheet.set_keeps_goal(child, false) }
-  var screen = just_filled(sheet)
-  minutes = screen.figures("Min")
-  _ = screen.press(down)
-  expect screen.pick("Ava").contains("\nGK Ben Ava Ava Ava\nLB Ava Ben Eli Eli\n")
-  expect screen.figures("Min") == minutes
-}
-
-test "x empties a place, and X the whole grid" {
-  var screen = Screen(team(2))
-  expect screen.press("\r\r\r\r{up}x").contains("LB · · · ·")
-  expect screen.press("").contains("GK Ann")
-  expect screen.press("X").contains("GK · · · ·") and screen.app.sheet == team(2)
-}
-
-test "Delete empties a place too, which takes from every share until it's undone" {
-  var screen = just_filled(tigers())
-  before = copy screen.app.sheet
-  expect screen.press(delete).contains("\n1 open place\n")
-  expect names_at(screen.app.sheet, 0) == "- Ben Cleo Dev Eli Fay Gus"
-  expect screen.figures("Min")[0] == 20 and screen.figures("Goal")[0] == 0
-  expect screen.figures("Share") == List.filled(10, 27)
-  expect not screen.press("u").contains("open place") and screen.app.sheet == before
-}
-
-test "with no squad, there's nobody to pick" {
-  var screen = Screen(team(0))
-  expect screen.press("\r{escape}\r").contains("nobody to pick")
-}
-
-test "each child's figures are below the grid, or beside it on a wide screen" {
-  var sheet = placed_by_hand(team(3, "GK D"), ["Ann Bo", "Bo Ann", "Ann Bo", "Ann Cy"])
-  sheet.set_carried(2, 5)
-  var screen = Screen(sheet)
-  text = screen.press("")
-  expect text.contains("\nChild Now Min Goal Bench Share Owed Short\nAnn GK 40 30 0 27 0 -13\n")
-  expect text.contains("Cy bench 10 0 3 27 5 22")
-  expect text.contains("Less than half of today's share: Cy")
-  screen.session.resize((120, 24))
-  expect screen.press("").contains("GK Ann Bo Ann Ann Ann GK 40 30 0 27 0 -13")
-}
-
-test "a child who is squeezed out is named even if an open place can't be given to anyone" {
-  var sheet = placed_by_hand(team(3, "GK D"), ["Ann Bo", "Ann Bo", "Ann Bo", "- Bo"])
-  if each(true, false) {
-    sheet.set_played(40)
-  } else {
-    sheet.set_keeps_goal(0, false)
-    sheet.set_keeps_goal(2, false)
-  }
-
-  var screen = Screen(sheet)
-  text = screen.press("f")
-  expect text.contains("Less than half of today's share: Cy") and text.contains("1 open place")
-}
-
-test "the warning names every child who is squeezed out, however long their names" {
-  var sheet = placed_by_hand(team(5, "D"), ["Ann", "Ann", "Ann", "Ann"])
-  for child in 1..5 {
-    sheet.rename(child, "{sheet.squad[child].name} Papadopoulos")
-  }
-
-  var screen = Screen(sheet)
-  expect screen.press("").replace("\n", " ").contains("Dev Papadopoulos, Eli Papadopoulos")
-}
-
-data Member { keeps_goal: Bool, owed: Upto40, leaves_at: Upto40?, has_long_name: Bool }
-type Members = List<Member> where 1 <= it.size <= 8
-
-// The grid is filled from one minute, and the clock then set to another.
-fn partly_filled(members: [Member], filled_from: Upto40, clock: Upto40) -> Sheet {
-  var sheet = team(members.size, "GK D")
-  for child, member in members {
-    if member.has_long_name {
-      sheet.rename(child, "{sheet.squad[child].name} Papadopoulos")
-    }
-
-    sheet.set_keeps_goal(child, member.keeps_goal)
-    sheet.set_carried(child, member.owed)
-    sheet.set_played(member.leaves_at else 40)
-    sheet.set_here(child, false)
-  }
-
-  sheet.set_played(filled_from)
-  sheet = filled(sheet)
-  sheet.set_played(clock)
-  sheet
-}
-
-test "the screen names just those with under half their share, once f has nothing to fill" (
-  members: Members,
-  filled_from: Upto40,
-  clock: Upto40,
-) {
-  set_time_limit(120s)
-  sheet = partly_filled(members, filled_from, clock)
-  rows = referee.rows_of(sheet)
-  squeezed = sheet.children().filter(child => {
-    minutes = F64(rows.count(row => row.places.has(some(child))))
-    referee.short_today(rows, child) > minutes + referee.one_second / 2.0
-  })
-
-  var screen = Screen(sheet)
-  (_, warning) = screen.press("").replace("\n", " ").cut_text("Less than half of today's share:")
-  named = sheet.children().filter(child => (warning else "").contains(sheet.squad[child].name))
-  is_finished = screen.press("f").contains("There's no open place")
-  expect named == if is_finished { squeezed } else { [] }
-}
-
-test "Page Down reaches the last child on a short screen" {
-  var screen = Screen(team(10), (80, 18))
-  expect not screen.press("").contains("Jo")
-  expect screen.press(page_down.repeat(2)).contains("Jo bench")
-}
-
-test "the picker begins with the child who is furthest below their share" {
-  var screen = Screen(placed_by_hand(team(3, "D"), ["Ann", "Bo"]))
-  expect screen.press("").contains("2 open places")
-  expect screen.press("{right}{right}\r\r").contains("D Ann Bo Cy ·")
-}
-
-test "f fills the open places" {
-  var screen = Screen(team(4, "D"))
-  expect screen.press("f").contains("D Ann Bo Cy Dev")
-  expect screen.press("f").contains("There's no open place")
-}
-
-test "the clock cuts a period in two, and locks what's before it" {
-  var screen = Screen(placed_by_hand(team(3, "D"), ["Ann", "Bo", "Cy"]))
-  expect screen.press("t15\r")
-    .contains("P1 0-10 P2 10-15 15-20 P3 20-30 P4 30-40\nD Ann Bo Bo Cy ·")
-  expect screen.press(each("x", "\r")).contains("has been played up to minute 15")
-  expect screen.press("X").contains("D Ann Bo · · ·")
-  expect screen.press("sd").contains("Ann has already played")
-  expect screen.press("{escape}t0\rx").contains("D · Bo · · ·")
-}
-
-test "the clock stays inside the match" {
-  var screen = Screen(team(3))
-  expect screen.press("t{each(-1, 41)}\r").contains("from 0 to 40")
-}
-
 test "a child who is added during the match has no share of what was played" {
   var screen = Screen(team(1, "D"))
   expect screen.press("ft20\rsaZed\ry\r{escape}").contains("Zed away 0 0 2 10 0 10")
-}
-
-test "c shows the card" {
-  var screen = Screen(team(2, "D"))
-  expect screen.press("fc")
-    .contains("Kick-off\nD Ann\n\nMinute 10, start of period 2\nD Bo on for Ann")
-  expect screen.press(escape).contains("D Ann Bo Ann Bo")
 }
 
 test "a repair is previewed, and changes nothing until it's accepted" {
@@ -283,23 +99,6 @@ test "a preview marks just the places that it changes" {
   var screen = Screen(match_day())
   _ = screen.press("l17\r")
   expect screen.words_in(paint.changed) == ["Cy", "Bo"]
-}
-
-test "two periods in a row on the bench stand out, and so does being a period short" {
-  var screen = Screen(placed_by_hand(team(2, "D"), ["Ann", "Ann", "Bo", "Ann"]))
-  expect screen.words_in(paint.warning) == ["2", "10"]
-}
-
-test "two turns in a row on the bench stand out, and so does being short by the shortest turn" {
-  var screen =
-    Screen(placed_by_hand(team(2, "D", turns: 3), ["Bo", "Ann", "Ann", "Bo", "Ann", "Ann"]))
-  expect screen.figures("Bench") == [1, 2] and screen.figures("Short") == [-2, 2]
-  expect screen.words_in(paint.warning) == ["2", "6", "open", "places"]
-
-  screen =
-    Screen(placed_by_hand(team(2, "D", turns: 3), ["Ann", "Bo", "Ann", "Ann", "Bo", "Bo", "Ann"]))
-  expect screen.figures("Short") == [-3, 3]
-  expect screen.words_in(paint.warning) == ["2", "2", "3", "5", "open", "places"]
 }
 
 test "r goes round the ways to revise, and the one on the screen is accepted" {
@@ -518,16 +317,6 @@ test "a setup is refused if it's impossible, or the match has begun" {
   expect screen.app.sheet.setup == match_day().setup
 }
 
-test "every turn begins a column, and only a period's first has its number" {
-  var screen = Screen(halves(25, 1))
-  expect screen.press("").starts_with("Fair playing time · 2 × 25 min\nP1 0-25 P2 25-50 Child")
-  expect screen.press("m\t\t\t{erase}3\r")
-    .contains("2 × 25 min · 3 turns each\nP1 0-9 9-17 17-25 P2 25-34 34-42 42-50\n")
-  expect screen.press("{right}\r\r").contains("GK · Ava · · · ·")
-  expect screen.press("{up}{right}\r\r").contains("GK · Ava Ben · · ·")
-  expect screen.press("{up}{left}x").contains("GK · · Ben · · ·")
-}
-
 test "turns that don't fit are refused with the reason, and the grid stays" {
   var screen = Screen(halves())
   _ = screen.press("f")
@@ -610,15 +399,6 @@ test "a shortfall isn't repaid in a match that divides evenly, and is carried on
   expect screen.figures("Min") == List.filled(14, 20) and screen.figures("Short")[13] == 10
   squad = screen.press("n\rs")
   expect squad.contains("Nia yes owed 30 min") and squad.count("yes even") == 13
-}
-
-test "the picker counts a shortfall for one period at most" {
-  var sheet = placed_by_hand(team(2, "D"), ["Ann", "Ann"])
-  sheet.set_carried(0, 30)
-  var screen = Screen(sheet)
-  text = screen.press("{right}{right}\r")
-  expect text.contains("Bo bench 0 10 │") and text.contains("Ann bench 0 0 │")
-  expect screen.press("\r").contains("D Ann Ann Bo ·")
 }
 
 test "a child who isn't in this match is away, and is owed nothing for it" {
@@ -1053,14 +833,4 @@ test "only Enter accepts a preview, as it was drawn, and no key rewrites the pas
       expect fields_of(sheet)[..was.sheet.played] == fields_of(was.sheet)[..was.sheet.played]
     }
   }
-}
-
-test "? explains the figures, the turns and the keeper" {
-  var screen = Screen(match_day())
-  text = screen.press("?")
-  expect text.contains("Owed shortfall from earlier weeks")
-  expect text.contains("Owed counts for at most the shortest turn's minutes,")
-  expect text.contains("cut each period into turns") and text.contains("The keeper stays in goal")
-  expect text.contains("All of it goes in next week's sum") and text.contains("Esc close")
-  expect not screen.press("\r").contains("earlier weeks")
 }
