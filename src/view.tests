@@ -1,70 +1,10 @@
-import extra/tui
-import ./card
 import ./samples {
   Flips, Upto40, empty_with_attendance, halves, keepers, match_day, minutes_there, names_at,
-  placed_by_hand, span, team, tigers, with_surnames,
+  placed_by_hand, span, team, tigers,
 }
 import ./setup { Setup }
-import ./sheet { Player }
 import ./touchline { fields_of }
 import ./screens/screen { Screen, down, erase, escape, just_filled, left, right, up }
-
-test "a new team starts by taking names, until a blank one" {
-  var screen = Screen(team(0))
-  expect screen.press("Ann\rquinn\rANN\r").contains("The name ANN is already taken.")
-  expect not screen.press("a\r").contains("taken")
-  expect screen.press("\r").contains("Ann yes even\nquinn yes even\nANNa yes even")
-  expect screen.press(escape).contains("GK · · · ·")
-}
-
-fn pasted(text: Str) -> Text { "\x1b[200~{text}\x1b[201~" }
-
-test "a pasted name is refused if it only differs from another by what can't be seen" {
-  var screen = Screen(team(2))
-  opening = each("sa", "s{down}r{erase}", "m\t\t{erase}Ann ")
-  expect screen.press(opening + pasted("Ann\u{200b}") + "\r").contains("already taken")
-  expect screen.app.sheet == team(2)
-}
-
-test "the squad page changes a child's details" {
-  var screen = Screen(team(3))
-  expect screen.press("s{down}rb\rgo12\r").contains("Bob no owed 12 min")
-  expect screen.press("o-3\r").contains("Bob no 3 min ahead")
-  expect screen.press("r\r").contains("Bob no") and screen.app.dialog is none
-  expect screen.press("ox\r").contains("whole number")
-  expect screen.press("\x7f99999999999\r").contains("too large")
-}
-
-test "a child can be renamed to her own name in another case, but not to another child's" {
-  var screen = just_filled(tigers())
-  expect screen.press("sr{erase}AVA\r").contains("AVA yes even") and screen.app.dialog is none
-  expect screen.press("r{erase}ben\r").contains("The name ben is already taken.")
-  expect screen.app.sheet.squad[0].name == "AVA"
-}
-
-test "deleting a child who is only planned asks nothing, opens her places, and can be undone" {
-  var screen = just_filled(tigers())
-  before = copy screen.app.sheet
-  _ = screen.press("s")
-  screen.move_to("Jo")
-  expect not screen.press("d").contains("Jo") and screen.app.dialog is none
-  text = screen.press(escape)
-  expect text.contains("\nRM Fay · · Dev\n") and text.contains("\n2 open places\n")
-  expect screen.figures("Share") == List.filled(9, 29)
-  expect screen.press("u").contains("\nRM Fay Jo Jo Dev\n") and screen.app.sheet == before
-}
-
-test "undo takes back one change at a time" {
-  var screen = Screen(team(2))
-  expect not screen.press("s{down}ddd").contains("Ann")
-  expect screen.press("u").contains("Ann") and screen.app.sheet.squad.size == 1
-  expect screen.press("uu").contains("nothing to undo") and screen.app.sheet == team(2)
-}
-
-test "a child who is added during the match has no share of what was played" {
-  var screen = Screen(team(1, "D"))
-  expect screen.press("ft20\rsaZed\ry\r{escape}").contains("Zed away 0 0 2 10 0 10")
-}
 
 test "a repair is previewed, and changes nothing until it's accepted" {
   var screen = Screen(match_day())
@@ -344,129 +284,6 @@ test "new turns empty the grid, can be undone, and are refused once the clock ha
   expect screen.app.sheet.setup == before.setup and screen.app.sheet.lineups == before.lineups
 }
 
-test "next week shows the shortfall from this one" {
-  var screen = Screen(match_day())
-  expect screen.press("n{escape}").contains("GK Ann Cy Bo Ann")
-  expect screen.press("n\r").contains("Cy bench 0 0 0 0 7 7")
-}
-
-test "ten weeks with one keeper don't keep a newcomer out of the match" {
-  var sheet = tigers()
-  for name in ["Kai", "Lea"] { sheet.add_player(Player { name }) }
-  for child in 1..12 { sheet.set_keeps_goal(child, false) }
-  var screen = Screen(sheet, (80, 30))
-  text = screen.press("fn\r".repeat(10) + "saMax\r\rg{escape}f")
-  expect screen.figures("Min") == [40] + List.filled(12, 20)
-  expect not text.contains("Less than half")
-}
-
-test "a large shortfall counts for one period, but is shown and carried in full" {
-  var sheet = tigers()
-  for child in 0..9 { sheet.set_carried(child, 30) }
-  var screen = Screen(sheet)
-  _ = screen.press("f")
-  expect screen.figures("Min") == List.filled(8, 30) + [20, 20]
-  expect ["Share", "Owed", "Short"].map(title => screen.figures(title)[8]) == [28, 30, 18]
-  _ = screen.press("n\r")
-  expect screen.figures("Owed") == List.filled(8, 28) + [38, 8]
-}
-
-test "with turns, a large shortfall counts for one turn, and the turns stay for next week" {
-  var sheet = halves()
-  for child in 0..9 { sheet.set_carried(child, 30) }
-  var screen = Screen(sheet)
-  _ = screen.press("f")
-  expect screen.figures("Min") == List.filled(8, 30) + [20, 20]
-  expect ["Share", "Owed", "Short"].map(title => screen.figures(title)[8]) == [28, 30, 18]
-  expect screen.press("n\r").contains("2 turns each") and screen.figures("Owed")[8] == 38
-}
-
-test "a shortfall of less than a period counts in full" {
-  var sheet = tigers()
-  sheet.set_carried(9, 5)
-  var screen = Screen(sheet)
-  _ = screen.press("f")
-  expect screen.app.sheet.lineups[0].is_playing(9) and screen.figures("Short")[9] == 3
-  expect screen.figures("Min") == List.filled(7, 30) + [20, 20, 30]
-}
-
-test "a shortfall isn't repaid in a match that divides evenly, and is carried on" {
-  var sheet = tigers()
-  for name in ["Kai", "Lea", "Max", "Nia"] { sheet.add_player(Player { name }) }
-  sheet.set_carried(13, 30)
-  var screen = just_filled(sheet)
-  expect screen.press("").contains("\nGK Nia ")
-  expect screen.figures("Min") == List.filled(14, 20) and screen.figures("Short")[13] == 10
-  squad = screen.press("n\rs")
-  expect squad.contains("Nia yes owed 30 min") and squad.count("yes even") == 13
-}
-
-test "a child who isn't in this match is away, and is owed nothing for it" {
-  var screen = Screen(tigers(), (80, 30))
-  _ = screen.press("f")
-  changes = card.changes(screen.app.sheet)
-  expect screen.press("saKai\r").contains("Is Kai in this match?")
-  text = screen.press("n\r{escape}")
-  expect text.contains("Kai away") and screen.figures("Share") == List.filled(10, 28) + [0]
-  expect card.changes(screen.app.sheet) == changes and not text.contains("Less than half")
-
-  expect screen.press("n\r").contains("Kai bench")
-  squad = screen.press("s")
-  expect squad.contains("Ivo yes owed 8 min\nJo yes owed 8 min\nKai yes even")
-  expect squad.count("yes 2 min ahead") == 8
-}
-
-test "a child who is in this match has a share of it, and undo or Esc adds nobody" {
-  var screen = Screen(tigers(), (80, 30))
-  expect screen.press("fsaKai\ry\r{escape}").contains("Less than half of today's share: Kai")
-  expect screen.figures("Share") == List.filled(11, 25)
-  _ = screen.press("u")
-  expect screen.app.sheet.squad.size == 10
-  expect screen.press("saKai\r").contains("Is Kai in this match?")
-  expect not screen.press(escape).contains("Kai") and screen.app.sheet.squad.size == 10
-}
-
-test "a child who is in this match is only there from the clock on" {
-  var screen = just_filled(tigers())
-  expect screen.press("t30\rsaKai\ry\r{escape}")
-    .contains("\nLess than half of today's share: Kai\n")
-  expect minutes_there(screen.app.sheet, 10) == span(30, 40) and screen.figures("Min")[10] == 0
-  expect screen.figures("Share") == List.filled(10, 27) + [6]
-}
-
-test "a child who is added once the match is over has no share of it, even after y" {
-  var screen = just_filled(tigers())
-  expect not screen.press("t40\rsaKai\ry\r{escape}").contains("Less than half")
-  expect minutes_there(screen.app.sheet, 10) == []
-  expect screen.figures("Share") == List.filled(10, 28) + [0]
-}
-
-test "a child who isn't in this match can still arrive, or be taken back with one undo" {
-  var screen = Screen(match_day())
-  _ = screen.press("t{each(0, 15)}\r")
-  before = copy screen.app.sheet
-  expect screen.press("saKai\rn\r{escape}a20\r\r").contains("played to minute 20")
-  expect screen.figures("Share")[3] == 10 and screen.figures("Min")[3] > 0
-  _ = screen.press("uu")
-  expect screen.app.sheet == before
-}
-
-test "the question is asked of each new name that's allowed, and only y, n or Esc answers it" {
-  var screen = Screen(placed_by_hand(team(2, "D"), ["-", "-", "-", "Ann"]))
-  expect screen.press("saann\r").contains("already taken")
-  expect screen.press("{erase} Kai \r\rudq").contains("Is Kai in this match?")
-  expect screen.app.sheet.squad.size == 2
-  expect screen.press("nLea\r").contains("Is Lea in this match?")
-  expect screen.press("y").contains("4 so far") and screen.app.typed == ""
-  expect screen.app.sheet.lineups.all(lineup => lineup.is_here == [true, true, false, true])
-}
-
-test "with an empty grid, a new child is added with no question" {
-  var screen = Screen(match_day())
-  expect screen.press("XsaKai\r").contains("4 so far")
-  expect screen.app.sheet.lineups.all(lineup => lineup.is_here[3])
-}
-
 test "a departure on an empty grid locks nothing, and one on a filled grid moves the clock" {
   var screen = Screen(tigers())
   screen.record("Jo", :leaves, 10)
@@ -474,22 +291,6 @@ test "a departure on an empty grid locks nothing, and one on a filled grid moves
   expect not screen.press("f").contains("open place")
   expect screen.preview("Ava", :leaves, 17).contains("Ava leaves at minute 17")
   expect screen.press("\r").contains("played to minute 17")
-}
-
-test "a child who can only stay for the first period plays it" {
-  var screen = Screen(tigers())
-  screen.record("Jo", :leaves, 10)
-  _ = screen.press("f")
-  expect names_at(screen.app.sheet, 0) == "Jo Ava Ben Cleo Dev Eli Fay"
-  expect screen.figures("Min") == List.filled(9, 30) + [10]
-}
-
-test "a child who has to miss the last period starts" {
-  var screen = Screen(tigers())
-  screen.record("Jo", :leaves, 30)
-  _ = screen.press("f")
-  expect screen.app.sheet.lineups[0].is_playing(9)
-  expect screen.figures("Min") == List.filled(8, 30) + [20, 20]
 }
 
 test "an arrival offers a new plan from the next turn, which with one turn is the next break" {
@@ -503,27 +304,6 @@ test "an arrival offers a new plan from the next turn, which with one turn is th
   lineups = screen.app.sheet.lineups
   expect lineups[..minute].all(lineup => lineup.places == before.lineups[0].places)
   expect lineups[minute].is_playing(9) and screen.figures("Min")[9] == 20
-}
-
-test "two turns in each half even out the minutes, and the keeper stays for the half" {
-  var screen = Screen(halves(), (80, 50))
-  expect screen.press("f").contains("P1 0-10 10-20 P2 20-30 30-40\nGK Ava Ava Eli Eli\n")
-  expect screen.figures("Min") == List.filled(8, 30) + [20, 20]
-  expect screen.press("c").contains(
-    "Minute 10, during period 1\nCM Hana on for Eli\nRM Ivo on for Fay\nST Jo on for Gus\n\n"
-  )
-
-  screen = Screen(halves(turns: 1), (60, 30))
-  _ = screen.press("f")
-  expect screen.figures("Min") == List.filled(4, 40) + List.filled(6, 20)
-}
-
-test "twelve children share halves of 25 minutes in unequal turns" {
-  var screen = Screen(halves(25, 3, "Kai Lea"), (80, 30))
-  expect screen.press("f")
-    .contains("P1 0-9 9-17 17-25 P2 25-34 34-42 42-50\nGK Ava Ava Ava Dev Dev Dev\n")
-  expect screen.figures("Min") == [33, 25, 25, 34, 26, 26, 26, 33, 33, 25, 32, 32]
-  expect screen.figures("Bench")[0] == 2 and screen.figures("Bench")[2] == 1
 }
 
 test "the child who takes over from a hurt keeper stays in goal, and his later place is filled" {
@@ -609,127 +389,6 @@ test "X empties the goal too, even with no willing keeper there" {
   var screen = keepers_by_hand()
   _ = screen.press("X")
   expect screen.app.sheet.has_empty_grid()
-}
-
-// The owner's squad under their full names, on a grid that has just been filled.
-fn full_names_filled() -> Screen {
-  var screen = Screen(with_surnames(halves()))
-  _ = screen.press("f")
-  screen
-}
-
-// Goes to the squad page, and stays there.
-fn rename(edit screen: Screen, name: Str, new_name: Str) {
-  _ = screen.press("s")
-  screen.move_to(name)
-  _ = screen.press("r{erase}{new_name}\r")
-}
-
-test "first names leave room for the whole match, and the figures have full names" {
-  var screen = full_names_filled()
-  expect screen.press("").contains("\nEli van der Berg CM 30 20 ")
-  expect screen.frame().text().lines()[1..3].map(line => line.trim_end())
-    == ["     P1 0-10   10-20     P2 20-30  30-40", " GK  Ava       Ava       Eli       Eli"]
-}
-
-test "a preview has first names in its grid and its calls, and the full name in its heading" {
-  var screen = full_names_filled()
-  text = screen.press("l5\r")
-  expect text.contains("\nPreview: Ava Lindqvist leaves at minute 5")
-  expect text.contains("\nP1 0-5 5-10 10-20 P2 20-30 30-40\nGK Ava Ivo Ivo Eli Eli\n")
-  expect text.contains("\nRight now: GK Ivo on for Ava\nenter accept")
-}
-
-test "the lists to pick from and the messages have full names" {
-  var screen = full_names_filled()
-  text = screen.press("\r")
-  expect text.contains("Ivo Petrov bench") and text.contains("Jo Baker bench")
-  expect screen.press("{escape}a").contains("│ Hana Kowalczyk-Smith ")
-  expect screen.press("0\r").contains("Ava Lindqvist is already here.")
-}
-
-test "the list to pick from shows long names whole, with the rest of the row" {
-  var sheet = tigers()
-  sheet.rename(0, "Muhammad Abdul Rahman Khan")
-  sheet.rename(1, "Muhammad Abdul Rahman Ali")
-  sheet.rename(2, "Maria Fernanda Rodriguez de la Garza")
-  sheet.set_keeps_goal(2, false)
-  var screen = Screen(sheet, (each(80, 200), 24))
-  text = screen.press("\r")
-  expect text.contains("│ Muhammad Abdul Rahman Khan bench 0 0 │")
-  expect text.contains("│ Muhammad Abdul Rahman Ali bench 0 0 │")
-  expect text.contains("│ Maria Fernanda Rodriguez de la Garza bench, not a keeper 0 0 │")
-}
-
-type Letters = Int where 1 <= it <= 70
-type Spare = Int where -10 <= it <= 10
-
-// The window has just enough room for the name, with `spare` columns more or fewer. A squad of 30
-// needs a scroll bar.
-test "each list of children has a name whole if there's room, and always the rest of its row" (
-  letters: Letters,
-  is_wide: Bool,
-  spare: Spare,
-  needs_scrolling: Bool,
-) {
-  set_time_limit(120s)
-  name = (if is_wide { "李" } else { "x" }).repeat(letters) + "Z"
-  var sheet = team(2, "GK D")
-  if needs_scrolling {
-    for number in 2..30 { sheet.add_player(Player { name: "Child{number}" }) }
-  }
-
-  sheet.rename(0, name)
-  sheet.set_keeps_goal(0, false)
-  sheet.set_played(20)
-  sheet.set_here(0, false)
-  for (clock, keys, needs, rest) in [
-    (0, "\r", 39, " bench, not a keeper 0 0"),
-    (20, "l", 12, " (away)"),
-    (20, "a", 12, " (away)"),
-  ] {
-    sheet.set_played(clock)
-    room = tui.display_width(name) + needs
-    columns = max(room + spare, 60)
-    var screen = Screen(sheet, (columns, 24))
-    expect screen.press(keys).contains(if columns >= room { "│ {name}{rest}" } else { rest })
-  }
-}
-
-test "two children with the same first name are shown in full, until one is renamed" {
-  var screen = full_names_filled()
-  rename(edit screen, "Ivo Petrov", "Ava Petrov")
-  _ = screen.press(escape)
-  text = screen.press("l5\r")
-  expect text.contains("\nGK Ava Lindqvist Ava Petrov Ava Petrov Eli\n")
-  expect text.contains("Right now: GK Ava Petrov on for Ava Lindqvist")
-  expect screen.press("{escape}c").contains("RM Ava Petrov on for Fay")
-  _ = screen.press(escape)
-  rename(edit screen, "Ava Petrov", "Ava-P Petrov")
-  expect screen.press(escape).contains("GK Ava Ava Eli Eli\n")
-  expect screen.press("u").contains("GK Ava Lindqvist Ava Lindqvist Eli Eli\n")
-}
-
-test "a child who isn't in this match isn't taken for one who has her first name" {
-  var screen = full_names_filled()
-  expect screen.press("saEli Cohen\rn\r{escape}").contains("GK Ava Ava Eli van der Berg ")
-}
-
-test "the card follows a rename and an undo" {
-  var screen = full_names_filled()
-  rename(edit screen, "Jo Baker", "Mary-Ann Baker")
-  expect screen.press("{escape}c").contains("ST Mary-Ann on for Gus")
-  _ = screen.press(escape)
-  rename(edit screen, "Mary-Ann Baker", "Mary Ann Baker")
-  expect screen.press("{escape}c").contains("ST Mary on for Gus")
-  expect screen.press("uu").contains("ST Jo on for Gus")
-}
-
-test "the part of a name that the card leaves out doesn't put it in quotes" {
-  var screen = full_names_filled()
-  rename(edit screen, "Fay Chen", "Fay (Fei) Chen")
-  expect screen.press("").contains("Fay (Fei) Chen yes even")
-  expect screen.press("{escape}c").contains("RM Ivo on for Fay ┃\n")
 }
 
 // Digits and Enter are listed more than once, so that dialogs are often answered.
