@@ -1,11 +1,11 @@
 // The state of the interface, and what the coach can do to it. This module knows nothing about the
 // screen or the disk.
-import ./attendance
+import ./attendance { Event }
 import ./lineup { Child }
 import ./names
 import ./planner
 import ./refusal { Refusal }
-import ./repair { Event, Repair, Scope }
+import ./repair { Repair, Scope }
 import ./setup { Minute, Place, Setup }
 import ./sheet { Column, Player, Sheet }
 import ./tally

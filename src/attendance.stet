@@ -1,8 +1,9 @@
 // Reads the children's departures and arrivals from who is there in each minute.
 import ./lineup { Child }
-import ./repair { Event }
 import ./setup { Count, Minute }
 import ./sheet { Sheet }
+
+pub type Event = leaves | arrives
 
 pub data Entry { child: Child, event: Event, minute: Minute }
 
@@ -41,9 +42,30 @@ pub fn likely_arrival(sheet: Sheet) -> Child? {
     return sheet.lineups[sheet.lineups.size - 1].is_here.find(false)
   }
 
-  away.first_where(child => not is_due_back(sheet, child)) else away[0]
+  away.first_where(child => not is_expected_from(sheet, child, sheet.played)) else away[0]
 }
 
-fn is_due_back(sheet: Sheet, child: Child) -> Bool {
-  sheet.lineups[sheet.played..].any(lineup => lineup.is_here[child])
+// Whether the child is there for any of the match from this minute on.
+pub fn is_expected_from(sheet: Sheet, child: Child, minute: Minute) -> Bool {
+  sheet.lineups[minute..].any(lineup => lineup.is_here[child])
+}
+
+// The first minute from now that the child isn't there for, or else the end of the match.
+pub fn next_departure(sheet: Sheet, child: Child, now: Minute) -> Int {
+  stay = sheet.lineups[now..].find_where(lineup => not lineup.is_here[child])
+    else return sheet.lineups.size
+  now + stay
+}
+
+// Whether the minutes before the clock have the child both there and away.
+pub fn has_come_or_gone(sheet: Sheet, child: Child) -> Bool {
+  played = sheet.lineups[..sheet.played]
+  played.any(lineup => lineup.is_here[child]) and played.any(lineup => not lineup.is_here[child])
+}
+
+// Whether the child leaves after kick-off and before this minute, wherever the clock is.
+pub fn leaves_before(sheet: Sheet, child: Child, minute: Minute) -> Bool {
+  first_there =
+    sheet.lineups[..minute].find_where(lineup => lineup.is_here[child]) else return false
+  sheet.lineups[first_there..minute].any(lineup => not lineup.is_here[child])
 }

@@ -1,11 +1,10 @@
 // The boxes that open over a page.
 import extra/term_ui as ui
 import ./app { App, Dialog, Question, SetupForm }
-import ./attendance
+import ./attendance { Event }
 import ./board
 import ./lineup { Child }
 import ./paint
-import ./repair { Event }
 import ./setup { Setup }
 import ./sheet { Sheet }
 import ./tally

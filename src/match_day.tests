@@ -1,9 +1,10 @@
 // Plays random match days, and checks each step against the spec's words. The checks work from the
 // grid and the printed card, and call none of the code that they judge.
+import ./attendance { Event }
 import ./card
 import ./planner
 import ./referee { one_second, rows_of }
-import ./repair { Event, Repair, Scope }
+import ./repair { Repair, Scope }
 import ./samples { team }
 import ./saved
 import ./setup { Setup }

@@ -1,6 +1,7 @@
 // Fills a sheet's open places, one column at a time.
 part goalkeeping, proofs/even, proofs/picks
 
+import ./attendance
 import ./lineup { Child, Lineup }
 import ./picking { Choice, Standing }
 import ./setup { Minute, Place }
@@ -319,7 +320,7 @@ fn choice_at(sheet: Sheet, minute: Minute, planned: Lineup?) -> Choice {
       // Fewer minutes come before the earlier plan, which a late child was never in.
       tie_break: (
         -minutes,
-        if minutes == 0 { -next_departure(sheet, child, minute) } else { 0 },
+        if minutes == 0 { -attendance.next_departure(sheet, child, minute) } else { 0 },
         planned?.is_playing(child) == true,
         minutes_waiting(sheet, child, minute),
         player.carried,
@@ -330,13 +331,6 @@ fn choice_at(sheet: Sheet, minute: Minute, planned: Lineup?) -> Choice {
   var wishes: List<List<Child?>> = [staying_put(sheet, minute)]
   if planned is some(lineup) { wishes.push(lineup.places) }
   Choice { goal: sheet.setup.goal(), standings, wishes }
-}
-
-// The first minute from now that the child isn't there for, or else the end of the match.
-fn next_departure(sheet: Sheet, child: Child, now: Minute) -> Int {
-  stay = sheet.lineups[now..].find_where(lineup => not lineup.is_here[child])
-    else return sheet.lineups.size
-  now + stay
 }
 
 fn minutes_waiting(sheet: Sheet, child: Child, now: Minute) -> Int {

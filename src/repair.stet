@@ -1,14 +1,13 @@
 // Revises the rest of a match when a child leaves or arrives.
 part proofs/earned
 
+import ./attendance { Event }
 import ./lineup { Child, Lineup }
 import ./planner
 import ./refusal { Refusal }
 import ./setup { Minute, Setup }
 import ./sheet { Sheet }
 import ./tally
-
-pub type Event = leaves | arrives
 
 // How much of the remaining plan is revised.
 pub type Scope = gaps | from_turn | from_now | by_hand
@@ -268,39 +267,29 @@ fn opened(sheet: Sheet, repair: Repair) -> Sheet {
   revised
 }
 
-// A child can arrive without having been marked away first, unless the grid has them playing by
-// then. Somebody else must have played those minutes, and only the coach knows who.
+// A child who is away can always arrive, from the clock on. If the sheet has her there, the arrival
+// would mark her away for all the time before it, so it's refused in these cases:
+// - It's at kick-off, so there's no such time.
+// - The grid has her playing by then. Only the coach knows who really played those minutes.
+// - The coach has entered some of that time herself, which mustn't be wiped out. That's any coming
+//   or going that the clock has passed, or a departure after kick-off wherever the clock is.
 fn refusal(sheet: Sheet, repair: Repair) -> Refusal? {
   if repair.minute < sheet.played { return :already_played(sheet.played) }
 
   name = sheet.squad[repair.child].name
   match repair.event {
-    :leaves => if not sheet.lineups[repair.minute..].any(lineup => lineup.is_here[repair.child]) {
+    :leaves => if not attendance.is_expected_from(sheet, repair.child, repair.minute) {
       return :already_away(name)
     }
     :arrives => if sheet.lineups[repair.minute].is_here[repair.child] {
       if repair.minute == 0 { return :already_here(name) }
       if sheet.plays_before(repair.child, repair.minute) { return :plays_before_arriving(name) }
-      if has_come_or_gone(sheet, repair.child)
-          or leaves_before(sheet, repair.child, repair.minute) {
+      if attendance.has_come_or_gone(sheet, repair.child)
+          or attendance.leaves_before(sheet, repair.child, repair.minute) {
         return :already_here(name)
       }
     }
   }
 
   none
-}
-
-// Whether the minutes before the clock have the child both there and away. The coach entered that,
-// so a second arrival mustn't wipe it out.
-fn has_come_or_gone(sheet: Sheet, child: Child) -> Bool {
-  played = sheet.lineups[..sheet.played]
-  played.any(lineup => lineup.is_here[child]) and played.any(lineup => not lineup.is_here[child])
-}
-
-// Whether the child leaves after kick-off and before this minute, wherever the clock is.
-fn leaves_before(sheet: Sheet, child: Child, minute: Minute) -> Bool {
-  first_there =
-    sheet.lineups[..minute].find_where(lineup => lineup.is_here[child]) else return false
-  sheet.lineups[first_there..minute].any(lineup => not lineup.is_here[child])
 }

@@ -2,7 +2,7 @@
 import extra/term_ui as ui
 import extra/tui
 import ../app { App }
-import ../repair { Event }
+import ../attendance { Event }
 import ../sheet { Sheet }
 import ../view
 
