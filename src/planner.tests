@@ -158,11 +158,8 @@ test "where fairness leaves a choice, the earlier plan says who plays, and where
 }
 
 fn with_absence(take sheet: Sheet, child: Child, from: Minute, to: Minute = 40) -> Sheet {
-  sheet.set_played(from)
-  sheet.set_here(child, false)
-  sheet.set_played(to)
-  sheet.set_here(child, true)
-  sheet.set_played(0)
+  sheet.mark_away(child, from)
+  sheet.mark_back(child, to)
   sheet
 }
 

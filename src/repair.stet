@@ -253,11 +253,13 @@ fn opened(sheet: Sheet, repair: Repair) -> Sheet {
 
   var revised = sheet
   revised.set_played(repair.minute)
-  if repair.event is :arrives and sheet.lineups[repair.minute].is_here[repair.child] {
-    revised.mark_late(repair.child)
+  match repair.event {
+    :leaves => revised.mark_away(repair.child, repair.minute)
+    :arrives if sheet.lineups[repair.minute].is_here[repair.child] =>
+      revised.mark_late(repair.child, repair.minute)
+    :arrives => revised.mark_back(repair.child, repair.minute)
   }
 
-  revised.set_here(repair.child, repair.event is :arrives)
   match repair.scope {
     :gaps | :by_hand => {}
     :from_turn => revised.drop_plan_from(sheet.setup.next_turn(repair.minute))

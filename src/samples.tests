@@ -27,13 +27,14 @@ pub type Flips = [[Bool; 8]; 3]
 pub fn empty_with_attendance(flips: Flips) -> Sheet {
   var sheet = team(3, "D")
   for fifth in 0..8 {
-    sheet.set_played(5 * fifth)
+    minute = 5 * fifth
     for child in 0..3 {
-      if flips[child][fifth] { sheet.set_here(child, not sheet.lineups[39].is_here[child]) }
+      if not flips[child][fifth] { continue }
+      is_here = sheet.lineups[minute].is_here[child]
+      if is_here { sheet.mark_away(child, minute) } else { sheet.mark_back(child, minute) }
     }
   }
 
-  sheet.set_played(0)
   sheet
 }
 

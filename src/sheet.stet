@@ -323,50 +323,60 @@ pub spec fn Sheet.is_away_during(self, child: Child, from: Int, to: Int) -> Bool
   every minute in from..to { not @lineups[minute].is_here[child] }
 }
 
-// Marks a child as away for the rest of the match, or else ends the absence that they're in. A
-// departure that's entered for later still stands.
-pub fn Sheet.set_here(edit self, child: Child, is_here: Bool) {
+// The child is away for the rest of the match, and their places are opened.
+pub fn Sheet.mark_away(edit self, child: Child, from: Minute) {
   require child < @squad.size
+  proved require @played <= from <= @lineups.size
 
-  claim @differs_only_in_lineups(old self) and @keeps_places_before(@played, old self)
-  claim every minute in 0..@lineups.size {
-    is_back = is_here and not (old self).is_away_during(child, @played, minute)
+  claim @differs_only_in_lineups(old self) and @keeps_places_before(from, old self)
+  claim every minute, was in old @lineups {
     @lineups[minute].is_here
-      == if minute < @played or is_back {
-        (old @lineups)[minute].is_here
-      } else {
-        (old @lineups)[minute].is_here.with_item_at(child, is_here)
-      }
+      == if minute < from { was.is_here } else { was.is_here.with_item_at(child, false) }
   }
 
-  claim every minute in @played..@lineups.size {
+  claim every minute in from..@lineups.size {
     every place, holder in (old @lineups)[minute].places {
-      @lineups[minute].places[place]
-        == if not is_here and holder == some(child) { none } else { holder }
+      @lineups[minute].places[place] == if holder == some(child) { none } else { holder }
     }
   }
 
-  for minute in @played..@lineups.size {
-    if is_here and @lineups[minute].is_here[child] { return }
-    @lineups[minute].set_here(child, is_here)
+  for minute in from..@lineups.size { @lineups[minute].set_here(child, false) }
+}
+
+// Ends the absence that the child is in at this minute. A departure that's entered for later still
+// stands.
+pub fn Sheet.mark_back(edit self, child: Child, from: Minute) {
+  require child < @squad.size
+  proved require @played <= from <= @lineups.size
+
+  claim @differs_only_in_lineups(old self) and @keeps_places_before(@lineups.size, old self)
+  claim every minute, was in old @lineups {
+    is_in_absence = from <= minute and (old self).is_away_during(child, from, minute)
+    @lineups[minute].is_here
+      == if is_in_absence { was.is_here.with_item_at(child, true) } else { was.is_here }
+  }
+
+  for minute in from..@lineups.size {
+    if @lineups[minute].is_here[child] { return }
+    @lineups[minute].set_here(child, true)
   }
 }
 
-// Marks a child as away for all that has been played.
-pub fn Sheet.mark_late(edit self, child: Child) {
-  require child < @squad.size
-  proved require not @plays_before(child, @played)
+// The child was away until this minute, which may correct what has been played.
+pub fn Sheet.mark_late(edit self, child: Child, until: Minute) {
+  require child < @squad.size, until <= @lineups.size
+  proved require not @plays_before(child, until)
 
-  claim @differs_only_in_lineups(old self) and @keeps_places_before(@played, old self)
+  claim @differs_only_in_lineups(old self) and @keeps_places_before(until, old self)
   claim every minute in 0..@lineups.size {
-    if minute < @played {
+    if minute < until {
       @lineups[minute].is_here == (old @lineups)[minute].is_here.with_item_at(child, false)
     } else {
       @lineups[minute] == (old @lineups)[minute]
     }
   }
 
-  for minute in 0..@played { @lineups[minute].set_here(child, false) }
+  for minute in 0..until { @lineups[minute].set_here(child, false) }
 }
 
 pub fn Sheet.children(self) -> List<Child> { List.filled_by(@squad.size, child => child) }

@@ -14,7 +14,7 @@ test "next week has an empty grid, and each child's shortfall or extra time" {
 test "a child who was absent keeps their shortfall, and is expected next week" {
   var sheet = team(2, "D")
   sheet.set_carried(1, 7)
-  sheet.set_here(1, false)
+  sheet.mark_away(1, from: 0)
   following = next(placed_by_hand(sheet, ["Ann", "Ann", "Ann", "Ann"]))
   expect carried(following) == [0, 420] and following.lineups[0].is_here == [true, true]
 }

@@ -77,8 +77,7 @@ fn partly_filled(members: [Member], filled_from: Upto40, clock: Upto40) -> Sheet
 
     sheet.set_keeps_goal(child, member.keeps_goal)
     sheet.set_carried(child, member.owed)
-    sheet.set_played(member.leaves_at else 40)
-    sheet.set_here(child, false)
+    if member.leaves_at is some(minute) { sheet.mark_away(child, minute) }
   }
 
   sheet.set_played(filled_from)

@@ -110,8 +110,7 @@ test "each list of children has a name whole if there's room, and always the res
 
   sheet.rename(0, name)
   sheet.set_keeps_goal(0, false)
-  sheet.set_played(20)
-  sheet.set_here(0, false)
+  sheet.mark_away(0, from: 20)
   for (clock, keys, needs, rest) in [
     (0, "\r", 39, " bench, not a keeper 0 0"),
     (20, "l", 12, " (away)"),
