@@ -3,13 +3,21 @@
 import ./lineup { Child, Lineup }
 import ./setup { Place }
 
-// What's known about a child when a lineup is filled.
+// What's known about a child when a lineup is filled. `goes_before` says how it's weighed.
 pub data Standing {
+  // In seconds.
   below_share: Int,
+  // On the whole grid, played and planned.
+  minutes: Size = 0,
+  // When the child next has to leave, or else the match's end. It's none if they have any minutes.
+  must_play_by: Int? = none,
+  is_in_earlier_plan: Bool = false,
+  // Since the child was last on the field, or else since kick-off.
+  minutes_waiting: Int = 0,
+  // From earlier weeks, in full. It's negative for a child who has had extra.
+  seconds_owed: Int = 0,
   keeps_goal: Bool = true,
   goal_minutes: Size = 0,
-  // Among children who are equally far below their share, the highest of these goes first.
-  tie_break: (Int, Int, Bool, Int, Int) = (0, 0, false, 0, 0),
 }
 
 // `standings` has an entry for each child. Each of `wishes` names a child for some of the places,
@@ -25,10 +33,9 @@ pub spec fn sits_out(lineup: Lineup, child: Child) -> Bool {
   lineup.is_here[child] and every holder in lineup.places { holder != some(child) }
 }
 
-// `a` is further below their share, or as far and no lower in the first part of the tie break.
+// `a` is further below their share, or as far and with no more minutes.
 spec fn is_as_needy(a: Standing, b: Standing) -> Bool {
-  a.below_share > b.below_share
-    or (a.below_share == b.below_share and a.tie_break.0 >= b.tie_break.0)
+  a.below_share > b.below_share or (a.below_share == b.below_share and a.minutes <= b.minutes)
 }
 
 // The place is held by an eligible child, and nobody eligible on the bench is further below their
@@ -152,12 +159,19 @@ fn give(edit lineup: Lineup, place: Place, choice: Choice) {
   if first is some(child) { lineup.put(place, child) }
 }
 
+// Children who are level in all of these go in the order of the squad.
 fn goes_before(a: Standing, b: Standing) -> Bool {
-  if a.below_share != b.below_share {
-    a.below_share > b.below_share
-  } else {
-    a.tie_break > b.tie_break
+  if a.below_share != b.below_share { return a.below_share > b.below_share }
+
+  // Fewer minutes come before the earlier plan, which a late child was never in.
+  if a.minutes != b.minutes { return a.minutes < b.minutes }
+  if a.must_play_by is some(a_by) and b.must_play_by is some(b_by) and a_by != b_by {
+    return a_by < b_by
   }
+
+  if a.is_in_earlier_plan != b.is_in_earlier_plan { return a.is_in_earlier_plan }
+  if a.minutes_waiting != b.minutes_waiting { return a.minutes_waiting > b.minutes_waiting }
+  a.seconds_owed > b.seconds_owed
 }
 
 // Of the keepers who have just come on, the goal goes to one who was wished for, or else to the one

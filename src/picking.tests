@@ -24,7 +24,7 @@ test "the goal goes to a keeper, and stays open if there's none" {
 
 test "a tie goes by the tie break, and then by the order of the squad" {
   var choice = Choice { goal: none, standings: standings([0, 0, 0]) }
-  choice.standings[2].tie_break = (0, 0, false, 1, 0)
+  choice.standings[2].minutes_waiting = 1
   expect filled(everyone_here(2, 3), choice).places == [2, 0]
 }
 

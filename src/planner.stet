@@ -306,7 +306,7 @@ fn choice_at(sheet: Sheet, minute: Minute, planned: Lineup?) -> Choice {
   claim result.goal == sheet.setup.goal() and result.standings.size == sheet.squad.size
   claim every child in 0..sheet.squad.size {
     result.standings[child].below_share == below_share(sheet, sheet.lineups, child)
-      and result.standings[child].tie_break.0 == -tally.minutes_in(sheet.lineups, child)
+      and result.standings[child].minutes == tally.minutes_in(sheet.lineups, child)
       and result.standings[child].keeps_goal == sheet.squad[child].keeps_goal
   }
 
@@ -315,16 +315,17 @@ fn choice_at(sheet: Sheet, minute: Minute, planned: Lineup?) -> Choice {
     minutes = tally.minutes(sheet, child)
     standings.push(Standing {
       below_share: tally.seconds_below_share(sheet, child),
+      minutes,
+      must_play_by: if minutes == 0 {
+        attendance.next_departure(sheet, child, minute)
+      } else {
+        none
+      },
+      is_in_earlier_plan: planned?.is_playing(child) == true,
+      minutes_waiting: minutes_waiting(sheet, child, minute),
+      seconds_owed: player.carried,
       keeps_goal: player.keeps_goal,
       goal_minutes: tally.goal_minutes(sheet, child),
-      // Fewer minutes come before the earlier plan, which a late child was never in.
-      tie_break: (
-        -minutes,
-        if minutes == 0 { -attendance.next_departure(sheet, child, minute) } else { 0 },
-        planned?.is_playing(child) == true,
-        minutes_waiting(sheet, child, minute),
-        player.carried,
-      ),
     })
   }
 
