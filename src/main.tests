@@ -5,6 +5,8 @@ import server/scenarios {
   start_command, write_file,
 }
 import ./samples { column_lines, placed_by_hand, team, tigers, with_surnames }
+import ./sheet
+import ./card
 
 fn screen(program: HostProcess) -> Text {
   var pane = tui.Pane.new(80, 24, 0)
@@ -20,7 +22,7 @@ fn press(program: HostProcess, keys: Str, expected: Str) {
 
 fn open_team() -> HostProcess { start_command("team", has_terminal: true) }
 
-fn on_disk() -> Sheet {
+fn on_disk() -> sheet.Sheet {
   saved.decode(read_file("team/sheet.json") else panic("there's no sheet"))
 }
 
