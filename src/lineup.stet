@@ -63,7 +63,7 @@ pub fn Lineup.open(edit self, place: Place) {
   @places[place] = none
 }
 
-pub fn Lineup.open_all(edit self, spared: Place? = none) {
+pub fn Lineup.open_all_except(edit self, spared: Place?) {
   claim @is_here == old @is_here and @places.size == old @places.size
   claim every place, holder in old @places {
     @places[place] == if spared == some(place) { holder } else { none }

@@ -262,8 +262,9 @@ fn opened(sheet: Sheet, repair: Repair) -> Sheet {
 
   match repair.scope {
     :gaps | :by_hand => {}
-    :from_turn => revised.drop_plan_from(sheet.setup.next_turn(repair.minute))
-    :from_now => revised.drop_plan_from(repair.minute)
+    :from_turn =>
+      revised.open_places_from(sheet.setup.next_turn(repair.minute), sparing: :stand_in_keeper)
+    :from_now => revised.open_places_from(repair.minute, sparing: :stand_in_keeper)
   }
 
   revised

@@ -269,26 +269,16 @@ pub fn Sheet.assign(edit self, minute: Minute, place: Place, holder: Child?) {
   @set_lineup(@column_at(minute), lineup)
 }
 
-pub fn Sheet.open_places_from(edit self, from: Minute) {
-  proved require @played <= from <= @lineups.size
-
-  claim @differs_only_in_lineups(old self) and @keeps_places_before(from, old self)
-  claim @keeps_attendance(old self)
-  claim every minute in from..@lineups.size {
-    every holder in @lineups[minute].places { holder is none }
-  }
-
-  for minute in from..@lineups.size { @lineups[minute].open_all() }
-}
-
 // None of the children who are there is willing to keep goal.
 pub spec fn Sheet.lacks_keeper(self, is_here: [Bool]) -> Bool {
   every child, player in @squad { not player.keeps_goal or is_here.get(child) != some(true) }
 }
 
-// Opens the places for a new plan. That can't fill the goal while no willing keeper is there, so
-// the goal then stays with whoever is down for it.
-pub fn Sheet.drop_plan_from(edit self, from: Minute) {
+// Who keeps their place when the others are opened. A stand-in is whoever is down for the goal
+// while no willing keeper is there, when a new plan couldn't fill it again.
+pub type Spared = nobody | stand_in_keeper
+
+pub fn Sheet.open_places_from(edit self, from: Minute, sparing: Spared = :nobody) {
   proved require @played <= from <= @lineups.size
 
   claim @differs_only_in_lineups(old self) and @keeps_places_before(from, old self)
@@ -296,14 +286,15 @@ pub fn Sheet.drop_plan_from(edit self, from: Minute) {
   claim every minute in from..@lineups.size {
     was = (old @lineups)[minute]
     every place, holder in was.places {
-      is_spared = @setup.goal() == some(place) and @lacks_keeper(was.is_here)
+      is_spared =
+        sparing is :stand_in_keeper and @setup.goal() == some(place) and @lacks_keeper(was.is_here)
       @lineups[minute].places[place] == if is_spared { holder } else { none }
     }
   }
 
   for minute in from..@lineups.size {
-    spared = if @has_keeper_at(minute) { none } else { @setup.goal() }
-    @lineups[minute].open_all(spared)
+    keeps_stand_in = sparing is :stand_in_keeper and not @has_keeper_at(minute)
+    @lineups[minute].open_all_except(if keeps_stand_in { @setup.goal() } else { none })
   }
 }
 
