@@ -96,7 +96,8 @@ const pick_columns = [
 const list_margins = 5
 
 // Those, and the columns after the name, with a space before each.
-const pick_margins = list_margins + 21 + 6 + 7
+const pick_margins = list_margins
+  + pick_columns.sum(column => if column.width is :fixed(width) { 1 + width } else { 0 })
 
 fn pick_cell(app: App, child: Child, field: Size) -> Text {
   sheet = app.sheet

@@ -34,7 +34,7 @@ fn cell(player: Player, column: Size) -> Text {
   }
 }
 
-pub fn describe_carried(seconds: Int) -> Text {
+fn describe_carried(seconds: Int) -> Text {
   minutes = paint.whole_minutes(seconds)
   if minutes > 0 {
     "owed {minutes} min"
