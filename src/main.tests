@@ -4,9 +4,9 @@ import server/scenarios {
   HostProcess, becomes_true, main_host, read_file, read_file_bytes, remove_file, run_command,
   start_command, write_file,
 }
-import ./samples { column_lines, placed_by_hand, team, tigers, with_surnames }
-import ./sheet
 import ./card
+import ./samples { column_lines, placed_by_hand, team, tigers, with_surnames }
+import ./sheet { Sheet }
 
 fn screen(program: HostProcess) -> Text {
   var pane = tui.Pane.new(80, 24, 0)
@@ -22,7 +22,7 @@ fn press(program: HostProcess, keys: Str, expected: Str) {
 
 fn open_team() -> HostProcess { start_command("team", has_terminal: true) }
 
-fn on_disk() -> sheet.Sheet {
+fn on_disk() -> Sheet {
   saved.decode(read_file("team/sheet.json") else panic("there's no sheet"))
 }
 
@@ -44,6 +44,44 @@ test "a new team is saved as it's typed, and is still there after a kill" with s
     press(second, "", "Bo")
     second.type_text("q")
     expect second.wait_for_exit(1s) == 0 and on_disk().names() == ["Ann", "Bo"]
+  })
+}
+
+test "the example in README.md runs as shown" with scenarios {
+  scenarios.run(main, autostart: false, () => {
+    program = open_team()
+    press(program, "Ava\rBen\rCleo\rDev\rEli\r\r\x1b", "P1 0-10")
+    press(program, "m\t\t\x15GK DEF FWD\r", "12 open places")
+    press(program, "fl\x1b[B7\r", "Ben leaves at minute 7")
+    press(program, "\rc", "Kick-off")
+    program.type_text("q")
+    expect program.wait_for_exit(1s) == 0
+    expect read_file("team/card.txt") == """
+      SUBSTITUTION CARD, 4 x 10 min
+
+      Kick-off
+        GK   Ava
+        DEF  Ben
+        FWD  Cleo
+
+      Minute 7, during period 1
+        DEF  Dev on for Ben
+
+      Minute 10, start of period 2
+        GK   Dev (from DEF) for Ava (to FWD)
+        DEF  Eli on for Dev (to GK)
+        FWD  Ava (from GK) for Cleo
+
+      Minute 20, start of period 3
+        GK   Eli (from DEF) for Dev (to FWD)
+        DEF  Cleo on for Eli (to GK)
+        FWD  Dev (from GK) for Ava
+
+      Minute 30, start of period 4
+        DEF  Ava on for Cleo (to FWD)
+        FWD  Cleo (from DEF) for Dev
+
+      """
   })
 }
 
