@@ -1,5 +1,5 @@
-// Judges a fill or a repair by the words of the spec and NOTES.md. It works on plain lists, with no
-// rounding, and calls none of the code that it judges.
+// Judges a fill or a repair by the words of the spec, README.md and NOTES.md. It works on plain
+// lists, with no rounding, and calls none of the code that it judges.
 import ./repair { Repair }
 import ./sheet { Sheet }
 
