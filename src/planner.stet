@@ -136,7 +136,7 @@ pub spec fn only_moves_keeper(sheet: Sheet, before: [Child?], after: [Child?]) -
 }
 
 // Nobody has come or gone, and nobody has moved except a keeper in a repair.
-pub spec fn keeps_plan(before: Sheet, after: Lineup, minute: Int, job: Job) -> Bool {
+spec fn keeps_plan(before: Sheet, after: Lineup, minute: Int, job: Job) -> Bool {
   was = before.lineups.get(minute) else return false
   only_adds(was, after)
     or (after.is_here == was.is_here
