@@ -94,7 +94,7 @@ Each change is saved at once in the folder's sheet.json. If an editor or a backu
 ## What's proved
 - **The grid.** No child holds two positions at once or plays while away, and no two have exactly the same name, even in an edited file.
 - **Shares.** Children who are there for the same minutes have the same share. Next week, each carries what they came with, plus their share, less their minutes. Rounding moves the squad's total by at most two seconds a child.
-- **Picks.** A fill or a repair gives open places to the eligible children who are furthest below their share, by the figures just before each column is filled. It leaves none open that a child on the bench could take, unless you chose to fill the gaps yourself. A fill moves nobody.
+- **Picks.** A fill or a repair gives open places to the eligible children who are furthest below their share, by the figures just before each column is filled. In the rest of the match, it leaves none open that a child on the bench could take, unless you chose to fill the gaps yourself. A fill moves nobody.
 - **The goal.** Neither puts an unwilling child in goal. Inside a period, a goal that they fill goes to the last keeper if she's there and willing, except that a fill leaves her in an outfield place. While no willing keeper is there, a repair keeps whoever is in goal, unless that child is away.
 - **Even minutes.** When everyone is there throughout, filling an empty grid from kick-off or a break leaves no child more than a period ahead of another. The exceptions are a keeper where not everyone keeps goal, and a child who goes in goal when the turns are unequal. A child who stays out of goal leads by the longest turn at most, or by under two if the turns are unequal and anyone is owed minutes.
 - **Repairs.** A repair changes nobody's position before its minute, takes no earned share from another child, and keeps the plan that you didn't ask it to revise, apart from a keeper's move into an open goal. An arrival never cancels a later departure, or wipes out the time before an earlier one.
