@@ -182,6 +182,7 @@ proof fn keeper_leads_by_this_period(
   claim lead(after[..start], keeper, other) <= gone
 
   if gone == 0 {
+    // At the break, she was picked as anyone else is.
     leader_waits(before, after, keeper, other, start)
     return
   }
